@@ -1,0 +1,50 @@
+// The routes for rounds of sketches.
+import error
+import json { Json }
+import server/http { Created, Reply, Request, Response, Staff }
+import server/verbs { Verbs }
+import ./sketches { pair_count, Round, Sketches, Title }
+import ./state { database }
+
+const usual_share = 10
+
+pub fn add_routes(edit router: http.Router<Text>) {
+  router.with(http.Options { max_body: 1 << 20 }, group => group.write("POST /api/rounds", post))
+}
+
+pub data SketchView { id: Int, title: Text, link: Text }
+pub SketchView is Json
+
+pub fn sketch_view(round: Round, id: Int) -> SketchView {
+  SketchView { id, title: round.sketches[id].title, link: round.sketches[id].link }
+}
+
+data RoundView is Json {
+  id: Text,
+  title: Text,
+  share: Int,
+  is_open: Bool,
+  sketches: List<SketchView>,
+}
+
+fn round_view(id: Str, round: Round) -> RoundView {
+  views = List.filled_by(round.sketches.size, sketch => sketch_view(round, sketch))
+  RoundView { id, title: round.title, share: round.share, is_open: round.is_open, sketches: views }
+}
+
+data NewRound is Json { title: Title, sketches: Sketches, share: Int? = none }
+
+fn post(designer: Staff<Text>, request: Request, new: NewRound) -> Response {
+  pairs = pair_count(new.sketches.size)
+  share = new.share else min(usual_share, pairs)
+  if share < 1 or share > pairs {
+    fail error.bad_request("share must be 1 to {pairs}, the number of pairs", code: "bad_share")
+  }
+
+  round = Round { title: new.title, sketches: new.sketches, share }
+  database.write(request, designer, (state, tx) => {
+    id = tx.new_id()
+    state.rounds.insert(id, round)
+    Created(round_view(id, round)).respond()
+  })
+}

@@ -1,0 +1,34 @@
+// The stored data, and the rules that every change has to follow.
+import server/saved_state { Tx }
+import server/store
+import ./sketches { Round }
+
+pub const designer_role = 1
+
+pub type State { pub rounds: store.Table<Text, Round> = store.Table() }
+
+pub State is store.Tables
+
+pub const database = saved_state.Database<State>.new()
+
+pub State is saved_state.Stored {
+  keeps_members = true
+
+  // Each rule is proved for every route, and is also tested before a change is saved.
+  fn rules(before: State, after: State, edit tx: Tx) {
+    State { rounds } = after
+
+    by_designer = tx.role >= designer_role or rounds.all_changes(before.rounds, (_, _, _) => false)
+    kept_by_designer = tx.keeps_rule("only the designer manages rounds", by_designer)
+    proved require kept_by_designer
+
+    // Choices refer to sketches by position, so an edit would change what people had said.
+    rounds_fixed = rounds.all_changes(before.rounds, (_, old_round, new_round) => {
+      posted = old_round else return true
+      new_round is some(round) and round.sketches == posted.sketches and round.share == posted.share
+    })
+
+    kept_rounds_fixed = tx.keeps_rule("a round keeps its sketches and its share", rounds_fixed)
+    proved require kept_rounds_fixed
+  }
+}
