@@ -11,11 +11,13 @@ import server/http
 import server/members
 import server/saved_state
 import ./accounts
+import ./colleagues
 import ./rounds
 import ./state { database, designer_role }
 
 fn add_routes(edit router: http.Router<Text>) {
   accounts.add_routes(edit router)
+  colleagues.add_routes(edit router)
   rounds.add_routes(edit router)
   router.health("/healthz", () => true)
 }

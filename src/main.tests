@@ -1,5 +1,5 @@
-import server/scenarios { anonymous }
-import ./scenes { designer_settings, log_in, round_json }
+import server/scenarios { anonymous, day, move_clock }
+import ./scenes { designer_settings, invite, join, log_in, new_colleague, round_json }
 
 with scenarios
 
@@ -32,5 +32,48 @@ test "a round that can't be shown or finished is refused" {
     ] {
       expect dee.post("/api/rounds", body).status() == 400
     }
+  })
+}
+
+// ## Colleagues
+
+test "an invitation works once, within a week, unless a newer one replaces it" {
+  with_server(() => {
+    dee = log_in("dee")
+    (replaced, newest, late) = (invite(dee, "ann"), invite(dee, "ann"), invite(dee, "bo"))
+    expect join("ann", replaced).status() == 403
+    expect join("ann", newest).status() == 204
+    expect join("thief", newest).status() == 403
+    expect invite(dee, "Ann").status() == 409
+    expect invite(dee, "dee").status() == 409
+
+    move_clock(day * 8)
+    expect join("bo", late).status() == 403
+    listed = dee.get("/api/colleagues")
+    expect listed.int_at("colleagues.size") == 2
+    expect listed.json_at("colleagues.0.has_joined") == "true"
+    expect listed.json_at("colleagues.1.has_joined") == "false"
+  })
+}
+
+test "a colleague can't do the designer's work" {
+  with_server(() => {
+    ann = new_colleague(log_in("dee"), "ann")
+    expect invite(ann, "bo").status() == 403
+    expect ann.get("/api/colleagues").status() == 403
+    expect ann.post("/api/rounds", round_json(2)).status() == 403
+  })
+}
+
+test "the designer moves a colleague, shuts them out and lets them back" {
+  with_server(() => {
+    dee = log_in("dee")
+    ann = new_colleague(dee, "ann")
+    path = "/api/colleagues/{dee.get("/api/colleagues").text_at("colleagues.0.id")}"
+    expect dee.patch(path, `{"department":" Support "}`).text_at("department") == "support"
+    expect dee.patch(path, `{"has_left":true}`).text_at("department") == "support"
+    expect ann.post("/api/logout", "").status() == 401
+    expect dee.patch(path, `{"has_left":false}`).json_at("has_left") == "false"
+    expect log_in("ann").post("/api/logout", "").status() == 204
   })
 }

@@ -1,6 +1,6 @@
 // Steps that the scenes share. They run the real server on a simulated network, disk and clock.
 import json
-import server/scenarios { TestClient, anonymous, as_user }
+import server/scenarios { Reply, TestClient, anonymous, as_user }
 import ./sketches { Sketch }
 
 pub const designer_settings: List<Text> = ["DESIGNER_NAME=dee", "DESIGNER_PASSWORD=dee password"]
@@ -8,6 +8,23 @@ pub const designer_settings: List<Text> = ["DESIGNER_NAME=dee", "DESIGNER_PASSWO
 pub fn log_in(name: Str) -> TestClient {
   login = json.object().put("name", name).put("password", "{name} password").finish()
   as_user(name).with_login(anonymous().post("/api/login", login))
+}
+
+pub fn invite(designer: TestClient, name: Str, department: Str = "sales") -> Reply {
+  designer.post(
+    "/api/colleagues",
+    json.object().put("name", name).put("department", department).finish(),
+  )
+}
+
+pub fn join(name: Str, invitation: Reply) -> Reply {
+  body = json.object().put("code", invitation.text_at("code")).put("password", "{name} password")
+  anonymous().post("/api/join", body.finish())
+}
+
+pub fn new_colleague(designer: TestClient, name: Str, department: Str = "sales") -> TestClient {
+  expect join(name, invite(designer, name, department)).status() == 204
+  log_in(name)
 }
 
 pub fn round_json(sketch_count: Size, share: Int? = none, title: Str = "Logo") -> Text {

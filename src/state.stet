@@ -5,7 +5,12 @@ import ./sketches { Round }
 
 pub const designer_role = 1
 
-pub type State { pub rounds: store.Table<Text, Round> = store.Table() }
+pub data Colleague { department: Text }
+
+pub type State {
+  pub colleagues: store.Table<Text, Colleague> = store.Table(),  // by member id
+  pub rounds: store.Table<Text, Round> = store.Table(),
+}
 
 pub State is store.Tables
 
@@ -16,10 +21,12 @@ pub State is saved_state.Stored {
 
   // Each rule is proved for every route, and is also tested before a change is saved.
   fn rules(before: State, after: State, edit tx: Tx) {
-    State { rounds } = after
+    State { colleagues, rounds } = after
 
-    by_designer = tx.role >= designer_role or rounds.all_changes(before.rounds, (_, _, _) => false)
-    kept_by_designer = tx.keeps_rule("only the designer manages rounds", by_designer)
+    by_designer = tx.role >= designer_role
+      or (rounds.all_changes(before.rounds, (_, _, _) => false)
+        and colleagues.all_changes(before.colleagues, (_, _, _) => false))
+    kept_by_designer = tx.keeps_rule("only the designer manages rounds and colleagues", by_designer)
     proved require kept_by_designer
 
     // Choices refer to sketches by position, so an edit would change what people had said.

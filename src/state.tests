@@ -23,10 +23,12 @@ fn broken_rule(user_id: Str, make_edit: fn(edit State)) -> Text? {
   tx.broken_rule.map(rule => "{rule}")
 }
 
-test "only the designer manages rounds" {
+test "only the designer manages rounds and colleagues" {
+  rule = "only the designer manages rounds and colleagues"
   expect broken_rule("dee", state => state.rounds.put("s", sample_round())) is none
-  expect broken_rule("ann", state => state.rounds.put("s", sample_round()))
-    == "only the designer manages rounds"
+  expect broken_rule("ann", state => state.rounds.put("s", sample_round())) == rule
+  expect broken_rule("bo", state => state.colleagues.put("bo", Colleague { department: "it" }))
+    == rule
 }
 
 test "a round keeps its sketches and its share" {

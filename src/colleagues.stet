@@ -1,0 +1,86 @@
+// The designer's routes for inviting colleagues, and for shutting out those who have left.
+import error
+import json { Json }
+import unicode
+import server/auth
+import server/http { Created, Reply, Request, Response, Staff }
+import server/members { Member }
+import server/password_reset
+import server/verbs { Verbs }
+import ./state { Colleague, database }
+
+pub fn add_routes(edit router: http.Router<Text>) {
+  router.read("GET /api/colleagues", list)
+  router.write("POST /api/colleagues", invite)
+  router.write("PATCH /api/colleagues/:id", update)
+}
+
+type Department = Text
+  where not unicode.trim(it).is_empty() and it.char_count() <= 60, "must have 1 to 60 characters"
+
+// "Sales" and "sales " have to be one department, or it could disagree with itself.
+fn colleague_in(department: Department) -> Colleague {
+  Colleague { department: unicode.name_key(department) }
+}
+
+data ColleagueView is Json {
+  id: Text,
+  name: Text,
+  department: Text,
+  has_joined: Bool,
+  has_left: Bool,
+}
+
+fn colleague_view(member: Member, colleague: Colleague) -> ColleagueView {
+  ColleagueView {
+    id: member.id,
+    name: member.name,
+    department: colleague.department,
+    has_joined: not member.invited,
+    has_left: member.disabled,
+  }
+}
+
+data ColleagueList is Json { colleagues: List<ColleagueView> }
+
+fn list(_: Staff<Text>, request: Request) -> ColleagueList {
+  everyone = database.members().list().items
+  database.read(request, state => ColleagueList {
+    colleagues: everyone.filter_map(
+      member => colleague_view(member, try state.colleagues.get(member.id))
+    ),
+  })
+}
+
+data Invitation is Json { name: Text, department: Department }
+
+// Inviting someone again before they've joined replaces their code.
+fn invite(designer: Staff<Text>, request: Request, invitation: Invitation) -> Response {
+  colleague = colleague_in(invitation.department)
+  database.write(request, designer, (state, tx) => {
+    code = auth.new_token()
+    permission = members.as_staff(designer)
+    member = password_reset.invite_by_hand(edit tx, invitation.name, code, permission, database)
+    state.colleagues.put(member.id, colleague)
+    tx.mark_response_secret()
+    Created(colleague_view(member, colleague)).respond().with_token("code", code)
+  })
+}
+
+data Changes is Json { department: Department? = none, has_left: Bool? = none }
+
+fn update(designer: Staff<Text>, request: Request, id: Str, changes: Changes) -> Response {
+  database.write(request, designer, (state, tx) => {
+    current = error.found(state.colleagues.get(id))
+    colleague = changes.department.map(colleague_in) else current
+    state.colleagues.put(id, colleague)
+    match changes.has_left {
+      some(true) => members.disable(edit tx, id, members.as_staff(designer), database)
+      some(false) => members.enable(edit tx, id, members.as_staff(designer), database)
+      none => {}
+    }
+
+    member = tx.members.get(id) else panic("a colleague's account is never removed")
+    http.json_of(200, colleague_view(member, colleague))
+  })
+}
