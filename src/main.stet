@@ -12,6 +12,7 @@ import server/members
 import server/saved_state
 import ./accounts
 import ./colleagues
+import ./feed
 import ./rounds
 import ./state { database, designer_role }
 
@@ -19,6 +20,7 @@ fn add_routes(edit router: http.Router<Text>) {
   accounts.add_routes(edit router)
   colleagues.add_routes(edit router)
   rounds.add_routes(edit router)
+  feed.add_routes(edit router)
   router.health("/healthz", () => true)
 }
 

@@ -1,5 +1,7 @@
-import server/scenarios { anonymous, day, move_clock }
-import ./scenes { designer_settings, invite, join, log_in, new_colleague, round_json }
+import server/scenarios { anonymous, day, kill, move_clock, start }
+import ./scenes {
+  designer_settings, invite, join, log_in, new_colleague, offered, post_round, round_json,
+}
 
 with scenarios
 
@@ -75,5 +77,31 @@ test "the designer moves a colleague, shuts them out and lets them back" {
     expect ann.post("/api/logout", "").status() == 401
     expect dee.patch(path, `{"has_left":false}`).json_at("has_left") == "false"
     expect log_in("ann").post("/api/logout", "").status() == 204
+  })
+}
+
+// ## The feed
+
+test "a colleague keeps their pair, even through a crash, and the next person gets another" {
+  with_server(() => {
+    dee = log_in("dee")
+    (ann, bo, round) = (new_colleague(dee, "ann"), new_colleague(dee, "bo"), post_round(dee, 4))
+    first = ann.post("{round}/pair", "")
+    expect offered(bo, round) != offered(ann, round)
+    kill()
+    start([])
+    expect ann.post("{round}/pair", "").body == first.body
+    expect dee.post("{round}/pair", "").text_at("error") == "not_a_colleague"
+    expect ann.post("/api/rounds/nothing/pair", "").status() == 404
+  })
+}
+
+test "either sketch may be on the left" {
+  with_server(() => {
+    dee = log_in("dee")
+    ann = new_colleague(dee, "ann")
+    on_left =
+      List.filled_by(30, _ => ann.post("{post_round(dee, 2)}/pair", "").int_at("pair.left.id"))
+    expect on_left.has(0) and on_left.has(1)
   })
 }

@@ -35,3 +35,15 @@ pub fn round_json(sketch_count: Size, share: Int? = none, title: Str = "Logo") -
   body = json.object().put("title", title).put("sketches", posted)
   if share is some(size) { body.put("share", size).finish() } else { body.finish() }
 }
+
+// Returns the round's path in the API.
+pub fn post_round(designer: TestClient, sketch_count: Size, share: Int? = none) -> Text {
+  "/api/rounds/{designer.post("/api/rounds", round_json(sketch_count, share)).text_at("id")}"
+}
+
+// Returns the ids of the pair that the colleague is offered, with the lower first.
+pub fn offered(colleague: TestClient, round: Str) -> (Int, Int) {
+  reply = colleague.post("{round}/pair", "")
+  (left, right) = (reply.int_at("pair.left.id"), reply.int_at("pair.right.id"))
+  (min(left, right), max(left, right))
+}

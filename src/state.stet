@@ -1,15 +1,23 @@
 // The stored data, and the rules that every change has to follow.
+part access, voting
+
+import error
 import server/saved_state { Tx }
 import server/store
 import ./sketches { Round }
+import ./tally { Pair, Tally }
 
 pub const designer_role = 1
 
 pub data Colleague { department: Text }
 
+// A pair that a colleague has been asked about. It stays theirs until they answer.
+pub data Offer { pair: Pair, is_swapped: Bool }
+
 pub type State {
   pub colleagues: store.Table<Text, Colleague> = store.Table(),  // by member id
   pub rounds: store.Table<Text, Round> = store.Table(),
+  offers: store.Table<(Text, Text), Offer> = store.Table(),  // by round and colleague
 }
 
 pub State is store.Tables
@@ -21,7 +29,7 @@ pub State is saved_state.Stored {
 
   // Each rule is proved for every route, and is also tested before a change is saved.
   fn rules(before: State, after: State, edit tx: Tx) {
-    State { colleagues, rounds } = after
+    State { colleagues, rounds, offers } = after
 
     by_designer = tx.role >= designer_role
       or (rounds.all_changes(before.rounds, (_, _, _) => false)
@@ -37,5 +45,13 @@ pub State is saved_state.Stored {
 
     kept_rounds_fixed = tx.keeps_rule("a round keeps its sketches and its share", rounds_fixed)
     proved require kept_rounds_fixed
+
+    own_offers = offers.all_changes(before.offers, ((round_id, user_id), _, _) => {
+      user_id == tx.user_id and colleagues.has(user_id) and rounds.get(round_id)?.is_open == true
+    })
+
+    kept_own_offers =
+      tx.keeps_rule("colleagues take part for themselves, in open rounds", own_offers)
+    proved require kept_own_offers
   }
 }

@@ -10,6 +10,11 @@ fn sample_round() -> Round {
 fn sample_state() -> State {
   var state = State {}
   state.rounds.put("r", sample_round())
+  state.rounds.put("closed", Round { ..sample_round(), is_open: false })
+  for name in ["ann", "bo"] {
+    state.colleagues.put(name, Colleague { department: "sales" })
+  }
+
   state
 }
 
@@ -39,4 +44,16 @@ test "a round keeps its sketches and its share" {
   expect broken_rule("dee", state => state.rounds.put("r", Round { ..sample_round(), share: 1 }))
     == rule
   expect broken_rule("dee", state => state.rounds.remove("r")) == rule
+}
+
+fn State.put_offer(edit self, user_id: Str, low: Int, high: Int, round_id: Str = "r") {
+  @offers.put((round_id, user_id), Offer { pair: Pair { low, high }, is_swapped: false })
+}
+
+test "colleagues take part for themselves, in open rounds" {
+  rule = "colleagues take part for themselves, in open rounds"
+  expect broken_rule("bo", state => state.put_offer("bo", 0, 1)) is none
+  expect broken_rule("ann", state => state.put_offer("bo", 0, 1)) == rule
+  expect broken_rule("dee", state => state.put_offer("dee", 0, 1)) == rule
+  expect broken_rule("bo", state => state.put_offer("bo", 0, 1, "closed")) == rule
 }

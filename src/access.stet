@@ -1,0 +1,9 @@
+// Who may see what. These functions are the only way for other modules to read the private tables.
+part of state
+
+import server/http { SignedIn }
+
+// The pair that the caller is being asked about.
+pub fn State.own_offer(self, caller: SignedIn<Text>, round_id: Str) -> Offer? {
+  @offers.get((round_id, caller.id))
+}

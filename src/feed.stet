@@ -1,0 +1,38 @@
+// The routes with which a colleague works through their share of each round.
+import error
+import json { Json }
+import server/http { Request, Response, SignedIn }
+import server/verbs { Verbs }
+import ./rounds { sketch_view, SketchView }
+import ./state { database, State }
+
+pub fn add_routes(edit router: http.Router<Text>) {
+  router.write("POST /api/rounds/:id/pair", ask_for_pair)
+}
+
+pub data PairView { left: SketchView, right: SketchView }
+
+// Where one colleague has got to in one round.
+pub data Progress { round: Text, title: Text, share: Int, pair: PairView? }
+pub Progress is Json { writes_null = true }
+
+pub fn progress(state: State, caller: SignedIn<Text>, id: Str) -> Progress {
+  round = error.found(state.rounds.get(id))
+  pair = state.own_offer(caller, id).map(offer => {
+    (low, high) = (sketch_view(round, offer.pair.low), sketch_view(round, offer.pair.high))
+    if offer.is_swapped {
+      PairView { left: high, right: low }
+    } else {
+      PairView { left: low, right: high }
+    }
+  })
+
+  Progress { round: id, title: round.title, share: round.share, pair }
+}
+
+fn ask_for_pair(caller: SignedIn<Text>, request: Request, id: Str) -> Response {
+  database.write(request, caller, (state, tx) => {
+    state.offer_pair(tx, id)
+    http.json_of(200, progress(state, caller, id))
+  })
+}
