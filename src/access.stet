@@ -7,3 +7,7 @@ import server/http { SignedIn }
 pub fn State.own_offer(self, caller: SignedIn<Text>, round_id: Str) -> Offer? {
   @offers.get((round_id, caller.id))
 }
+
+pub fn State.own_choice_count(self, caller: SignedIn<Text>, round_id: Str) -> Int {
+  @choices.count_under((round_id, caller.id))
+}

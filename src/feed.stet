@@ -4,16 +4,17 @@ import json { Json }
 import server/http { Request, Response, SignedIn }
 import server/verbs { Verbs }
 import ./rounds { sketch_view, SketchView }
-import ./state { database, State }
+import ./state { Comment, database, State }
 
 pub fn add_routes(edit router: http.Router<Text>) {
   router.write("POST /api/rounds/:id/pair", ask_for_pair)
+  router.write("POST /api/rounds/:id/choices", choose)
 }
 
 pub data PairView { left: SketchView, right: SketchView }
 
 // Where one colleague has got to in one round.
-pub data Progress { round: Text, title: Text, share: Int, pair: PairView? }
+pub data Progress { round: Text, title: Text, share: Int, answered: Int, pair: PairView? }
 pub Progress is Json { writes_null = true }
 
 pub fn progress(state: State, caller: SignedIn<Text>, id: Str) -> Progress {
@@ -27,12 +28,23 @@ pub fn progress(state: State, caller: SignedIn<Text>, id: Str) -> Progress {
     }
   })
 
-  Progress { round: id, title: round.title, share: round.share, pair }
+  answered = state.own_choice_count(caller, id)
+  Progress { round: id, title: round.title, share: round.share, answered, pair }
 }
 
 fn ask_for_pair(caller: SignedIn<Text>, request: Request, id: Str) -> Response {
   database.write(request, caller, (state, tx) => {
     state.offer_pair(tx, id)
     http.json_of(200, progress(state, caller, id))
+  })
+}
+
+data Answer is Json { winner: Int, loser: Int, comment: Comment = "" }
+
+fn choose(caller: SignedIn<Text>, request: Request, id: Str, answer: Answer) -> Response {
+  database.write(request, caller, (state, tx) => {
+    state.record_choice(tx, id, answer.winner, answer.loser, answer.comment)
+    state.offer_pair(tx, id)
+    http.json_of(201, progress(state, caller, id))
   })
 }

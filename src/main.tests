@@ -1,6 +1,6 @@
 import server/scenarios { anonymous, day, kill, move_clock, start }
 import ./scenes {
-  designer_settings, invite, join, log_in, new_colleague, offered, post_round, round_json,
+  choose, designer_settings, invite, join, log_in, new_colleague, offered, post_round, round_json,
 }
 
 with scenarios
@@ -103,5 +103,39 @@ test "either sketch may be on the left" {
     on_left =
       List.filled_by(30, _ => ann.post("{post_round(dee, 2)}/pair", "").int_at("pair.left.id"))
     expect on_left.has(0) and on_left.has(1)
+  })
+}
+
+test "a colleague is asked about exactly their share, and about no pair twice" {
+  share = each(1, 4, 10)
+  with_server(() => {
+    dee = log_in("dee")
+    (ann, round) = (new_colleague(dee, "ann"), post_round(dee, 5, share))
+    var asked = Set<(Int, Int)>()
+    for answered in 1..=share {
+      (low, high) = offered(ann, round)
+      expect asked.add((low, high))
+      reply = choose(ann, round, high, low)
+      expect reply.status() == 201 and reply.int_at("answered") == answered
+      expect (reply.json_at("pair") == "null") == (answered == share)
+    }
+
+    expect ann.post("{round}/pair", "").json_at("pair") == "null"
+  })
+}
+
+test "only the pair that was offered can be answered, and only once" {
+  with_server(() => {
+    dee = log_in("dee")
+    (ann, round) = (new_colleague(dee, "ann"), post_round(dee, 3))
+    expect choose(ann, round, 0, 1).text_at("error") == "not_offered"
+    (low, high) = offered(ann, round)
+    for other in [low, 3 - low - high, -1, 3, Int.max_value()] {
+      expect choose(ann, round, low, other).text_at("error") == "not_offered"
+    }
+
+    expect choose(ann, round, low, high, "é".repeat(2_001)).status() == 400
+    expect choose(ann, round, low, high, "é".repeat(2_000)).status() == 201
+    expect choose(ann, round, high, low).text_at("error") == "not_offered"
   })
 }

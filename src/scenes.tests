@@ -47,3 +47,14 @@ pub fn offered(colleague: TestClient, round: Str) -> (Int, Int) {
   (left, right) = (reply.int_at("pair.left.id"), reply.int_at("pair.right.id"))
   (min(left, right), max(left, right))
 }
+
+pub fn choose(
+  colleague: TestClient,
+  round: Str,
+  winner: Int,
+  loser: Int,
+  comment: Str = "",
+) -> Reply {
+  body = json.object().put("winner", winner).put("loser", loser).put("comment", comment)
+  colleague.post("{round}/choices", body.finish())
+}

@@ -5,7 +5,7 @@ import error
 import server/saved_state { Tx }
 import server/store
 import ./sketches { Round }
-import ./tally { Pair, Tally }
+import ./tally { all_pairs, Pair, Tally }
 
 pub const designer_role = 1
 
@@ -14,10 +14,21 @@ pub data Colleague { department: Text }
 // A pair that a colleague has been asked about. It stays theirs until they answer.
 pub data Offer { pair: Pair, is_swapped: Bool }
 
+pub type Comment = Text where it.char_count() <= 2_000, "must have at most 2,000 characters"
+
+// `department` is where the colleague worked when they chose.
+pub data Choice { round: Text, winner: Int, loser: Int, department: Text, comment: Comment }
+
 pub type State {
   pub colleagues: store.Table<Text, Colleague> = store.Table(),  // by member id
   pub rounds: store.Table<Text, Round> = store.Table(),
   offers: store.Table<(Text, Text), Offer> = store.Table(),  // by round and colleague
+
+  // By round, colleague, and the pair's lower and higher sketch.
+  choices: store.Table<(Text, Text, Int, Int), Choice> = store.Table(),
+
+  // By round, winner and loser. With these counts, picking a pair needn't read every choice.
+  wins: store.Table<(Text, Int, Int), Size> = store.Table(),
 }
 
 pub State is store.Tables
@@ -29,7 +40,7 @@ pub State is saved_state.Stored {
 
   // Each rule is proved for every route, and is also tested before a change is saved.
   fn rules(before: State, after: State, edit tx: Tx) {
-    State { colleagues, rounds, offers } = after
+    State { colleagues, rounds, offers, choices, wins } = after
 
     by_designer = tx.role >= designer_role
       or (rounds.all_changes(before.rounds, (_, _, _) => false)
@@ -53,5 +64,53 @@ pub State is saved_state.Stored {
     kept_own_offers =
       tx.keeps_rule("colleagues take part for themselves, in open rounds", own_offers)
     proved require kept_own_offers
+
+    // An offer ends only with its answer, and a pair that has an answer is never offered.
+    asked_once = offers.all_changes(before.offers, ((round_id, user_id), ended, begun) => {
+      match (ended?.pair, begun?.pair) {
+        (none, some(pair)) => not choices.has((round_id, user_id, pair.low, pair.high))
+        (some(pair), none) => choices.has((round_id, user_id, pair.low, pair.high))
+        (some(pair), some(next)) => choices.has((round_id, user_id, pair.low, pair.high))
+          and not choices.has((round_id, user_id, next.low, next.high))
+        (none, none) => true
+      }
+    })
+
+    kept_asked_once = tx.keeps_rule("nobody is asked about the same pair twice", asked_once)
+    proved require kept_asked_once
+
+    are_final = choices.all_old_rows(before.choices, _ => false)
+    kept_final = tx.keeps_rule("a choice is never changed or removed", are_final)
+    proved require kept_final
+
+    answers_offer = choices.all_changes(
+      before.choices,
+      ((round_id, user_id, low, high), _, added) => {
+        choice = added else return true
+        pair = before.offers.get((round_id, user_id))?.pair else return false
+        user_id == tx.user_id
+          and choice.round == round_id
+          and pair.low == low
+          and pair.high == high
+          and min(choice.winner, choice.loser) == low
+          and max(choice.winner, choice.loser) == high
+          and offers.get((round_id, user_id))?.pair != pair
+      },
+    )
+
+    kept_answers_offer =
+      tx.keeps_rule("a choice answers and ends its maker's own offer", answers_offer)
+    proved require kept_answers_offer
+
+    counts_match = choices.totals_match(
+      before.choices,
+      key: choice => (choice.round, choice.winner, choice.loser),
+      amount: _ => 1,
+      totals: wins,
+      totals_before: before.wins,
+      total: count => count,
+    )
+    kept_counts_match = tx.keeps_rule("the counts match the recorded choices", counts_match)
+    proved require kept_counts_match
   }
 }

@@ -7,6 +7,7 @@ fn sample_round() -> Round {
   Round { title: "Logo", sketches: List.filled(3, sketch), share: 2 }
 }
 
+// Ann has chosen sketch 1 over 0, and is being asked about 0 and 2. Bo hasn't started.
 fn sample_state() -> State {
   var state = State {}
   state.rounds.put("r", sample_round())
@@ -15,6 +16,8 @@ fn sample_state() -> State {
     state.colleagues.put(name, Colleague { department: "sales" })
   }
 
+  state.put_choice("ann", 1, 0)
+  state.put_offer("ann", 0, 2)
   state
 }
 
@@ -56,4 +59,58 @@ test "colleagues take part for themselves, in open rounds" {
   expect broken_rule("ann", state => state.put_offer("bo", 0, 1)) == rule
   expect broken_rule("dee", state => state.put_offer("dee", 0, 1)) == rule
   expect broken_rule("bo", state => state.put_offer("bo", 0, 1, "closed")) == rule
+}
+
+fn State.put_choice(edit self, user_id: Str, winner: Int, loser: Int) {
+  choice = Choice { round: "r", winner, loser, department: "sales", comment: "" }
+  @choices.put(("r", user_id, min(winner, loser), max(winner, loser)), choice)
+  @wins.put(("r", winner, loser), 1)
+}
+
+fn State.answer_as_ann(edit self) {
+  @put_choice("ann", 2, 0)
+  @offers.remove(("r", "ann"))
+}
+
+test "nobody is asked about the same pair twice" {
+  rule = "nobody is asked about the same pair twice"
+  expect broken_rule("ann", state => {
+    state.answer_as_ann()
+    state.put_offer("ann", 1, 2)
+  }) is none
+
+  expect broken_rule("ann", state => {
+    state.answer_as_ann()
+    state.put_offer("ann", 0, 1)
+  }) == rule
+
+  // An offer that was forgotten could be made again.
+  expect broken_rule("ann", state => state.put_offer("ann", 1, 2)) == rule
+  expect broken_rule("ann", state => state.offers.remove(("r", "ann"))) == rule
+}
+
+test "a choice is never changed or removed" {
+  rule = "a choice is never changed or removed"
+  expect broken_rule("ann", state => state.put_choice("ann", 0, 1)) == rule
+  expect broken_rule("dee", state => state.choices.remove(("r", "ann", 0, 1))) == rule
+}
+
+test "a choice answers and ends its maker's own offer" {
+  rule = "a choice answers and ends its maker's own offer"
+  expect broken_rule("ann", state => state.put_choice("ann", 1, 2)) == rule
+  expect broken_rule("ann", state => state.put_choice("ann", 2, 0)) == rule
+  expect broken_rule("bo", state => state.put_choice("bo", 2, 0)) == rule
+  expect broken_rule("ann", state => {
+    state.answer_as_ann()
+    _ = state.choices.update(("r", "ann", 0, 2), choice => { choice.winner = 1 })
+  }) == rule
+}
+
+test "the counts match the recorded choices" {
+  rule = "the counts match the recorded choices"
+  expect broken_rule("dee", state => state.wins.put(("r", 1, 0), 2)) == rule
+  expect broken_rule("ann", state => {
+    state.answer_as_ann()
+    state.wins.remove(("r", 2, 0))
+  }) == rule
 }

@@ -1,16 +1,18 @@
-// Offering pairs to the user whom the change is made for.
+// Offering pairs and recording choices. Both act for the user whom the change is made for.
 part of state
 
 import ./pairing
 
-// Gives the colleague a pair to look at, unless they have one already.
+// Gives the colleague a pair to look at, unless they have one already or have finished their share.
 pub fn State.offer_pair(edit self, tx: Tx, round_id: Str) {
   round = @round_to_vote_in(tx.user_id, round_id)
   ballot = (round_id, tx.user_id)
-  if @offers.has(ballot) { return }
+  if @offers.has(ballot) or @choices.count_under(ballot) >= round.share { return }
 
+  answered = all_pairs(round.sketches.size)
+    .filter(pair => @choices.has((round_id, tx.user_id, pair.low, pair.high)))
   waiting = @offers.all().under(round_id).values().map(offer => offer.pair)
-  pair = pairing.next_pair(Tally(round.sketches.size), Set(), waiting)
+  pair = pairing.next_pair(@tally(round_id, round), Set.of(answered), waiting)
     else panic("a share is at most the number of pairs, so an unfinished one has a pair left")
 
   // People tend to favor one side, so that's left to chance.
@@ -28,4 +30,62 @@ fn State.round_to_vote_in(self, user_id: Str, round_id: Str) -> Round {
   }
 
   round
+}
+
+fn State.tally(self, round_id: Str, round: Round) -> Tally {
+  claim result.size == round.sketches.size
+  claim every winner in 0..result.size {
+    every loser in 0..result.size {
+      result.counts[winner][loser] == (@wins.row((round_id, winner, loser)) else 0)
+    }
+  }
+
+  size = round.sketches.size
+  counts = List.filled_by(size, winner => {
+    List<Size>.filled_by(size, loser => @wins.get((round_id, winner, loser)) else 0)
+  })
+
+  Tally { size, counts }
+}
+
+// Records the colleague's answer to the pair that they were offered. The answer names both
+// sketches, so one that's sent twice can't be taken for an answer to the next pair.
+pub fn State.record_choice(
+  edit self,
+  tx: Tx,
+  round_id: Str,
+  winner: Int,
+  loser: Int,
+  comment: Comment,
+) {
+  // The rules would all hold if every choice were refused, or were saved the wrong way round.
+  claim succeeds
+    == (old @colleagues.has(tx.user_id)
+      and old @rounds.row(round_id)?.is_open == true
+      and old @offers.row((round_id, tx.user_id)) is some(offered)
+      and ((offered.pair.low == winner and offered.pair.high == loser)
+        or (offered.pair.low == loser and offered.pair.high == winner)))
+  claim if succeeds {
+    @choices.row((round_id, tx.user_id, min(winner, loser), max(winner, loser))) is some(saved)
+      and saved.round == round_id
+      and saved.winner == winner
+      and saved.loser == loser
+      and saved.comment == comment
+  }
+
+  _ = @round_to_vote_in(tx.user_id, round_id)
+  ballot = (round_id, tx.user_id)
+  offer = @offers.get(ballot) else fail not_offered()
+  Pair { low, high } = offer.pair
+  if min(winner, loser) != low or max(winner, loser) != high { fail not_offered() }
+
+  colleague = @colleagues.get(tx.user_id) else panic("only a colleague may vote")
+  choice = Choice { round: round_id, winner, loser, department: colleague.department, comment }
+  @offers.remove(ballot)
+  @choices.insert((round_id, tx.user_id, low, high), choice)
+  @wins.put((round_id, winner, loser), (@wins.get((round_id, winner, loser)) else 0) + 1)
+}
+
+fn not_offered() -> error.Error {
+  error.conflict("that isn't the pair that you're being asked about", code: "not_offered")
 }
