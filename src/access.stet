@@ -11,3 +11,8 @@ pub fn State.own_offer(self, caller: SignedIn<Text>, round_id: Str) -> Offer? {
 pub fn State.own_choice_count(self, caller: SignedIn<Text>, round_id: Str) -> Int {
   @choices.count_under((round_id, caller.id))
 }
+
+// Whether this round still needs choices from the caller.
+pub fn State.awaits(self, caller: SignedIn<Text>, round_id: Str, round: Round) -> Bool {
+  round.is_open and @colleagues.has(caller.id) and @own_choice_count(caller, round_id) < round.share
+}

@@ -3,10 +3,11 @@ import error
 import json { Json }
 import server/http { Request, Response, SignedIn }
 import server/verbs { Verbs }
-import ./rounds { sketch_view, SketchView }
+import ./rounds { Paging, sketch_view, SketchView }
 import ./state { Comment, database, State }
 
 pub fn add_routes(edit router: http.Router<Text>) {
+  router.read("GET /api/feed", show_feed)
   router.write("POST /api/rounds/:id/pair", ask_for_pair)
   router.write("POST /api/rounds/:id/choices", choose)
 }
@@ -19,7 +20,8 @@ pub Progress is Json { writes_null = true }
 
 pub fn progress(state: State, caller: SignedIn<Text>, id: Str) -> Progress {
   round = error.found(state.rounds.get(id))
-  pair = state.own_offer(caller, id).map(offer => {
+  open_offer = if round.is_open { state.own_offer(caller, id) } else { none }
+  pair = open_offer.map(offer => {
     (low, high) = (sketch_view(round, offer.pair.low), sketch_view(round, offer.pair.high))
     if offer.is_swapped {
       PairView { left: high, right: low }
@@ -30,6 +32,19 @@ pub fn progress(state: State, caller: SignedIn<Text>, id: Str) -> Progress {
 
   answered = state.own_choice_count(caller, id)
   Progress { round: id, title: round.title, share: round.share, answered, pair }
+}
+
+data Feed { rounds: List<Progress>, next: Text? }
+Feed is Json { writes_null = true }
+
+fn show_feed(caller: SignedIn<Text>, request: Request, paging: Paging) -> Feed {
+  database.read(request, state => {
+    page = state.rounds.all().page(paging.from, paging.limit, (id, round) => {
+      if state.awaits(caller, id, round) { progress(state, caller, id) } else { none }
+    })
+
+    Feed { rounds: page.items, next: page.next }
+  })
 }
 
 fn ask_for_pair(caller: SignedIn<Text>, request: Request, id: Str) -> Response {

@@ -37,6 +37,19 @@ test "a round that can't be shown or finished is refused" {
   })
 }
 
+test "rounds are listed newest first, a page at a time" {
+  with_server(() => {
+    dee = log_in("dee")
+    for title in ["A", "B", "C"] { _ = dee.post("/api/rounds", round_json(2, title: title)) }
+    first = dee.get("/api/rounds?limit=2")
+    expect first.int_at("rounds.size") == 2 and first.text_at("rounds.0.title") == "C"
+    second = dee.get("/api/rounds?from={first.text_at("next")}")
+    expect second.json_at("next") == "null"
+    expect dee.get("/api/rounds/{second.text_at("rounds.0.id")}").text_at("sketches.1.title")
+      == "A 1"
+  })
+}
+
 // ## Colleagues
 
 test "an invitation works once, within a week, unless a newer one replaces it" {
@@ -137,5 +150,23 @@ test "only the pair that was offered can be answered, and only once" {
     expect choose(ann, round, low, high, "é".repeat(2_001)).status() == 400
     expect choose(ann, round, low, high, "é".repeat(2_000)).status() == 201
     expect choose(ann, round, high, low).text_at("error") == "not_offered"
+  })
+}
+
+test "a round leaves the feed when it's finished or closed" {
+  with_server(() => {
+    dee = log_in("dee")
+    (short, long, ann) = (post_round(dee, 2), post_round(dee, 4), new_colleague(dee, "ann"))
+    expect ann.get("/api/feed").int_at("rounds.size") == 2
+    expect dee.get("/api/feed").int_at("rounds.size") == 0
+
+    expect offered(ann, short) == (0, 1) and choose(ann, short, 0, 1).status() == 201
+    (low, high) = offered(ann, long)
+    expect ann.get("/api/feed").json_at("rounds") == "[{ann.post("{long}/pair", "").body}]"
+
+    expect ann.post("{long}/close", "").status() == 403
+    expect dee.post("{long}/close", "").json_at("is_open") == "false"
+    expect ann.get("/api/feed").int_at("rounds.size") == 0
+    expect choose(ann, long, low, high).text_at("error") == "round_closed"
   })
 }

@@ -1,7 +1,7 @@
 // The routes for rounds of sketches.
 import error
 import json { Json }
-import server/http { Created, Reply, Request, Response, Staff }
+import server/http { Created, Reply, Request, Response, SignedIn, Staff }
 import server/verbs { Verbs }
 import ./sketches { pair_count, Round, Sketches, Title }
 import ./state { database }
@@ -10,6 +10,9 @@ const usual_share = 10
 
 pub fn add_routes(edit router: http.Router<Text>) {
   router.with(http.Options { max_body: 1 << 20 }, group => group.write("POST /api/rounds", post))
+  router.read("GET /api/rounds", list)
+  router.read("GET /api/rounds/:id", show)
+  router.write("POST /api/rounds/:id/close", close)
 }
 
 pub data SketchView { id: Int, title: Text, link: Text }
@@ -46,5 +49,35 @@ fn post(designer: Staff<Text>, request: Request, new: NewRound) -> Response {
     id = tx.new_id()
     state.rounds.insert(id, round)
     Created(round_view(id, round)).respond()
+  })
+}
+
+pub type PageSize = Int where 1 <= it <= 200
+pub data Paging { from: Text = "", limit: PageSize = 50 }
+pub Paging is http.Query
+
+data RoundSummary { id: Text, title: Text, is_open: Bool }
+data RoundList { rounds: List<RoundSummary>, next: Text? }
+RoundList is Json { writes_null = true }
+
+fn list(_: SignedIn<Text>, request: Request, paging: Paging) -> RoundList {
+  database.read(request, state => {
+    page = state.rounds.all().reversed().page(paging.from, paging.limit, (id, round) => {
+      RoundSummary { id, title: round.title, is_open: round.is_open }
+    })
+
+    RoundList { rounds: page.items, next: page.next }
+  })
+}
+
+fn show(_: SignedIn<Text>, id: Str) -> RoundView {
+  round_view(id, error.found(database.state().rounds.get(id)))
+}
+
+fn close(designer: Staff<Text>, request: Request, id: Str) -> Response {
+  database.write(request, designer, (state, _) => {
+    round = Round { ..error.found(state.rounds.get(id)), is_open: false }
+    state.rounds.put(id, round)
+    http.json_of(200, round_view(id, round))
   })
 }
