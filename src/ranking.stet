@@ -1,0 +1,88 @@
+// A round's ranking. Sketches are only ever ranked against those that they can be compared with.
+import ./bradley_terry { Fit, Uncertainty }
+import ./groups { group_labels }
+import ./tally { all_pairs, Pair, Tally }
+
+// Log-strengths that are closer than this differ only by rounding, and share a rank.
+const tie_margin = 1e-6
+
+pub data Odds { other: Int, chance_to_beat: F64, chance_stronger: F64 }
+
+// `against` has the odds against each other sketch of the group.
+pub data Standing {
+  sketch: Int,
+  rank: Int,
+  strength: F64,
+  wins: Int,
+  losses: Int,
+  against: List<Odds>,
+}
+
+// Each group is in order of rank, and a sketch that's in no choice has a group to itself.
+pub data Ranking { groups: List<List<Standing>>, not_yet_comparable: List<Pair> }
+
+spec fn has_right_counts(standing: Standing, tally: Tally) -> Bool {
+  0 <= standing.sketch < tally.size
+    and standing.wins == tally.counts[standing.sketch].sum()
+    and standing.losses == tally.counts.sum(row => row[standing.sketch])
+}
+
+pub fn rank(tally: Tally) -> Ranking {
+  claim every group in result.groups {
+    every standing in group { has_right_counts(standing, tally) }
+  }
+
+  claim every group in result.groups {
+    every a in group {
+      every b in group {
+        group_labels(tally)[a.sketch] == group_labels(tally)[b.sketch]
+      }
+    }
+  }
+
+  claim every pair: Pair {
+    result.not_yet_comparable.has(pair)
+      == (pair.high < tally.size
+        and group_labels(tally)[pair.low] != group_labels(tally)[pair.high])
+  }
+
+  labels = group_labels(tally)
+  fit = bradley_terry.fit(tally)
+  uncertainty = fit.uncertainty()
+  sketches = List.filled_by(tally.size, sketch => sketch)
+  ranked = Set.of(labels).keys().map(label => {
+    group = sketches.filter(sketch => labels[sketch] == label)
+    group
+      .map(sketch => standing_in(group, sketch, tally, fit, uncertainty))
+      .sorted_by(it => it.rank)
+  })
+
+  apart = all_pairs(tally.size).filter(pair => labels[pair.low] != labels[pair.high])
+  Ranking { groups: ranked, not_yet_comparable: apart }
+}
+
+fn standing_in(
+  group: [Int],
+  sketch: Int,
+  tally: Tally,
+  fit: Fit,
+  uncertainty: Uncertainty,
+) -> Standing {
+  claim result.sketch == sketch and has_right_counts(result, tally)
+
+  stronger = group.count(other => fit.log_strengths[other] > fit.log_strengths[sketch] + tie_margin)
+  against = group.filter(other => other != sketch).map(other => Odds {
+    other,
+    chance_to_beat: fit.chance_to_beat(sketch, other),
+    chance_stronger: uncertainty.chance_stronger(sketch, other),
+  })
+
+  Standing {
+    sketch,
+    rank: stronger + 1,
+    strength: fit.strength(sketch),
+    wins: tally.wins(sketch),
+    losses: tally.losses(sketch),
+    against,
+  }
+}
