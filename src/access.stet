@@ -16,3 +16,30 @@ pub fn State.own_choice_count(self, caller: SignedIn<Text>, round_id: Str) -> In
 pub fn State.awaits(self, caller: SignedIn<Text>, round_id: Str, round: Round) -> Bool {
   round.is_open and @colleagues.has(caller.id) and @own_choice_count(caller, round_id) < round.share
 }
+
+// The counts that a ranking is made from.
+pub fn State.tally_for(self, caller: SignedIn<Text>, round_id: Str) -> Tally {
+  claim succeeds
+    == (@rounds.row(round_id) is some(posted)
+      and (caller.role >= designer_role
+        or @choices.count_under((round_id, caller.id)) >= posted.share))
+  claim if succeeds { @has_counts(round_id, result) }
+
+  round = error.found(@rounds.get(round_id))
+  if caller.role < designer_role and @own_choice_count(caller, round_id) < round.share {
+    fail error.forbidden(
+      "the ranking is for those who have finished their share",
+      code: "share_unfinished",
+    )
+  }
+
+  @tally(round_id, round)
+}
+
+spec fn State.has_counts(self, round_id: Str, counted: Tally) -> Bool {
+  @rounds.row(round_id)?.sketches.size == counted.size and every winner in 0..counted.size {
+    every loser in 0..counted.size {
+      counted.counts[winner][loser] == (@wins.row((round_id, winner, loser)) else 0)
+    }
+  }
+}

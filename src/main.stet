@@ -13,6 +13,7 @@ import server/saved_state
 import ./accounts
 import ./colleagues
 import ./feed
+import ./results
 import ./rounds
 import ./state { database, designer_role }
 
@@ -21,6 +22,7 @@ fn add_routes(edit router: http.Router<Text>) {
   colleagues.add_routes(edit router)
   rounds.add_routes(edit router)
   feed.add_routes(edit router)
+  results.add_routes(edit router)
   router.health("/healthz", () => true)
 }
 

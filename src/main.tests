@@ -1,6 +1,7 @@
 import server/scenarios { anonymous, day, kill, move_clock, start }
 import ./scenes {
-  choose, designer_settings, invite, join, log_in, new_colleague, offered, post_round, round_json,
+  answer_pairs, choose, designer_settings, invite, join, log_in, new_colleague, offered, post_round,
+  round_json,
 }
 
 with scenarios
@@ -168,5 +169,53 @@ test "a round leaves the feed when it's finished or closed" {
     expect dee.post("{long}/close", "").json_at("is_open") == "false"
     expect ann.get("/api/feed").int_at("rounds.size") == 0
     expect choose(ann, long, low, high).text_at("error") == "round_closed"
+  })
+}
+
+// ## The ranking
+
+test "a colleague sees the ranking only after finishing their share of that round" {
+  with_server(() => {
+    dee = log_in("dee")
+    (ann, bo) = (new_colleague(dee, "ann"), new_colleague(dee, "bo"))
+    (round, other) = (post_round(dee, 3), post_round(dee, 3))
+    for _ in 0..3 {
+      expect ann.get("{round}/ranking").text_at("error") == "share_unfinished"
+      answer_pairs(ann, round, 1)
+    }
+
+    ranking = ann.get("{round}/ranking")
+    expect ranking.body == dee.get("{round}/ranking").body
+    for place in 0..3 {
+      expect ranking.text_at("groups.0.{place}.sketch.title") == "Logo {2 - place}"
+      expect ranking.int_at("groups.0.{place}.rank") == place + 1
+      expect ranking.int_at("groups.0.{place}.wins") == 2 - place
+      expect ranking.int_at("groups.0.{place}.losses") == place
+    }
+
+    expect ann.get("{other}/ranking").status() == 403
+    _ = dee.post("{round}/close", "")
+    expect bo.get("{round}/ranking").status() == 403
+    expect ann.get("{round}/ranking").status() == 200
+  })
+}
+
+test "sketches are not yet comparable until a chain of choices joins them" {
+  with_server(() => {
+    dee = log_in("dee")
+    (ann, bo, round) = (new_colleague(dee, "ann"), new_colleague(dee, "bo"), post_round(dee, 4))
+    empty = dee.get("{round}/ranking")
+    expect empty.int_at("groups.size") == 0 and empty.int_at("unranked.size") == 4
+    expect empty.int_at("not_yet_comparable.size") == 6
+
+    expect offered(ann, round) == (0, 1) and offered(bo, round) == (2, 3)
+    for colleague in [ann, bo] { answer_pairs(colleague, round, 1) }
+    apart = dee.get("{round}/ranking")
+    expect apart.int_at("groups.size") == 2 and apart.int_at("unranked.size") == 0
+    expect apart.json_at("not_yet_comparable") == "[[0,2],[1,2],[0,3],[1,3]]"
+
+    answer_pairs(bo, round, 1)
+    joined = dee.get("{round}/ranking")
+    expect joined.int_at("groups.0.size") == 4 and joined.int_at("not_yet_comparable.size") == 0
   })
 }

@@ -58,3 +58,11 @@ pub fn choose(
   body = json.object().put("winner", winner).put("loser", loser).put("comment", comment)
   colleague.post("{round}/choices", body.finish())
 }
+
+// Answers that many pairs, as someone who always prefers the later sketch.
+pub fn answer_pairs(colleague: TestClient, round: Str, count: Int) {
+  for _ in 0..count {
+    (low, high) = offered(colleague, round)
+    expect choose(colleague, round, high, low).status() == 201
+  }
+}
