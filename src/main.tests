@@ -219,3 +219,25 @@ test "sketches are not yet comparable until a chain of choices joins them" {
     expect joined.int_at("groups.0.size") == 4 and joined.int_at("not_yet_comparable.size") == 0
   })
 }
+
+// ## The designer's report
+
+test "only the designer sees circular preferences" {
+  with_server(() => {
+    dee = log_in("dee")
+    (ann, round) = (new_colleague(dee, "ann"), post_round(dee, 3))
+    for _ in 0..3 {
+      (low, high) = offered(ann, round)
+      _ = if high - low == 1 {
+        choose(ann, round, low, high)
+      } else {
+        choose(ann, round, high, low)
+      }
+    }
+
+    report = dee.get("{round}/report")
+    expect report.int_at("circles.size") == 1
+    expect report.json_at("circles.0.2") == `{"winner":2,"loser":0,"votes_for":1,"votes_against":0}`
+    expect ann.get("{round}/report").status() == 403
+  })
+}

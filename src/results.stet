@@ -1,8 +1,9 @@
 // The routes that report what a round's choices add up to.
 import error
 import json { Json }
-import server/http { Request, SignedIn }
+import server/http { Request, SignedIn, Staff }
 import server/verbs { Verbs }
+import ./circles { Majority }
 import ./ranking { Odds, Standing }
 import ./rounds { sketch_view, SketchView }
 import ./sketches { Round }
@@ -10,6 +11,7 @@ import ./state { database, State }
 
 pub fn add_routes(edit router: http.Router<Text>) {
   router.read("GET /api/rounds/:id/ranking", show_ranking)
+  router.read("GET /api/rounds/:id/report", show_report)
 }
 
 pub data StandingView {
@@ -48,4 +50,16 @@ pub fn ranking_view(state: State, caller: SignedIn<Text>, id: Str) -> RankingVie
 
 fn show_ranking(caller: SignedIn<Text>, request: Request, id: Str) -> RankingView {
   database.read(request, state => ranking_view(state, caller, id))
+}
+
+// What only the designer sees.
+pub data Report { circles: List<List<Majority>> }
+pub Report is Json
+
+pub fn report(state: State, designer: Staff<Text>, id: Str) -> Report {
+  Report { circles: circles.find(state.tally_for(http.caller_of_staff(designer), id)) }
+}
+
+fn show_report(designer: Staff<Text>, request: Request, id: Str) -> Report {
+  database.read(request, state => report(state, designer, id))
 }
