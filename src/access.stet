@@ -1,7 +1,8 @@
 // Who may see what. These functions are the only way for other modules to read the private tables.
 part of state
 
-import server/http { SignedIn }
+import server/http { SignedIn, Staff }
+import ./disagreements { DepartmentTally }
 
 // The pair that the caller is being asked about.
 pub fn State.own_offer(self, caller: SignedIn<Text>, round_id: Str) -> Offer? {
@@ -42,4 +43,25 @@ spec fn State.has_counts(self, round_id: Str, counted: Tally) -> Bool {
       counted.counts[winner][loser] == (@wins.row((round_id, winner, loser)) else 0)
     }
   }
+}
+
+// Each department's own counts, in order of name.
+pub fn State.department_tallies(
+  self,
+  _designer: Staff<Text>,
+  round_id: Str,
+) -> List<DepartmentTally> {
+  size = error.found(@rounds.get(round_id)).sketches.size
+  var tallies = Map<Text, Tally>()
+  for row in @choices.all().under(round_id) {
+    choice = row.value()
+    tallies.get_or_insert_by(
+      choice.department,
+      () => Tally(size),
+    ).counts[choice.winner][choice.loser] += 1
+  }
+
+  tallies
+    .map((department, counted) => DepartmentTally { department, tally: counted })
+    .sorted_by(it => it.department)
 }

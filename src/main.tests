@@ -241,3 +241,25 @@ test "only the designer sees circular preferences" {
     expect ann.get("{round}/report").status() == 403
   })
 }
+
+test "departments disagree by where their people worked when they chose" {
+  with_server(() => {
+    dee = log_in("dee")
+    round = post_round(dee, 2)
+    for (name, department, winner) in [("ann", "Sales", 0), ("bo", "sales ", 0), ("cy", "IT", 1)] {
+      colleague = new_colleague(dee, name, department)
+      _ = offered(colleague, round)
+      expect choose(colleague, round, winner, 1 - winner).status() == 201
+    }
+
+    cy = dee.get("/api/colleagues").text_at("colleagues.2.id")
+    expect dee.patch("/api/colleagues/{cy}", `{"department":"sales","has_left":true}`).status()
+      == 200
+    report = dee.get("{round}/report")
+    expect report.int_at("disagreements.size") == 1
+    expect report.json_at("disagreements.0.first")
+      == `{"sketch":0,"preferred_by":[{"department":"sales","votes_for":2,"votes_against":0}]}`
+    expect report.json_at("disagreements.0.second")
+      == `{"sketch":1,"preferred_by":[{"department":"it","votes_for":1,"votes_against":0}]}`
+  })
+}

@@ -4,6 +4,7 @@ import json { Json }
 import server/http { Request, SignedIn, Staff }
 import server/verbs { Verbs }
 import ./circles { Majority }
+import ./disagreements { Disagreement }
 import ./ranking { Odds, Standing }
 import ./rounds { sketch_view, SketchView }
 import ./sketches { Round }
@@ -53,11 +54,16 @@ fn show_ranking(caller: SignedIn<Text>, request: Request, id: Str) -> RankingVie
 }
 
 // What only the designer sees.
-pub data Report { circles: List<List<Majority>> }
+pub data Report { circles: List<List<Majority>>, disagreements: List<Disagreement> }
 pub Report is Json
 
 pub fn report(state: State, designer: Staff<Text>, id: Str) -> Report {
-  Report { circles: circles.find(state.tally_for(http.caller_of_staff(designer), id)) }
+  tally = state.tally_for(http.caller_of_staff(designer), id)
+  departments = state.department_tallies(designer, id)
+  Report {
+    circles: circles.find(tally),
+    disagreements: disagreements.find(tally.size, departments),
+  }
 }
 
 fn show_report(designer: Staff<Text>, request: Request, id: Str) -> Report {
