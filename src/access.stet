@@ -65,3 +65,15 @@ pub fn State.department_tallies(
     .map((department, counted) => DepartmentTally { department, tally: counted })
     .sorted_by(it => it.department)
 }
+
+// A page of a round's comments, newest first.
+pub fn State.comments_on(
+  self,
+  _designer: Staff<Text>,
+  round_id: Str,
+  cursor: Str,
+  limit: Int,
+) -> store.Page<Comment> {
+  if not @rounds.has(round_id) { fail error.not_found() }
+  @comments.all().under(round_id).reversed().page(cursor, limit, (_, comment) => comment)
+}

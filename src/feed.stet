@@ -4,7 +4,7 @@ import json { Json }
 import server/http { Request, Response, SignedIn }
 import server/verbs { Verbs }
 import ./rounds { Paging, sketch_view, SketchView }
-import ./state { Comment, database, State }
+import ./state { CommentText, database, State }
 
 pub fn add_routes(edit router: http.Router<Text>) {
   router.read("GET /api/feed", show_feed)
@@ -54,11 +54,11 @@ fn ask_for_pair(caller: SignedIn<Text>, request: Request, id: Str) -> Response {
   })
 }
 
-data Answer is Json { winner: Int, loser: Int, comment: Comment = "" }
+data Answer is Json { winner: Int, loser: Int, comment: CommentText = "" }
 
 fn choose(caller: SignedIn<Text>, request: Request, id: Str, answer: Answer) -> Response {
   database.write(request, caller, (state, tx) => {
-    state.record_choice(tx, id, answer.winner, answer.loser, answer.comment)
+    state.record_choice(edit tx, id, answer.winner, answer.loser, answer.comment)
     state.offer_pair(tx, id)
     http.json_of(201, progress(state, caller, id))
   })

@@ -263,3 +263,23 @@ test "departments disagree by where their people worked when they chose" {
       == `{"sketch":1,"preferred_by":[{"department":"it","votes_for":1,"votes_against":0}]}`
   })
 }
+
+test "only the designer reads comments, and nothing in them says who wrote one" {
+  with_server(() => {
+    dee = log_in("dee")
+    round = post_round(dee, 2)
+    for (name, comment) in [("ann", "Bolder"), ("bo", " "), ("cy", "Clearer")] {
+      colleague = new_colleague(dee, name)
+      _ = offered(colleague, round)
+      expect choose(colleague, round, 1, 0, comment).status() == 201
+      expect colleague.get("{round}/comments").status() == 403
+    }
+
+    first = dee.get("{round}/comments?limit=1")
+    expect first.json_at("comments")
+      == `[{"winner":1,"loser":0,"department":"sales","text":"Clearer"}]`
+    rest = dee.get("{round}/comments?from={first.text_at("next")}")
+    expect rest.int_at("comments.size") == 1 and rest.text_at("comments.0.text") == "Bolder"
+    expect dee.get("{post_round(dee, 2)}/comments").int_at("comments.size") == 0
+  })
+}

@@ -6,13 +6,14 @@ import server/verbs { Verbs }
 import ./circles { Majority }
 import ./disagreements { Disagreement }
 import ./ranking { Odds, Standing }
-import ./rounds { sketch_view, SketchView }
+import ./rounds { Paging, sketch_view, SketchView }
 import ./sketches { Round }
-import ./state { database, State }
+import ./state { Comment, database, State }
 
 pub fn add_routes(edit router: http.Router<Text>) {
   router.read("GET /api/rounds/:id/ranking", show_ranking)
   router.read("GET /api/rounds/:id/report", show_report)
+  router.read("GET /api/rounds/:id/comments", list_comments)
 }
 
 pub data StandingView {
@@ -68,4 +69,17 @@ pub fn report(state: State, designer: Staff<Text>, id: Str) -> Report {
 
 fn show_report(designer: Staff<Text>, request: Request, id: Str) -> Report {
   database.read(request, state => report(state, designer, id))
+}
+
+data CommentView { winner: Int, loser: Int, department: Text, text: Text }
+data CommentList { comments: List<CommentView>, next: Text? }
+CommentList is Json { writes_null = true }
+
+fn list_comments(designer: Staff<Text>, request: Request, id: Str, paging: Paging) -> CommentList {
+  page = database.read(request, state => state.comments_on(designer, id, paging.from, paging.limit))
+  comments = page.items.map((Comment { choice, text }) => {
+    CommentView { winner: choice.winner, loser: choice.loser, department: choice.department, text }
+  })
+
+  CommentList { comments, next: page.next }
 }

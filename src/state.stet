@@ -14,10 +14,12 @@ pub data Colleague { department: Text }
 // A pair that a colleague has been asked about. It stays theirs until they answer.
 pub data Offer { pair: Pair, is_swapped: Bool }
 
-pub type Comment = Text where it.char_count() <= 2_000, "must have at most 2,000 characters"
+pub type CommentText = Text where it.char_count() <= 2_000, "must have at most 2,000 characters"
 
 // `department` is where the colleague worked when they chose.
-pub data Choice { round: Text, winner: Int, loser: Int, department: Text, comment: Comment }
+pub data Choice { round: Text, winner: Int, loser: Int, department: Text }
+
+pub data Comment { choice: Choice, text: CommentText }
 
 pub type State {
   pub colleagues: store.Table<Text, Colleague> = store.Table(),  // by member id
@@ -29,6 +31,9 @@ pub type State {
 
   // By round, winner and loser. With these counts, picking a pair needn't read every choice.
   wins: store.Table<(Text, Int, Int), Size> = store.Table(),
+
+  // By round and id. A page's cursor shows a key, so these keys mustn't say who wrote what.
+  comments: store.Table<(Text, Text), Comment> = store.Table(),
 }
 
 pub State is store.Tables
@@ -40,7 +45,7 @@ pub State is saved_state.Stored {
 
   // Each rule is proved for every route, and is also tested before a change is saved.
   fn rules(before: State, after: State, edit tx: Tx) {
-    State { colleagues, rounds, offers, choices, wins } = after
+    State { colleagues, rounds, offers, choices, wins, comments } = after
 
     by_designer = tx.role >= designer_role
       or (rounds.all_changes(before.rounds, (_, _, _) => false)
@@ -80,7 +85,8 @@ pub State is saved_state.Stored {
     proved require kept_asked_once
 
     are_final = choices.all_old_rows(before.choices, _ => false)
-    kept_final = tx.keeps_rule("a choice is never changed or removed", are_final)
+      and comments.all_old_rows(before.comments, _ => false)
+    kept_final = tx.keeps_rule("a choice or a comment is never changed or removed", are_final)
     proved require kept_final
 
     answers_offer = choices.all_changes(

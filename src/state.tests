@@ -62,7 +62,8 @@ test "colleagues take part for themselves, in open rounds" {
 }
 
 fn State.put_choice(edit self, user_id: Str, winner: Int, loser: Int) {
-  choice = Choice { round: "r", winner, loser, department: "sales", comment: "" }
+  choice = Choice { round: "r", winner, loser, department: "sales" }
+  @comments.put(("r", "{winner} over {loser}"), Comment { choice, text: "Bolder" })
   @choices.put(("r", user_id, min(winner, loser), max(winner, loser)), choice)
   @wins.put(("r", winner, loser), 1)
 }
@@ -89,10 +90,11 @@ test "nobody is asked about the same pair twice" {
   expect broken_rule("ann", state => state.offers.remove(("r", "ann"))) == rule
 }
 
-test "a choice is never changed or removed" {
-  rule = "a choice is never changed or removed"
+test "a choice or a comment is never changed or removed" {
+  rule = "a choice or a comment is never changed or removed"
   expect broken_rule("ann", state => state.put_choice("ann", 0, 1)) == rule
   expect broken_rule("dee", state => state.choices.remove(("r", "ann", 0, 1))) == rule
+  expect broken_rule("dee", state => state.comments.remove(("r", "1 over 0"))) == rule
 }
 
 test "a choice answers and ends its maker's own offer" {

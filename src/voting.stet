@@ -52,11 +52,11 @@ fn State.tally(self, round_id: Str, round: Round) -> Tally {
 // sketches, so one that's sent twice can't be taken for an answer to the next pair.
 pub fn State.record_choice(
   edit self,
-  tx: Tx,
+  edit tx: Tx,
   round_id: Str,
   winner: Int,
   loser: Int,
-  comment: Comment,
+  comment: CommentText,
 ) {
   // The rules would all hold if every choice were refused, or were saved the wrong way round.
   claim succeeds
@@ -70,7 +70,6 @@ pub fn State.record_choice(
       and saved.round == round_id
       and saved.winner == winner
       and saved.loser == loser
-      and saved.comment == comment
   }
 
   _ = @round_to_vote_in(tx.user_id, round_id)
@@ -80,10 +79,13 @@ pub fn State.record_choice(
   if min(winner, loser) != low or max(winner, loser) != high { fail not_offered() }
 
   colleague = @colleagues.get(tx.user_id) else panic("only a colleague may vote")
-  choice = Choice { round: round_id, winner, loser, department: colleague.department, comment }
+  choice = Choice { round: round_id, winner, loser, department: colleague.department }
   @offers.remove(ballot)
   @choices.insert((round_id, tx.user_id, low, high), choice)
   @wins.put((round_id, winner, loser), (@wins.get((round_id, winner, loser)) else 0) + 1)
+  if not comment.is_blank() {
+    @comments.insert((round_id, tx.new_id()), Comment { choice, text: comment })
+  }
 }
 
 fn not_offered() -> error.Error {
