@@ -1,4 +1,8 @@
+import tasks
+import server/access_test { Customer }
+import server/request_search
 import server/scenarios { anonymous, day, kill, move_clock, start }
+import server/two_worlds
 import ./scenes {
   answer_pairs, choose, designer_settings, invite, join, log_in, new_colleague, offered, post_round,
   round_json,
@@ -282,4 +286,91 @@ test "only the designer reads comments, and nothing in them says who wrote one" 
     expect rest.int_at("comments.size") == 1 and rest.text_at("comments.0.text") == "Bolder"
     expect dee.get("{post_round(dee, 2)}/comments").int_at("comments.size") == 0
   })
+}
+
+// ## Races and faults
+
+test "when everyone asks and answers twice at once, each has one pair and one choice" {
+  with_server(() => {
+    dee = log_in("dee")
+    (people, round) = ([new_colleague(dee, "ann"), new_colleague(dee, "bo")], post_round(dee, 2))
+    statuses = simulate(only: [], () => tasks.map_index(4, i => {
+      expect people[i / 2].post("{round}/pair", "").status() == 200
+      choose(people[i / 2], round, i % 2, 1 - i % 2).status()
+    }))
+
+    expect statuses[..2].sorted() == [201, 409] and statuses[2..].sorted() == [201, 409]
+    ranking = dee.get("{round}/ranking")
+    top = ranking.int_at("groups.0.0.sketch.id")
+    wins = [statuses[top], statuses[2 + top]].count(status => status == 201)
+    expect ranking.int_at("groups.0.0.wins") == wins
+      and ranking.int_at("groups.0.0.losses") == 2 - wins
+  })
+}
+
+test "whatever fails, an accepted choice is kept, and a retry isn't counted twice" {
+  with_server(() => {
+    dee = log_in("dee")
+    (people, round) = ([new_colleague(dee, "ann"), new_colleague(dee, "bo")], post_round(dee, 2))
+    for person in people { _ = offered(person, round) }
+    replies = simulate(() => tasks.map_index(2, i => choose(people[i], round, 1, 0, "Bolder")))
+
+    for i, reply in replies {
+      was_saved = people[i].get("/api/feed").int_at("rounds.size") == 0
+      if reply.end is :status(201) { expect was_saved }
+      expect choose(people[i], round, 1, 0, "Bolder").status() == if was_saved { 409 } else { 201 }
+    }
+
+    expect dee.get("{round}/ranking").int_at("groups.0.0.wins") == 2
+    expect dee.get("{round}/comments").int_at("comments.size") == 2
+  })
+}
+
+// ## Every route
+// These three find the routes by themselves, including any that are added later.
+
+fn set_up_company(name: Str) -> Customer {
+  dee = log_in("dee")
+  (colleague, finished, begun) =
+    (new_colleague(dee, name), post_round(dee, 2, title: name), post_round(dee, 3, 2, name))
+  _ = offered(colleague, finished)
+  _ = choose(colleague, finished, 0, 1, "{name} likes it")
+  answer_pairs(colleague, begun, 1)
+  designer_routes = [
+    "/api/colleagues/*",
+    "POST /api/rounds",
+    "POST /api/rounds/:id/close",
+    "GET /api/rounds/:id/report",
+    "GET /api/rounds/:id/comments",
+  ]
+  Customer {
+    people: [dee, colleague],
+    refused: designer_routes.map(route => (colleague, copy route)),
+  }
+}
+
+test "strangers see nothing, and colleagues are refused the designer's routes" {
+  set_time_limit(5m)
+  access_test.run(with_server, set_up_company, [:shared("/*")])
+}
+
+test "no sequence of requests breaks a rule" (seed: request_search.Seed) {
+  request_search.run(with_server, seed, set_up_company)
+}
+
+test "someone who hasn't finished can't tell which sketch is ahead" {
+  // By choosing, Bo finishes his share, and then he may see the ranking.
+  finishing: List<Text> = ["POST /api/rounds/:id/choices"]
+  two_worlds.run(with_server, worlds => {
+    dee = log_in("dee")
+    (ann, bo, round) = (new_colleague(dee, "ann"), new_colleague(dee, "bo"), post_round(dee, 2))
+    _ = offered(ann, round)
+    _ = worlds.secretly_either(
+      ann,
+      [bo, anonymous()],
+      () => choose(ann, round, 0, 1),
+      () => choose(ann, round, 1, 0),
+    )
+    _ = offered(bo, round)
+  }, except: finishing)
 }

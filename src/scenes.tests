@@ -37,8 +37,14 @@ pub fn round_json(sketch_count: Size, share: Int? = none, title: Str = "Logo") -
 }
 
 // Returns the round's path in the API.
-pub fn post_round(designer: TestClient, sketch_count: Size, share: Int? = none) -> Text {
-  "/api/rounds/{designer.post("/api/rounds", round_json(sketch_count, share)).text_at("id")}"
+pub fn post_round(
+  designer: TestClient,
+  sketch_count: Size,
+  share: Int? = none,
+  title: Str = "Logo",
+) -> Text {
+  reply = designer.post("/api/rounds", round_json(sketch_count, share, title))
+  "/api/rounds/{reply.text_at("id")}"
 }
 
 // Returns the ids of the pair that the colleague is offered, with the lower first.
