@@ -3,6 +3,7 @@
 // each of them.
 
 import cores
+import error
 import settings
 import system
 import server/auth
@@ -13,6 +14,9 @@ import server/saved_state
 import ./accounts
 import ./colleagues
 import ./feed
+import ./pages/account_pages
+import ./pages/feed_pages
+import ./pages/layout
 import ./results
 import ./rounds
 import ./state { database, designer_role }
@@ -23,11 +27,20 @@ fn add_routes(edit router: http.Router<Text>) {
   rounds.add_routes(edit router)
   feed.add_routes(edit router)
   results.add_routes(edit router)
+  account_pages.add_routes(edit router)
+  feed_pages.add_routes(edit router)
   router.health("/healthz", () => true)
 }
 
 fn sign_in(request: http.SignInRequest) -> auth.SignIn<Text> {
   members.identify_caller(request, database.members())
+}
+
+// The API reports a failure as JSON, and the rest of the site as a page.
+fn error_response(request: http.Request, failure: error.Error) -> http.Response {
+  if request.path.starts_with("/api/") { return http.coded_errors(request, failure) }
+  if failure.status == 401 and request.method == "GET" { return http.redirect("/login") }
+  layout.refusal(failure)
 }
 
 fn main() {
@@ -49,7 +62,7 @@ fn main() {
         port,
         http_config,
         sign_in,
-        http.coded_errors,
+        error_response,
         add_routes,
         store: database.upkeep(),
       )

@@ -288,6 +288,33 @@ test "only the designer reads comments, and nothing in them says who wrote one" 
   })
 }
 
+// ## Pages
+
+test "a colleague joins, logs in and chooses in a browser" {
+  with_server(() => {
+    dee = log_in("dee")
+    (code, round) = (invite(dee, "ann").text_at("code"), post_round(dee, 2))
+    page = round.trim_prefix("/api")
+    var ann = anonymous().with_cookies()
+    expect ann.get(page).contains("<h1>Log in")
+    expect ann.get("/join?code={code}").contains(code)
+    expect ann.post("/join", "code={code}&password=ann+password").contains("<h1>Log in")
+    expect ann.post("/login", "name=ann&password=wrong+password").status() == 401
+    expect ann.post("/login", "name=ann&password=ann+password").contains("waiting for your")
+
+    expect ann.get(page).contains("asked about 1 pair,")
+    expect ann.post("{page}/pair", "").contains("Pair 1 of 1")
+    answer = "left=0&right=1&winner=1&comment=Bolder"
+    expect ann.post_cross_site("{page}/choices", answer).status() == 403
+    expect ann.post("{page}/choices", answer).status() == 200
+    expect dee.get("{round}/comments").json_at("comments")
+      == `[{"winner":1,"loser":0,"department":"sales","text":"Bolder"}]`
+
+    _ = ann.post("/logout", "")
+    expect ann.get("/").contains("<h1>Log in")
+  })
+}
+
 // ## Races and faults
 
 test "when everyone asks and answers twice at once, each has one pair and one choice" {
@@ -335,7 +362,14 @@ fn set_up_company(name: Str) -> Customer {
     (new_colleague(dee, name), post_round(dee, 2, title: name), post_round(dee, 3, 2, name))
   _ = offered(colleague, finished)
   _ = choose(colleague, finished, 0, 1, "{name} likes it")
-  answer_pairs(colleague, begun, 1)
+  (low, high) = offered(colleague, begun)
+  _ = colleague.post(
+    "{begun.trim_prefix("/api")}/choices",
+    "left={low}&right={high}&winner={low}",
+    :form,
+  )
+  code = invite(dee, "{name}2").text_at("code")
+  _ = anonymous().post("/join", "code={code}&password={name}+password", :form)
   designer_routes = [
     "/api/colleagues/*",
     "POST /api/rounds",
@@ -360,7 +394,7 @@ test "no sequence of requests breaks a rule" (seed: request_search.Seed) {
 
 test "someone who hasn't finished can't tell which sketch is ahead" {
   // By choosing, Bo finishes his share, and then he may see the ranking.
-  finishing: List<Text> = ["POST /api/rounds/:id/choices"]
+  finishing: List<Text> = ["POST /api/rounds/:id/choices", "POST /rounds/:id/choices"]
   two_worlds.run(with_server, worlds => {
     dee = log_in("dee")
     (ann, bo, round) = (new_colleague(dee, "ann"), new_colleague(dee, "bo"), post_round(dee, 2))
@@ -372,5 +406,11 @@ test "someone who hasn't finished can't tell which sketch is ahead" {
       () => choose(ann, round, 1, 0),
     )
     _ = offered(bo, round)
+    ann_id = dee.get("/api/colleagues").text_at("colleagues.0.id")
+    for outsider in [bo, anonymous()] {
+      _ = outsider.patch("/api/colleagues/{ann_id}", `{"department":"it"}`)
+      _ = outsider.post("{round}/close", "")
+      _ = outsider.post("/join", "code=guess&password=a+long+password", :form)
+    }
   }, except: finishing)
 }

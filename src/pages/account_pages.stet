@@ -1,0 +1,59 @@
+// The forms for joining, and for logging in and out.
+import server/account
+import server/http { Anyone, NoLimit, Request, Response, SignedIn }
+import server/members
+import server/password_reset
+import server/verbs { Verbs }
+import ./layout
+import /src/state { database }
+
+pub fn add_routes(edit router: http.Router<Text>) {
+  router.read("GET /join", join_form)
+  router.read("GET /login", login_form)
+  router.write("POST /logout", log_out)
+  router.with(members.slow, group => {
+    group.write("POST /join", join)
+    group.write("POST /login", log_in)
+  })
+}
+
+data Invitation is http.Query { code: Text = "" }
+
+fn join_form(_: Anyone, invitation: Invitation) -> Response {
+  layout.respond(
+    "Join",
+    """
+      <form method="post" action="/join">
+        <label>Invitation code <input name="code" value="{invitation.code}" required></label>
+        <label>Choose a password <input name="password" type="password" minlength="8" required></label>
+        <button>Join</button>
+      </form>
+      """,
+  )
+}
+
+fn join(_: Anyone<NoLimit>, request: Request) -> Response {
+  (code, password) = (account.text_in(request, "code"), account.password_in(request))
+  password_reset.finish(request, code, password, database, (_, _) => http.redirect("/login"))
+}
+
+fn login_form(_: Anyone) -> Response {
+  layout.respond(
+    "Log in",
+    """
+      <form method="post" action="/login">
+        <label>Name <input name="name" autocomplete="username" required></label>
+        <label>Password <input name="password" type="password" required></label>
+        <button>Log in</button>
+      </form>
+      """,
+  )
+}
+
+fn log_in(_: Anyone<NoLimit>, request: Request) -> Response {
+  members.log_in(request, members.login_in(request, "name"), database, (_, _) => http.redirect("/"))
+}
+
+fn log_out(caller: SignedIn<Text>, request: Request) -> Response {
+  members.log_out(request, caller, database, http.redirect("/login"))
+}

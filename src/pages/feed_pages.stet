@@ -1,0 +1,97 @@
+// The pages on which a colleague works through their feed.
+import error
+import markup
+import server/http { Request, Response, SignedIn }
+import server/verbs { Verbs }
+import ./layout
+import /src/feed { PairView }
+import /src/rounds { Paging }
+import /src/state { CommentText, database }
+
+pub fn add_routes(edit router: http.Router<Text>) {
+  router.read("GET /", home)
+  router.read("GET /rounds/:id", show_round)
+  router.write("POST /rounds/:id/pair", ask_for_pair)
+  router.write("POST /rounds/:id/choices", choose)
+}
+
+fn home(caller: SignedIn<Text>, request: Request, paging: Paging) -> Response {
+  page = database.read(request, state => {
+    state.rounds.all().reversed().page(paging.from, paging.limit, (id, round) => {
+      (id, round.title, state.awaits(caller, id, round))
+    })
+  })
+
+  var items = List<Html>()
+  for (id, title, awaits) in page.items {
+    note = if awaits { "waiting for your choices" } else { "" }
+    items.push("<li><a href='/rounds/{id}'>{title}</a> <b class='note'>{note}</b></li>")
+  }
+
+  if items.is_empty() { items.push("<li>Nothing has been posted yet.</li>") }
+  if page.next is some(cursor) {
+    items.push("<li><a href='/?from={cursor}'>Older rounds</a></li>")
+  }
+
+  layout.respond(
+    "Rounds",
+    """
+      <ul>{items}</ul>
+      <form method="post" action="/logout"><button>Log out</button></form>
+      """,
+  )
+}
+
+fn show_round(caller: SignedIn<Text>, id: Str) -> Response {
+  state = database.state()
+  round = error.found(state.rounds.get(id))
+  if not state.awaits(caller, id, round) { return http.redirect("/") }
+
+  progress = feed.progress(state, caller, id)
+  pair = progress.pair else return layout.respond(round.title, """
+    <p>You'll be asked about {round.share.with_noun("pair", "pairs")}, and then you'll see the ranking.</p>
+    <form method="post" action="/rounds/{id}/pair"><button>Start</button></form>
+    """)
+
+  layout.respond(round.title, """
+    <p>Pair {progress.answered + 1} of {round.share}. Open both, and choose the one that works better.</p>
+    {pair_form(id, pair)}
+    """)
+}
+
+fn pair_form(id: Str, pair: PairView) -> Html {
+  PairView { left, right } = pair
+  """
+    <form method="post" action="/rounds/{id}/choices">
+      <input type="hidden" name="left" value="{left.id}">
+      <input type="hidden" name="right" value="{right.id}">
+      <div class="pair">{layout.sketch_link(left)}{layout.sketch_link(right)}</div>
+      <label>Why? The designer sees this with your department, but not your name.
+        <textarea name="comment" rows="3" maxlength="2000"></textarea>
+      </label>
+      <div class="pair">
+        <button name="winner" value="{left.id}">Choose {left.title}</button>
+        <button name="winner" value="{right.id}">Choose {right.title}</button>
+      </div>
+    </form>
+    """
+}
+
+fn ask_for_pair(caller: SignedIn<Text>, request: Request, id: Str) -> Response {
+  database.write(request, caller, (state, tx) => {
+    state.offer_pair(tx, id)
+    http.redirect("/rounds/{id}")
+  })
+}
+
+data PairForm is http.Form { left: Int, right: Int, winner: Int, comment: CommentText = "" }
+
+fn choose(caller: SignedIn<Text>, request: Request, id: Str, form: PairForm) -> Response {
+  error.check(form.winner == form.left or form.winner == form.right, "choose one of the two")
+  loser = if form.winner == form.left { form.right } else { form.left }
+  database.write(request, caller, (state, tx) => {
+    state.record_choice(edit tx, id, form.winner, loser, form.comment)
+    state.offer_pair(tx, id)
+    http.redirect("/rounds/{id}")
+  })
+}
