@@ -17,6 +17,7 @@ import ./feed
 import ./pages/account_pages
 import ./pages/feed_pages
 import ./pages/layout
+import ./pages/ranked_page
 import ./results
 import ./rounds
 import ./state { database, designer_role }
@@ -29,6 +30,7 @@ fn add_routes(edit router: http.Router<Text>) {
   results.add_routes(edit router)
   account_pages.add_routes(edit router)
   feed_pages.add_routes(edit router)
+  ranked_page.add_routes(edit router)
   router.health("/healthz", () => true)
 }
 

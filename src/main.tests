@@ -217,6 +217,8 @@ test "sketches are not yet comparable until a chain of choices joins them" {
     apart = dee.get("{round}/ranking")
     expect apart.int_at("groups.size") == 2 and apart.int_at("unranked.size") == 0
     expect apart.json_at("not_yet_comparable") == "[[0,2],[1,2],[0,3],[1,3]]"
+    page = dee.get("{round.trim_prefix("/api")}/ranking").body
+    expect page.count("<table>") == 2 and page.contains("not yet comparable")
 
     answer_pairs(bo, round, 1)
     joined = dee.get("{round}/ranking")
@@ -306,12 +308,34 @@ test "a colleague joins, logs in and chooses in a browser" {
     expect ann.post("{page}/pair", "").contains("Pair 1 of 1")
     answer = "left=0&right=1&winner=1&comment=Bolder"
     expect ann.post_cross_site("{page}/choices", answer).status() == 403
-    expect ann.post("{page}/choices", answer).status() == 200
+    expect ann.post("{page}/choices", answer).contains("<th>Strength")
     expect dee.get("{round}/comments").json_at("comments")
       == `[{"winner":1,"loser":0,"department":"sales","text":"Bolder"}]`
 
     _ = ann.post("/logout", "")
     expect ann.get("/").contains("<h1>Log in")
+  })
+}
+
+test "the ranked page waits for a finished share, and only the designer's has the report" {
+  with_server(() => {
+    dee = log_in("dee")
+    (ann, bo) = (new_colleague(dee, "ann"), new_colleague(dee, "bo", "<i>it"))
+    round = post_round(dee, 2, title: "<i>Logo")
+    page = "{round.trim_prefix("/api")}/ranking"
+    expect dee.get(page).contains("Not yet comparable") and not dee.get(page).contains("<table>")
+    for winner, colleague in [ann, bo] {
+      _ = offered(colleague, round)
+      expect colleague.get(page).status() == 403
+      _ = choose(colleague, round, winner, 1 - winner, "<i>Bolder")
+    }
+
+    expect ann.get(page).contains("<td>1<td>1<td>50% likely")
+    for private in ["Bolder", "wins in sales (1–0)", "Circular preferences"] {
+      expect dee.get(page).contains(private) and not ann.get(page).contains(private)
+    }
+
+    expect not dee.get(page).body.contains("<i>")
   })
 }
 

@@ -45,7 +45,7 @@ fn home(caller: SignedIn<Text>, request: Request, paging: Paging) -> Response {
 fn show_round(caller: SignedIn<Text>, id: Str) -> Response {
   state = database.state()
   round = error.found(state.rounds.get(id))
-  if not state.awaits(caller, id, round) { return http.redirect("/") }
+  if not state.awaits(caller, id, round) { return http.redirect("/rounds/{id}/ranking") }
 
   progress = feed.progress(state, caller, id)
   pair = progress.pair else return layout.respond(round.title, """
