@@ -25,11 +25,23 @@ pub fn refusal(failure: error.Error) -> Response {
   respond(
     "That didn't work",
     """
-      <p>{failure.public_message()}</p>
+      <p>{explain(failure)}</p>
       <p>Go back to try again, or <a href="/">go to the start</a>.</p>
       """,
     failure.status,
   )
+}
+
+// The library's refusals about accounts have only a code, which would mean little to a person.
+fn explain(failure: error.Error) -> Text {
+  match (failure.status, failure.code[..]) {
+    (401, "bad_password") => "The name or the password is wrong."
+    (400, "bad_password") => "Choose a password of at least 8 characters that isn't a common one."
+    (_, "bad_code") => "That invitation has been used or has expired. Ask the designer for another."
+    (_, "shut_out") => "The designer has closed this account."
+    (429, _) => "There have been too many tries. Wait a while."
+    else => failure.public_message()
+  }
 }
 
 pub fn sketch_link(sketch: SketchView) -> Html {
