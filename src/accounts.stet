@@ -1,4 +1,5 @@
-// Joining by invitation, and logging in and out.
+// Joining by invitation, logging in and out, and changing a password.
+import json { Json }
 import server/account
 import server/http { Anyone, NoLimit, Request, Response, SignedIn }
 import server/members
@@ -13,6 +14,7 @@ pub fn add_routes(edit router: http.Router<Text>) {
   router.with(members.slow, group => {
     group.write("POST /api/join", join)
     group.write("POST /api/login", log_in)
+    group.write("POST /api/password", change_password)
   })
 }
 
@@ -28,4 +30,11 @@ fn log_in(_: Anyone<NoLimit>, request: Request) -> Response {
 
 fn log_out(caller: SignedIn<Text>, request: Request) -> Response {
   members.log_out(request, caller, database)
+}
+
+data PasswordChange is Json { password: account.Password, new_password: account.Password }
+
+fn change_password(caller: SignedIn<Text>, request: Request, change: PasswordChange) -> Response {
+  PasswordChange { password, new_password } = change
+  members.new_password(request, caller, password, new_password, database, (_, _) => http.empty(204))
 }

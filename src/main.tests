@@ -98,6 +98,18 @@ test "the designer moves a colleague, shuts them out and lets them back" {
   })
 }
 
+test "a new password needs the old one, and ends the other sessions" {
+  with_server(() => {
+    (dee, stolen) = (log_in("dee"), log_in("dee"))
+    change = `{"password":"dee password","new_password":"a better one"}`
+    expect stolen.post("/api/password", change.replace("dee", "wrong")).status() == 403
+    expect dee.post("/api/password", change).status() == 204
+    expect stolen.get("/api/rounds").status() == 401
+    expect anonymous().post("/api/login", `{"name":"dee","password":"a better one"}`).status()
+      == 200
+  })
+}
+
 // ## The feed
 
 test "a colleague keeps their pair, even through a crash, and the next person gets another" {
