@@ -32,6 +32,7 @@ pub fn rank(tally: Tally) -> Ranking {
     every standing in group { has_right_counts(standing, tally) }
   }
 
+  // Sketches are ranked together only if a chain joins them, and are reported apart if none does.
   claim every group in result.groups {
     every a in group {
       every b in group {

@@ -5,6 +5,13 @@ import ./pairing
 
 // Gives the colleague a pair to look at, unless they have one already or have finished their share.
 pub fn State.offer_pair(edit self, tx: Tx, round_id: Str) {
+  claim succeeds == (@colleagues.has(tx.user_id) and @rounds.row(round_id)?.is_open == true)
+  claim if succeeds and @rounds.row(round_id) is some(posted) {
+    @offers.has((round_id, tx.user_id))
+      == (old @offers.has((round_id, tx.user_id))
+        or @choices.count_under((round_id, tx.user_id)) < posted.share)
+  }
+
   round = @round_to_vote_in(tx.user_id, round_id)
   ballot = (round_id, tx.user_id)
   if @offers.has(ballot) or @choices.count_under(ballot) >= round.share { return }
