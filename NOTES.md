@@ -5,6 +5,7 @@
 - Should a colleague who never finished see the ranking once a round is closed? For now they don't, since the spec says "only after finishing".
 - Should the designer see who chose or wrote what? For now she sees departments and no names, so that people can be frank. In a department of one, that still tells her who.
 - Are circular preferences those of the group, or of one person? For now they're the group's: most prefer A to B, B to C, and C to A.
+- How should a forgotten password be replaced? For now it can't be: the service sends no mail, and if the designer could reset one she could choose in anyone's name. Inviting the person under a new name makes them a new colleague, who may get pairs that they've seen.
 
 ## Rules that must always hold
 1. Nobody is asked about the same pair twice.
@@ -14,3 +15,15 @@
 5. My choice is mine: nobody else can make it, and once it's accepted it's never changed or lost.
 6. While a round is open, I can always finish my share.
 7. Only the designer and the people she has invited see her sketches.
+
+## Other rules
+- A round has 2 to 50 sketches. A title has up to 200 characters, a comment 2,000 and a department 60. A link is http or https, has up to 2,000 bytes, and is never fetched.
+- A round can't be edited, deleted or reopened. Every colleague is asked about every open round, even one from before they joined.
+- The designer makes no choices, and sees the ranking at any time. Colleagues never see the circles, the disagreements or the comments.
+- A pair can't be skipped or called a tie. Which sketch is on the left is random. A blank comment isn't kept.
+- Pairs that are not yet comparable are asked about first. After that, a pair is worth the chance that its order is wrong, times what one more choice would teach. Pairs that others are looking at are worth less.
+- The fit pulls strengths slightly toward 1, so an unbeaten sketch has a finite one. Strengths mean nothing across groups. Equal sketches share a rank, as in 1, 1, 3.
+- A circle is made of strict majorities in direct comparisons. The report has a shortest circle through each sketch that's on one.
+- Departments disagree on a pair when one has a strict majority for each sketch, however few chose. The votes are shown, and the pairs whose weaker side has the largest lead come first.
+- Department names ignore case and outer spaces, and are shown in lower case. A choice counts for the department that its maker was in at the time, and still counts after they've left.
+- An invitation works once, for a week, and for whoever holds its code. Inviting the same name again before they've joined replaces it.
