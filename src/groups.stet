@@ -33,7 +33,6 @@ pub fn group_labels(tally: Tally) -> List<Int> {
     }
   }
 
-  // A label is always one of its group's own sketches.
   var labels = List.filled_by(tally.size, sketch => sketch)
   for winner in 0..tally.size {
     invariant labels.size == tally.size
@@ -43,6 +42,7 @@ pub fn group_labels(tally: Tally) -> List<Int> {
       }
     }
 
+    // A label is one of its group's own sketches, so no clean split parts a sketch from its label.
     invariant every side: Set<Int> {
       if is_clean_split(tally, side) {
         every a, label in labels { side.has(a) == side.has(label) }
@@ -50,23 +50,6 @@ pub fn group_labels(tally: Tally) -> List<Int> {
     }
 
     for loser in 0..tally.size {
-      invariant labels.size == tally.size
-      invariant every a in 0..winner {
-        every b in 0..tally.size {
-          if tally.counts[a][b] > 0 { labels[a] == labels[b] }
-        }
-      }
-
-      invariant every b in 0..loser {
-        if tally.counts[winner][b] > 0 { labels[winner] == labels[b] }
-      }
-
-      invariant every side: Set<Int> {
-        if is_clean_split(tally, side) {
-          every a, label in labels { side.has(a) == side.has(label) }
-        }
-      }
-
       (kept, replaced) = (labels[winner], labels[loser])
       if tally.counts[winner][loser] > 0 and kept != replaced {
         labels = labels.map(label => if label == replaced { kept } else { label })
