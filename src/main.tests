@@ -4,13 +4,11 @@ import server/request_search
 import server/scenarios { anonymous, day, kill, move_clock, start }
 import server/two_worlds
 import ./scenes {
-  answer_pairs, choose, designer_settings, invite, join, log_in, new_colleague, offered, post_round,
-  round_json,
+  answer_pairs, choose, invite, join, log_in, new_colleague, offered, post_round, round_json,
+  with_server,
 }
 
 with scenarios
-
-fn with_server(scene: fn()) { scenarios.run(main, settings: designer_settings, scene) }
 
 // ## Rounds
 

@@ -1,9 +1,12 @@
 // Steps that the scenes share. They run the real server on a simulated network, disk and clock.
 import json
 import server/scenarios { Reply, TestClient, anonymous, as_user }
+import ./main
 import ./sketches { Sketch }
 
-pub const designer_settings: List<Text> = ["DESIGNER_NAME=dee", "DESIGNER_PASSWORD=dee password"]
+const designer_settings: List<Text> = ["DESIGNER_NAME=dee", "DESIGNER_PASSWORD=dee password"]
+
+pub fn with_server(scene: fn()) { scenarios.run(main.main, settings: designer_settings, scene) }
 
 pub fn log_in(name: Str) -> TestClient {
   login = json.object().put("name", name).put("password", "{name} password").finish()

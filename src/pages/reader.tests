@@ -1,0 +1,54 @@
+// Reads and uses a page as a person does, by the words on it.
+import html { Tag }
+import server/scenarios { BrowserClient, Reply }
+
+// An element with the text that follows its start tag, up to the next tag.
+data Labeled { tag: Tag, label: Text }
+
+fn elements(page: Reply) -> List<Labeled> {
+  tokens = html.tokens(page.body)
+  var found = List<Labeled>()
+  for at, token in tokens {
+    :start(tag) = token else continue
+    var label = ""
+    for next in tokens[at + 1..] {
+      :text(text) = next else break
+      label.add(text)
+    }
+
+    found.push(Labeled { tag, label })
+  }
+
+  found
+}
+
+// Each link's words and address, in order.
+pub fn links(page: Reply) -> List<(Text, Text)> {
+  elements(page).filter(it => it.tag.name == "a").map(it => (it.label, attribute(it.tag, "href")))
+}
+
+pub fn buttons(page: Reply) -> List<Text> {
+  elements(page).filter(it => it.tag.name == "button").map(it => it.label)
+}
+
+// Types `comment` in any text area, and sends the form that has this button, as a browser would.
+pub fn press(edit browser: BrowserClient, page: Reply, button: Str, comment: Str = "") -> Reply {
+  var action = "", fields = List<Text>()
+  for Labeled { tag, label } in elements(page) {
+    match tag.name[..] {
+      "form" => (action, fields) = (attribute(tag, "action"), [])
+      "input" => fields.push(field(tag, attribute(tag, "value")))
+      "textarea" => fields.push(field(tag, comment))
+      "button" if label == button => {
+        if tag.get("name") is not none { fields.push(field(tag, attribute(tag, "value"))) }
+        return browser.post(action, fields.join("&"))
+      }
+      else => {}
+    }
+  }
+
+  panic("the page has no such button")
+}
+
+fn attribute(tag: Tag, name: Str) -> Text { tag.get(name) else panic("an attribute is missing") }
+fn field(tag: Tag, value: Str) -> Text { "{attribute(tag, "name")}={value.percent_encode()}" }
