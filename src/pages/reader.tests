@@ -52,3 +52,21 @@ pub fn press(edit browser: BrowserClient, page: Reply, button: Str, comment: Str
 
 fn attribute(tag: Tag, name: Str) -> Text { tag.get(name) else panic("an attribute is missing") }
 fn field(tag: Tag, value: Str) -> Text { "{attribute(tag, "name")}={value.percent_encode()}" }
+
+// The words of each heading, paragraph, list item and table row, with " | " between a row's cells.
+pub fn lines(page: Reply) -> List<Text> {
+  var found = List<Text>()
+  for token in html.tokens(page.body.cut_text("<main>").1 else panic("the page has no content")) {
+    match token {
+      :start(tag) => match tag.name[..] {
+        "h1" | "h2" | "p" | "li" | "br" | "tr" => found.push("")
+        "th" | "td" => found[found.size - 1].add(" | ")
+        else => {}
+      }
+      :text(text) => found[found.size - 1].add(text)
+      else => {}
+    }
+  }
+
+  found.map(line => line.words().list().join(" "))
+}

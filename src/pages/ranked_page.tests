@@ -1,0 +1,97 @@
+// The strengths and chances in these tests were worked out separately, by gradient ascent.
+import server/scenarios { TestClient }
+import ./reader { lines, links }
+import /src/scenes { answer_pairs, choose, log_in, new_colleague, offered, post_round, with_server }
+
+with scenarios
+
+// Makes these choices of (winner, loser), in whatever order the pairs are offered. The comment goes
+// with a choice of sketch 2 over sketch 1.
+fn make_choices(colleague: TestClient, round: Str, choices: [(Int, Int)], comment: Str = "") {
+  for _ in choices {
+    (low, high) = offered(colleague, round)
+    (winner, loser) = if choices.has((low, high)) { (low, high) } else { (high, low) }
+    text = if (winner, loser) == (2, 1) { comment } else { "" }
+    expect choose(colleague, round, winner, loser, text).status() == 201
+  }
+}
+
+fn ranked_page_of(round: Str) -> Text { "{round.trim_prefix("/api")}/ranking" }
+
+test "the ranked page has each number under its heading, and each winner before its loser" {
+  with_server(() => {
+    dee = log_in("dee")
+    (ann, round) = (new_colleague(dee, "ann"), post_round(dee, 3))
+    make_choices(ann, round, [(0, 1), (1, 2), (2, 0)])
+    make_choices(new_colleague(dee, "bo"), round, [(0, 1), (1, 2), (2, 0)])
+    make_choices(new_colleague(dee, "cy", "it"), round, [(0, 1), (2, 1), (0, 2)], "Bolder")
+
+    ranking: List<Text> = [
+      "Logo",
+      "| Rank | Sketch | Strength | Wins | Losses | Truly ahead of the next",
+      "| 1 | Logo 0 | 1.51 | 4 | 2 | 67% likely",
+      "| 2 | Logo 2 | 1.00 | 3 | 3 | 67% likely",
+      "| 3 | Logo 1 | 0.66 | 2 | 4 |",
+      "With twice another's strength, a sketch should beat it 2 times in 3.",
+    ]
+    report: List<Text> = [
+      "Circular preferences",
+      "Logo 0 beats Logo 1 3–0. Logo 1 beats Logo 2 2–1. Logo 2 beats Logo 0 2–1.",
+      "Where departments disagree",
+      "Logo 0 wins in it (1–0), but Logo 2 wins in sales (2–0).",
+      "Logo 1 wins in sales (2–0), but Logo 2 wins in it (1–0).",
+      "Comments",
+      "Bolder",
+      "it, choosing Logo 2 over Logo 1",
+    ]
+    expect lines(ann.get(ranked_page_of(round))) == ranking
+    expect lines(dee.get(ranked_page_of(round))) == ranking + report
+    expect links(ann.get(ranked_page_of(round)))[1] == ("Logo 0", "https://example.com/0")
+  })
+}
+
+test "the ranked page keeps apart the sketches that no chain joins" {
+  with_server(() => {
+    dee = log_in("dee")
+    (ann, bo, round) = (new_colleague(dee, "ann"), new_colleague(dee, "bo"), post_round(dee, 5, 1))
+    expect offered(ann, round) == (0, 1) and offered(bo, round) == (2, 3)
+    for colleague in [ann, bo] { answer_pairs(colleague, round, 1) }
+    expect lines(ann.get(ranked_page_of(round))).filter(line => not line.contains("trength")) == [
+      "Logo",
+      "These groups are not yet comparable: no chain of choices joins them.",
+      "Group 1",
+      "| 1 | Logo 1 | 2.10 | 1 | 0 | 78% likely",
+      "| 2 | Logo 0 | 0.48 | 0 | 1 |",
+      "Group 2",
+      "| 1 | Logo 3 | 2.10 | 1 | 0 | 78% likely",
+      "| 2 | Logo 2 | 0.48 | 0 | 1 |",
+      "Not yet comparable with any other",
+      "Logo 4",
+    ]
+  })
+}
+
+test "a link leads from the newest comments to the older ones" {
+  with_server(() => {
+    dee = log_in("dee")
+    round = post_round(dee, 2)
+    for winner, name in ["ann", "bo"] {
+      colleague = new_colleague(dee, name)
+      _ = offered(colleague, round)
+      _ = choose(colleague, round, winner, 1 - winner, "I like {winner}")
+    }
+
+    newest = dee.get("{ranked_page_of(round)}?limit=1")
+    expect lines(newest).last_items(4)
+      == ["Comments", "I like 1", "sales, choosing Logo 1 over Logo 0", "Older comments"]
+    older = dee.get(ranked_page_of(round) + links(newest).last_items(1)[0].1)
+    expect lines(older).last_items(3)
+      == ["Comments", "I like 0", "sales, choosing Logo 0 over Logo 1"]
+  })
+}
+
+test likelihood {
+  0.5   => "50% likely"
+  0.99  => "99% likely"
+  0.999 => "over 99% likely"
+}
