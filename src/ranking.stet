@@ -27,16 +27,38 @@ spec fn has_right_counts(standing: Standing, tally: Tally) -> Bool {
     and standing.losses == tally.counts.sum(row => row[standing.sketch])
 }
 
+spec fn has_sketch(group: [Standing], sketch: Int) -> Bool {
+  any standing in group { standing.sketch == sketch }
+}
+
+spec fn is_in_order(group: [Standing]) -> Bool {
+  every j in 0..group.size {
+    every i in 0..j {
+      group[i].rank <= group[j].rank and group[i].sketch != group[j].sketch
+    }
+  }
+}
+
 pub fn rank(tally: Tally) -> Ranking {
   claim every group in result.groups {
     every standing in group { has_right_counts(standing, tally) }
   }
 
-  // Sketches are ranked together only if a chain joins them, and are reported apart if none does.
-  claim every group in result.groups {
-    every a in group {
-      every b in group {
-        group_labels(tally)[a.sketch] == group_labels(tally)[b.sketch]
+  // Every sketch is in some group, and no group is empty, repeats a sketch or is out of order.
+  claim every sketch in 0..tally.size {
+    any group in result.groups { has_sketch(group, sketch) }
+  }
+
+  claim every group in result.groups { group.size > 0 and is_in_order(group) }
+
+  // Sketches are ranked together just when a chain joins them, and are reported apart if none does.
+  // So no sketch is in two groups.
+  claim every i, group in result.groups {
+    every j, other in result.groups {
+      every a in group {
+        every b in other {
+          (i == j) == (group_labels(tally)[a.sketch] == group_labels(tally)[b.sketch])
+        }
       }
     }
   }
@@ -50,16 +72,32 @@ pub fn rank(tally: Tally) -> Ranking {
   labels = group_labels(tally)
   fit = bradley_terry.fit(tally)
   uncertainty = fit.uncertainty()
-  sketches = List.filled_by(tally.size, sketch => sketch)
-  ranked = Set.of(labels).keys().map(label => {
-    group = sketches.filter(sketch => labels[sketch] == label)
-    group
-      .map(sketch => standing_in(group, sketch, tally, fit, uncertainty))
-      .sorted_by(it => it.rank)
-  })
-
+  ranked = Set.of(labels).keys().map(label => rank_group(label, labels, tally, fit, uncertainty))
   apart = all_pairs(tally.size).filter(pair => labels[pair.low] != labels[pair.high])
   Ranking { groups: ranked, not_yet_comparable: apart }
+}
+
+fn rank_group(
+  label: Int,
+  labels: [Int],
+  tally: Tally,
+  fit: Fit,
+  uncertainty: Uncertainty,
+) -> List<Standing> {
+  require labels.size == tally.size
+
+  claim every standing in result {
+    has_right_counts(standing, tally) and labels[standing.sketch] == label
+  }
+
+  claim every sketch in 0..tally.size {
+    if labels[sketch] == label { has_sketch(result, sketch) }
+  }
+
+  claim is_in_order(result)
+
+  group = List.filled_by(tally.size, sketch => sketch).filter(sketch => labels[sketch] == label)
+  group.map(sketch => standing_in(group, sketch, tally, fit, uncertainty)).sorted_by(it => it.rank)
 }
 
 fn standing_in(
