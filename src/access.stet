@@ -20,10 +20,7 @@ pub fn State.awaits(self, caller: SignedIn<Text>, round_id: Str, round: Round) -
 
 // The counts that a ranking is made from.
 pub fn State.tally_for(self, caller: SignedIn<Text>, round_id: Str) -> Tally {
-  claim succeeds
-    == (@rounds.row(round_id) is some(posted)
-      and (caller.role >= designer_role
-        or @choices.count_under((round_id, caller.id)) >= posted.share))
+  claim succeeds == @may_see_ranking(caller, round_id)
   claim if succeeds { @has_counts(round_id, result) }
 
   round = error.found(@rounds.get(round_id))
@@ -35,6 +32,12 @@ pub fn State.tally_for(self, caller: SignedIn<Text>, round_id: Str) -> Tally {
   }
 
   @tally(round_id, round)
+}
+
+pub spec fn State.may_see_ranking(self, caller: SignedIn<Text>, round_id: Str) -> Bool {
+  @rounds.row(round_id) is some(posted)
+    and (caller.role >= designer_role
+      or @choices.count_under((round_id, caller.id)) >= posted.share)
 }
 
 spec fn State.has_counts(self, round_id: Str, counted: Tally) -> Bool {

@@ -11,6 +11,12 @@ pub spec fn is_clean_split(tally: Tally, side: Set<Int>) -> Bool {
   }
 }
 
+pub spec fn is_compared(tally: Tally, sketch: Int) -> Bool {
+  0 <= sketch < tally.size and any other in 0..tally.size {
+    other != sketch and (tally.counts[sketch][other] > 0 or tally.counts[other][sketch] > 0)
+  }
+}
+
 // Returns a label for each sketch, which it shares with just those that it can be compared with.
 pub fn group_labels(tally: Tally) -> List<Int> {
   claim result.size == tally.size
@@ -33,6 +39,13 @@ pub fn group_labels(tally: Tally) -> List<Int> {
     }
   }
 
+  // A sketch that has never been compared has a label to itself.
+  claim every a in 0..tally.size {
+    every b in 0..tally.size {
+      if a != b and result[a] == result[b] { is_compared(tally, a) }
+    }
+  }
+
   var labels = List.filled_by(tally.size, sketch => sketch)
   for winner in 0..tally.size {
     invariant labels.size == tally.size
@@ -47,6 +60,10 @@ pub fn group_labels(tally: Tally) -> List<Int> {
       if is_clean_split(tally, side) {
         every a, label in labels { side.has(a) == side.has(label) }
       }
+    }
+
+    invariant every a, label in labels {
+      label == a or (is_compared(tally, a) and is_compared(tally, label))
     }
 
     for loser in 0..tally.size {

@@ -1,6 +1,6 @@
 // A round's ranking. Sketches are only ever ranked against those that they can be compared with.
 import ./bradley_terry { Fit, Uncertainty }
-import ./groups { group_labels }
+import ./groups { group_labels, is_compared }
 import ./tally { all_pairs, Pair, Tally }
 
 // Log-strengths that are closer than this differ only by rounding, and share a rank.
@@ -51,6 +51,11 @@ pub fn rank(tally: Tally) -> Ranking {
 
   claim every group in result.groups { group.size > 0 and is_in_order(group) }
 
+  // A sketch has a group to itself just when it has never been compared.
+  claim every group in result.groups {
+    every standing in group { (group.size > 1) == is_compared(tally, standing.sketch) }
+  }
+
   // Sketches are ranked together just when a chain joins them, and are reported apart if none does.
   // So no sketch is in two groups.
   claim every i, group in result.groups {
@@ -73,6 +78,12 @@ pub fn rank(tally: Tally) -> Ranking {
   fit = bradley_terry.fit(tally)
   uncertainty = fit.uncertainty()
   ranked = Set.of(labels).keys().map(label => rank_group(label, labels, tally, fit, uncertainty))
+  prove every group in ranked {
+    if group.size > 1 {
+      group[0].sketch != group[1].sketch and labels[group[0].sketch] == labels[group[1].sketch]
+    }
+  }
+
   apart = all_pairs(tally.size).filter(pair => labels[pair.low] != labels[pair.high])
   Ranking { groups: ranked, not_yet_comparable: apart }
 }

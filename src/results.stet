@@ -5,10 +5,12 @@ import server/http { Request, SignedIn, Staff }
 import server/verbs { Verbs }
 import ./circles { Majority }
 import ./disagreements { Disagreement }
+import ./groups { group_labels, is_compared }
 import ./ranking { Odds, Standing }
 import ./rounds { Paging, sketch_view, SketchView }
 import ./sketches { Round }
 import ./state { Comment, database, State }
+import ./tally { Pair, Tally }
 
 pub fn add_routes(edit router: http.Router<Text>) {
   router.read("GET /api/rounds/:id/ranking", show_ranking)
@@ -30,6 +32,19 @@ fn standing_view(round: Round, standing: Standing) -> StandingView {
   StandingView { sketch: sketch_view(round, sketch), rank, strength, wins, losses, against }
 }
 
+fn group_view(round: Round, group: [Standing]) -> List<StandingView> {
+  claim result.size == group.size
+  claim every at, it in result {
+    is_from(it.sketch, round)
+      and it.sketch.id == group[at].sketch
+      and it.rank == group[at].rank
+      and it.wins == group[at].wins
+      and it.losses == group[at].losses
+  }
+
+  group.map(standing => standing_view(round, standing))
+}
+
 // A sketch that's in no choice is `unranked`, since first place in a group of one would mislead.
 pub data RankingView {
   groups: List<List<StandingView>>,
@@ -40,14 +55,116 @@ pub data RankingView {
 pub RankingView is Json
 
 pub fn ranking_view(state: State, caller: SignedIn<Text>, id: Str) -> RankingView {
-  round = error.found(state.rounds.get(id))
-  ranked = ranking.rank(state.tally_for(caller, id))
-  groups = ranked.groups.map(group => group.map(standing => standing_view(round, standing)))
-  RankingView {
-    groups: groups.filter(group => group.size > 1),
-    unranked: groups.filter(group => group.size == 1).map(group => group[0].sketch),
-    not_yet_comparable: ranked.not_yet_comparable.map(pair => (pair.low, pair.high)),
+  claim succeeds == state.may_see_ranking(caller, id)
+  claim if succeeds {
+    state.rounds.row(id) is some(posted)
+      and state.tally_for(caller, id) returns counted
+      and identical(result, view_of(posted, counted))
   }
+
+  view_of(error.found(state.rounds.get(id)), state.tally_for(caller, id))
+}
+
+spec fn is_from(sketch: SketchView, round: Round) -> Bool {
+  round.sketches.get(sketch.id) is some(posted)
+    and sketch.title == posted.title
+    and sketch.link == posted.link
+}
+
+fn view_of(round: Round, tally: Tally) -> RankingView {
+  proved require tally.size == round.sketches.size
+
+  // Each sketch is shown with its own title, link, wins and losses.
+  claim every sketch in result.unranked { is_from(sketch, round) }
+  claim every group in result.groups {
+    every it in group {
+      is_from(it.sketch, round)
+        and it.wins == tally.counts[it.sketch.id].sum()
+        and it.losses == tally.counts.sum(row => row[it.sketch.id])
+    }
+  }
+
+  // A sketch is ranked if it has been compared with another, and is otherwise listed as unranked.
+  claim every sketch in 0..tally.size {
+    is_compared(tally, sketch) == any group in result.groups {
+      any it in group { it.sketch.id == sketch }
+    }
+  }
+
+  claim every sketch in 0..tally.size {
+    is_compared(tally, sketch) != any it in result.unranked { it.id == sketch }
+  }
+
+  // No sketch is shown twice, and each group is in order of rank.
+  claim result.unranked.all_distinct(it => it.id)
+  claim every group in result.groups {
+    every j in 0..group.size {
+      every i in 0..j {
+        group[i].rank <= group[j].rank and group[i].sketch.id != group[j].sketch.id
+      }
+    }
+  }
+
+  // Two sketches are ranked together if a chain joins them, and are not yet comparable if none
+  // does.
+  claim every i, group in result.groups {
+    every j, other in result.groups {
+      every a in group {
+        every b in other {
+          (i == j) == (group_labels(tally)[a.sketch.id] == group_labels(tally)[b.sketch.id])
+        }
+      }
+    }
+  }
+
+  claim every a: Int {
+    every b: Int {
+      result.not_yet_comparable.has((a, b))
+        == (0 <= a < b < tally.size and group_labels(tally)[a] != group_labels(tally)[b])
+    }
+  }
+
+  ranked = ranking.rank(tally)
+  joined = ranked.groups.filter(group => group.size > 1)
+  alone = ranked.groups.filter(group => group.size == 1)
+  groups = joined.map(group => group_view(round, group))
+  unranked = alone.map(group => sketch_view(round, group[0].sketch))
+  apart = ranked.not_yet_comparable.map(pair => (pair.low, pair.high))
+  prove every i, group in joined {
+    identical(groups[i], group_view(round, group)) and groups[i].size == group.size
+  }
+
+  prove every i, group in joined {
+    every k, it in group { groups[i][k].sketch.id == it.sketch }
+  }
+
+  prove every i, group in groups {
+    every k, it in group { joined[i][k].sketch == it.sketch.id }
+  }
+
+  prove every i, group in alone { unranked[i].id == group[0].sketch }
+  prove every sketch in 0..tally.size {
+    if is_compared(tally, sketch) {
+      any group in joined {
+        any it in group { it.sketch == sketch }
+      }
+    }
+  }
+
+  prove every sketch in 0..tally.size {
+    if not is_compared(tally, sketch) {
+      any group in alone { group[0].sketch == sketch }
+    }
+  }
+
+  prove every high in 0..tally.size {
+    every low in 0..high {
+      ranked.not_yet_comparable.has(Pair { low, high })
+        == (group_labels(tally)[low] != group_labels(tally)[high])
+    }
+  }
+
+  RankingView { groups, unranked, not_yet_comparable: apart }
 }
 
 fn show_ranking(caller: SignedIn<Text>, request: Request, id: Str) -> RankingView {
