@@ -118,5 +118,23 @@ pub State is saved_state.Stored {
     )
     kept_counts_match = tx.keeps_rule("the counts match the recorded choices", counts_match)
     proved require kept_counts_match
+
+    in_department = choices.all_changes(before.choices, ((_, user_id, _, _), _, added) => {
+      choice = added else return true
+      before.colleagues.get(user_id)?.department == choice.department
+    })
+
+    kept_in_department = tx.keeps_rule("a choice counts for its maker's department", in_department)
+    proved require kept_in_department
+
+    with_choice = comments.all_changes(before.comments, ((round_id, _), _, added) => {
+      choice = added?.choice else return true
+      (low, high) = (min(choice.winner, choice.loser), max(choice.winner, choice.loser))
+      choices.get((round_id, tx.user_id, low, high)) == choice
+        and not before.choices.has((round_id, tx.user_id, low, high))
+    })
+
+    kept_with_choice = tx.keeps_rule("a comment is saved with its writer's new choice", with_choice)
+    proved require kept_with_choice
   }
 }

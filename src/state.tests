@@ -61,8 +61,12 @@ test "colleagues take part for themselves, in open rounds" {
   expect broken_rule("bo", state => state.put_offer("bo", 0, 1, "closed")) == rule
 }
 
+fn sales_choice(winner: Int, loser: Int) -> Choice {
+  Choice { round: "r", winner, loser, department: "sales" }
+}
+
 fn State.put_choice(edit self, user_id: Str, winner: Int, loser: Int) {
-  choice = Choice { round: "r", winner, loser, department: "sales" }
+  choice = sales_choice(winner, loser)
   @comments.put(("r", "{winner} over {loser}"), Comment { choice, text: "Bolder" })
   @choices.put(("r", user_id, min(winner, loser), max(winner, loser)), choice)
   @wins.put(("r", winner, loser), 1)
@@ -115,4 +119,30 @@ test "the counts match the recorded choices" {
     state.answer_as_ann()
     state.wins.remove(("r", 2, 0))
   }) == rule
+}
+
+test "a choice counts for its maker's department" {
+  expect broken_rule("ann", state => {
+    state.answer_as_ann()
+    _ = state.choices.update(("r", "ann", 0, 2), choice => { choice.department = "it" })
+  }) == "a choice counts for its maker's department"
+}
+
+test "a comment is saved with its writer's new choice" {
+  rule = "a comment is saved with its writer's new choice"
+  (earlier, new) = (sales_choice(1, 0), sales_choice(2, 0))
+  for (round_id, choice) in [
+    ("r", earlier),
+    ("r", sales_choice(0, 2)),
+    ("r", Choice { ..new, department: "it" }),
+    ("closed", new),
+  ] {
+    expect broken_rule("ann", state => {
+      state.answer_as_ann()
+      state.comments.put((round_id, "c"), Comment { choice, text: "Clearer" })
+    }) == rule
+  }
+
+  forged = Comment { choice: earlier, text: "Clearer" }
+  expect broken_rule("dee", state => state.comments.put(("r", "c"), forged)) == rule
 }

@@ -77,6 +77,20 @@ pub fn State.record_choice(
       and saved.round == round_id
       and saved.winner == winner
       and saved.loser == loser
+      and old @colleagues.row(tx.user_id)?.department == saved.department
+  }
+
+  // A comment adds just one row, which has its whole text and this choice.
+  claim if comment.is_blank() { identical(@comments, old @comments) }
+  claim if succeeds and not comment.is_blank() {
+    any id: Text {
+      old @comments.row((round_id, id)) is none
+        and @comments.differs_only_at(old @comments, (round_id, id))
+        and @comments.row((round_id, id)) is some(added)
+        and added.text == comment
+        and @choices.row((round_id, tx.user_id, min(winner, loser), max(winner, loser)))
+          == added.choice
+    }
   }
 
   _ = @round_to_vote_in(tx.user_id, round_id)
