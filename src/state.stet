@@ -56,10 +56,10 @@ pub State is saved_state.Stored {
     // Choices refer to sketches by position, so an edit would change what people had said.
     rounds_fixed = rounds.all_changes(before.rounds, (_, old_round, new_round) => {
       posted = old_round else return true
-      new_round is some(round) and round.sketches == posted.sketches and round.share == posted.share
+      new_round == posted or new_round == Round { ..posted, is_open: false }
     })
 
-    kept_rounds_fixed = tx.keeps_rule("a round keeps its sketches and its share", rounds_fixed)
+    kept_rounds_fixed = tx.keeps_rule("a posted round can only be closed", rounds_fixed)
     proved require kept_rounds_fixed
 
     own_offers = offers.all_changes(before.offers, ((round_id, user_id), _, _) => {
@@ -83,6 +83,17 @@ pub State is saved_state.Stored {
 
     kept_asked_once = tx.keeps_rule("nobody is asked about the same pair twice", asked_once)
     proved require kept_asked_once
+
+    within_share = offers.all_changes(before.offers, ((round_id, user_id), _, begun) => {
+      offer = begun else return true
+      round = rounds.get(round_id) else return false
+      offer.pair.high < round.sketches.size
+        and choices.count_under((round_id, user_id)) < round.share
+    })
+
+    kept_within_share =
+      tx.keeps_rule("an offer is of the round's sketches, and within the share", within_share)
+    proved require kept_within_share
 
     are_final = choices.all_old_rows(before.choices, _ => false)
       and comments.all_old_rows(before.comments, _ => false)

@@ -4,10 +4,11 @@ import ./sketches { Sketch }
 
 fn sample_round() -> Round {
   sketch = Sketch { title: "A", link: "https://example.com" }
-  Round { title: "Logo", sketches: List.filled(3, sketch), share: 2 }
+  Round { title: "Logo", sketches: List.filled(3, sketch), share: 3 }
 }
 
-// Ann has chosen sketch 1 over 0, and is being asked about 0 and 2. Bo hasn't started.
+// In round "r", Ann has chosen sketch 1 over 0, and is being asked about 0 and 2. Bo hasn't
+// started. In round "finished", she has made the one choice that's her share.
 fn sample_state() -> State {
   var state = State {}
   state.rounds.put("r", sample_round())
@@ -16,6 +17,8 @@ fn sample_state() -> State {
     state.colleagues.put(name, Colleague { department: "sales" })
   }
 
+  state.rounds.put("finished", Round { ..sample_round(), share: 1 })
+  state.choices.put(("finished", "ann", 0, 1), Choice { ..sales_choice(1, 0), round: "finished" })
   state.put_choice("ann", 1, 0)
   state.put_offer("ann", 0, 2)
   state
@@ -39,14 +42,24 @@ test "only the designer manages rounds and colleagues" {
     == rule
 }
 
-test "a round keeps its sketches and its share" {
-  rule = "a round keeps its sketches and its share"
+test "a posted round can only be closed" {
+  rule = "a posted round can only be closed"
   var retitled = sample_round()
   retitled.sketches[0].title = "B"
   expect broken_rule("dee", state => state.rounds.put("r", retitled)) == rule
   expect broken_rule("dee", state => state.rounds.put("r", Round { ..sample_round(), share: 1 }))
     == rule
   expect broken_rule("dee", state => state.rounds.remove("r")) == rule
+  expect broken_rule("dee", state => state.rounds.put("r", Round {
+    ..sample_round(),
+    title: "Icon",
+  })) == rule
+
+  expect broken_rule("dee", state => state.rounds.put("closed", sample_round())) == rule
+  expect broken_rule("dee", state => state.rounds.put("r", Round {
+    ..sample_round(),
+    is_open: false,
+  })) is none
 }
 
 fn State.put_offer(edit self, user_id: Str, low: Int, high: Int, round_id: Str = "r") {
@@ -92,6 +105,13 @@ test "nobody is asked about the same pair twice" {
   // An offer that was forgotten could be made again.
   expect broken_rule("ann", state => state.put_offer("ann", 1, 2)) == rule
   expect broken_rule("ann", state => state.offers.remove(("r", "ann"))) == rule
+}
+
+test "an offer is of the round's sketches, and within the share" {
+  rule = "an offer is of the round's sketches, and within the share"
+  expect broken_rule("bo", state => state.put_offer("bo", 1, 2)) is none
+  expect broken_rule("bo", state => state.put_offer("bo", 1, 3)) == rule
+  expect broken_rule("ann", state => state.put_offer("ann", 0, 2, "finished")) == rule
 }
 
 test "a choice or a comment is never changed or removed" {
