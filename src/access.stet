@@ -54,19 +54,33 @@ pub fn State.department_tallies(
   _designer: Staff<Text>,
   round_id: Str,
 ) -> List<DepartmentTally> {
-  size = error.found(@rounds.get(round_id)).sketches.size
-  var tallies = Map<Text, Tally>()
-  for row in @choices.all().under(round_id) {
-    choice = row.value()
-    tallies.get_or_insert_by(
-      choice.department,
-      () => Tally(size),
-    ).counts[choice.winner][choice.loser] += 1
+  claim succeeds == @rounds.has(round_id)
+  claim if succeeds {
+    every it in result { @has_department_counts(round_id, it) }
   }
 
-  tallies
+  // Each department that has made a choice is there, once.
+  claim if succeeds { result.all_distinct(it => it.department) }
+  claim if succeeds {
+    every key: ChoiceKey {
+      if key.0 == round_id and @choices.row(key) is some(choice) {
+        any it in result { it.department == choice.department }
+      }
+    }
+  }
+
+  size = error.found(@rounds.get(round_id)).sketches.size
+  @count_by_department(round_id, size)
     .map((department, counted) => DepartmentTally { department, tally: counted })
     .sorted_by(it => it.department)
+}
+
+spec fn State.has_department_counts(self, round_id: Str, it: DepartmentTally) -> Bool {
+  @rounds.row(round_id)?.sketches.size == it.tally.size and every vote: Vote {
+    if vote.department == it.department {
+      count_in(it.tally, vote) == choices_for(@choices.contents(), round_id, vote).size()
+    }
+  }
 }
 
 // A page of a round's comments, newest first.

@@ -1,10 +1,10 @@
 // The stored data, and the rules that every change has to follow.
-part access, voting
+part access, department_counts, voting
 
 import error
 import server/saved_state { Tx }
 import server/store
-import ./sketches { Round }
+import ./sketches { Round, SketchCount }
 import ./tally { all_pairs, Pair, Tally }
 
 pub const designer_role = 1
