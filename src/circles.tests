@@ -37,3 +37,38 @@ test "each circle is real, and each sketch that's on one is reported" (
   expect Set.of(found.flat_map(circle => circle.map(link => link.winner)))
     == Set.of(knots.flat_map(knot => knot))
 }
+
+// The fewest majorities that lead from a sketch back to itself.
+fn shortest_way_back(tally: Tally, start: Int) -> Int? {
+  var reached: List<Int> = [start]
+  for steps in 1..=6 {
+    reached = [0, 1, 2, 3, 4, 5].filter(loser => {
+      reached.any(winner => tally.counts[winner][loser] > tally.counts[loser][winner])
+    })
+
+    if reached.has(start) { return steps }
+  }
+
+  none
+}
+
+test "a sketch's circle is a shortest one, has the true votes and is reported once" (
+  choices: List<SampleChoice>,
+) {
+  tally = sample_tally(choices)
+  found = find(tally)
+  for sketch in 0..6 {
+    own = found.filter(circle => circle.any(link => link.winner == sketch))
+    expect own.map(circle => Int(circle.size)).min() == shortest_way_back(tally, sketch)
+  }
+
+  for circle in found {
+    expect found.count(other => other.all(link => circle.has(link))) == 1
+    for link in circle {
+      expect link.votes_for
+        == choices.count(it => it.winner == link.winner and it.loser == link.loser)
+      expect link.votes_against
+        == choices.count(it => it.winner == link.loser and it.loser == link.winner)
+    }
+  }
+}

@@ -1,4 +1,5 @@
 import random
+import ./samples { SampleChoice, sample_tally }
 
 test "a close call comes before a settled one" {
   tally = Tally { size: 3, counts: [[0, 6, 6], [0, 0, 4], [0, 3, 0]] }
@@ -19,6 +20,24 @@ test "every sketch is comparable after the fewest choices that could do it" {
   }
 
   expect Set.of(group_labels(tally)).size == 1
+}
+
+test "a pair that isn't yet comparable comes first, whatever others are looking at" (
+  choices: List<SampleChoice>,
+  own: List<SampleChoice>,
+  others: List<SampleChoice>,
+) {
+  (tally, answered) = (
+    sample_tally(choices.first_items(4) + own.first_items(2)),
+    Set.of(own.first_items(2).map(pair_of)),
+  )
+  labels = group_labels(tally)
+  pair = next_pair(tally, answered, others.map(pair_of)) else panic("most pairs are left")
+  expect (labels[pair.low] != labels[pair.high]) == (Set.of(labels).size > 1)
+}
+
+fn pair_of(choice: SampleChoice) -> Pair {
+  Pair { low: min(choice.winner, choice.loser), high: max(choice.winner, choice.loser) }
 }
 
 test "people who come at once get different pairs" {

@@ -30,11 +30,13 @@ test "each sketch appears once, in order, with odds that follow from the strengt
       expect at == 0 or group[at - 1].strength > standing.strength * 0.99999
       expect standing.wins == choices.count(choice => choice.winner == standing.sketch)
       expect standing.losses == choices.count(choice => choice.loser == standing.sketch)
+      expect standing.rank == 1 + group.count(it => it.strength > standing.strength * 1.000001)
       expect standing.against.size == group.size - 1
       for odds in standing.against {
         other = group.first_where(it => it.sketch == odds.other) else panic("it's in another group")
         expected = standing.strength / (standing.strength + other.strength)
         expect (odds.chance_to_beat - expected).abs() < 1e-9
+        if standing.rank < other.rank { expect odds.chance_stronger > 0.5 }
       }
     }
   }
