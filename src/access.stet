@@ -6,6 +6,8 @@ import ./disagreements { DepartmentTally }
 
 // The pair that the caller is being asked about.
 pub fn State.own_offer(self, caller: SignedIn<Text>, round_id: Str) -> Offer? {
+  claim result == @offers.row((round_id, caller.id))
+
   @offers.get((round_id, caller.id))
 }
 

@@ -3,8 +3,9 @@ import error
 import json { Json }
 import server/http { Request, Response, SignedIn }
 import server/verbs { Verbs }
-import ./rounds { Paging, sketch_view, SketchView }
-import ./state { CommentText, database, State }
+import ./rounds { is_from, Paging, sketch_view, SketchView }
+import ./sketches { Round }
+import ./state { CommentText, database, Offer, State }
 
 pub fn add_routes(edit router: http.Router<Text>) {
   router.read("GET /api/feed", show_feed)
@@ -14,11 +15,28 @@ pub fn add_routes(edit router: http.Router<Text>) {
 
 pub data PairView { left: SketchView, right: SketchView }
 
+spec fn shows(view: PairView, offer: Offer, round: Round) -> Bool {
+  is_from(view.left, round)
+    and is_from(view.right, round)
+    and min(view.left.id, view.right.id) == offer.pair.low
+    and max(view.left.id, view.right.id) == offer.pair.high
+}
+
 // Where one colleague has got to in one round.
 pub data Progress { round: Text, title: Text, share: Int, answered: Int, pair: PairView? }
 pub Progress is Json { writes_null = true }
 
 pub fn progress(state: State, caller: SignedIn<Text>, id: Str) -> Progress {
+  claim succeeds == state.rounds.has(id)
+  claim if succeeds and state.rounds.row(id) is some(posted) {
+    match (result.pair, state.own_offer(caller, id)) {
+      (some(shown), some(offer)) => posted.is_open and shows(shown, offer, posted)
+      (some(_), none) => false
+      (none, some(_)) => not posted.is_open
+      (none, none) => true
+    }
+  }
+
   round = error.found(state.rounds.get(id))
   open_offer = if round.is_open { state.own_offer(caller, id) } else { none }
   pair = open_offer.map(offer => {

@@ -7,7 +7,7 @@ import ./circles { Majority }
 import ./disagreements { Disagreement }
 import ./groups { group_labels, is_compared }
 import ./ranking { Odds, Standing }
-import ./rounds { Paging, sketch_view, SketchView }
+import ./rounds { is_from, Paging, sketch_view, SketchView }
 import ./sketches { Round }
 import ./state { Comment, database, State }
 import ./tally { Pair, Tally }
@@ -63,12 +63,6 @@ pub fn ranking_view(state: State, caller: SignedIn<Text>, id: Str) -> RankingVie
   }
 
   view_of(error.found(state.rounds.get(id)), state.tally_for(caller, id))
-}
-
-spec fn is_from(sketch: SketchView, round: Round) -> Bool {
-  round.sketches.get(sketch.id) is some(posted)
-    and sketch.title == posted.title
-    and sketch.link == posted.link
 }
 
 fn view_of(round: Round, tally: Tally) -> RankingView {

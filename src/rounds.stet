@@ -18,6 +18,12 @@ pub fn add_routes(edit router: http.Router<Text>) {
 pub data SketchView { id: Int, title: Text, link: Text }
 pub SketchView is Json
 
+pub spec fn is_from(sketch: SketchView, round: Round) -> Bool {
+  round.sketches.get(sketch.id) is some(posted)
+    and sketch.title == posted.title
+    and sketch.link == posted.link
+}
+
 pub fn sketch_view(round: Round, id: Int) -> SketchView {
   SketchView { id, title: round.sketches[id].title, link: round.sketches[id].link }
 }
