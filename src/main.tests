@@ -1,7 +1,7 @@
 import tasks
 import server/access_test { Customer }
 import server/request_search
-import server/scenarios { anonymous, day, kill, move_clock, start }
+import server/scenarios { TestClient, anonymous, day, kill, move_clock, start }
 import server/two_worlds
 import ./scenes {
   answer_pairs, choose, invite, join, log_in, new_colleague, offered, post_round, round_json,
@@ -449,4 +449,44 @@ test "someone who hasn't finished can't tell which sketch is ahead" {
       _ = outsider.post("/join", "code=guess&password=a+long+password", :form)
     }
   }, except: finishing)
+}
+
+// `two_worlds` tries every other write by itself, but finds no arguments for these.
+fn try_forms(outsider: TestClient, round: Str) {
+  _ = outsider.post("/join", "code=guess&password=a+long+password", :form)
+  _ = outsider.post("{round.trim_prefix("/api")}/choices", "left=0&right=1&winner=0", :form)
+}
+
+test "someone who has finished can't tell what another wrote" {
+  two_worlds.run(with_server, worlds => {
+    dee = log_in("dee")
+    (ann, bo, round) = (new_colleague(dee, "ann"), new_colleague(dee, "bo"), post_round(dee, 2))
+    answer_pairs(bo, round, 1)
+    _ = offered(ann, round)
+    _ = worlds.secretly_either(
+      dee,
+      [bo],
+      () => choose(ann, round, 0, 1, "Bolder"),
+      () => choose(ann, round, 0, 1),
+    )
+    try_forms(bo, round)
+  })
+}
+
+test "the designer can't tell who in a department chose or wrote something" {
+  two_worlds.run(with_server, worlds => {
+    dee = log_in("dee")
+    (ann, bo, round) = (new_colleague(dee, "ann"), new_colleague(dee, "bo"), post_round(dee, 2))
+    cy = new_colleague(dee, "cy", "it")
+    for colleague in [ann, bo, cy] { _ = offered(colleague, round) }
+    _ = choose(cy, round, 1, 0, "Clearer")
+    _ = worlds.secretly_either(
+      ann,
+      [dee],
+      () => choose(ann, round, 0, 1, "Bolder"),
+      () => choose(bo, round, 0, 1, "Bolder"),
+    )
+    worlds.also_get(["{round}/comments?limit=1", "{round.trim_prefix("/api")}/ranking?limit=1"])
+    try_forms(dee, round)
+  })
 }

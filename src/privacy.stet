@@ -1,0 +1,51 @@
+// Proves that the functions in access.stet give nothing away before a share is finished. Nothing
+// calls this code.
+part of state
+
+type Counts = given(Tally) | refused(error.Error)
+
+// All that a colleague can read of the private tables. Add a field for each new way to read them.
+data Visible { offer: Offer?, answered: Int, is_awaited: Bool, counts: Counts }
+
+fn visible_to(state: State, caller: SignedIn<Text>, round_id: Str, round: Round) -> Visible {
+  Visible {
+    offer: state.own_offer(caller, round_id),
+    answered: state.own_choice_count(caller, round_id),
+    is_awaited: state.awaits(caller, round_id, round),
+    counts: counts_for(state, caller, round_id),
+  }
+}
+
+fn counts_for(state: State, caller: SignedIn<Text>, round_id: Str) -> Counts {
+  :given(state.tally_for(caller, round_id) catch refusal { return :refused(refusal) })
+}
+
+// Until a colleague has finished their share, what they can read of a round stays the same when the
+// counts and the comments are replaced, and when someone else's choice or offer is put in.
+pub fn hides_what_others_chose(
+  take state: State,
+  caller: SignedIn<Text>,
+  round_id: Str,
+  other: State,
+  key: ChoiceKey,
+  choice: Choice,
+  offer: Offer,
+) -> ProofOnly<Bool> fails nothing {
+  claim result
+
+  // This doesn't use `may_see_ranking`, or a mistake there would change the rule along with the
+  // code.
+  round = state.rounds.get(round_id) else return proof_only(true)
+  has_finished = state.choices.count_under((round_id, caller.id)) >= round.share
+  if caller.role >= designer_role or has_finished or key.1 == caller.id { return proof_only(true) }
+
+  before = visible_to(state, caller, round_id, round)
+
+  // allow(lost-edit): this is only another world to compare with.
+  state.wins = copy other.wins
+  state.comments = copy other.comments
+  state.choices.put(key, choice)
+  state.offers.put((key.0, key.1), offer)
+  after = visible_to(state, caller, round_id, round)
+  proof_only(identical(before, after))
+}
