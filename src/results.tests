@@ -1,0 +1,180 @@
+// Runs generated actions on the server and on a plain list of choices, and compares what everyone
+// is shown after each. The list is counted here, with none of the server's code.
+import server/scenarios { TestClient, power_loss, start }
+import ./scenes { choose, log_in, new_colleague, offered, post_round, with_server }
+
+with scenarios
+
+const sketch_count = 4
+const share = 3
+
+type Person = ann | bo | cy
+type Subject = logo | icon
+type Department = it | sales
+
+data Turn { person: Person, subject: Subject, prefers_lower: Bool, has_comment: Bool }
+
+// `everyone_answers` is there because people have to meet on a pair before they can disagree.
+type Action =
+  | answer(Turn)
+  | everyone_answers([Bool; 3])
+  | move(Person, Department)
+  | close_icon
+  | lose_power
+
+type Actions = List<Action> where it.size <= 12
+
+data Made { turn: Turn, winner: Int, loser: Int, department: Department, comment: Text }
+
+type Company {
+  designer: TestClient,
+  people: List<TestClient>,
+  paths: List<Text>,
+  departments: List<Department> = [:it, :sales, :sales],
+  is_icon_closed: Bool = false,
+  made: List<Made> = [],
+}
+
+fn Company.has_finished(self, person: Person, subject: Subject) -> Bool {
+  @made.count(it => it.turn.person == person and it.turn.subject == subject) == share
+}
+
+fn Company.answer(edit self, turn: Turn) {
+  Turn { person, subject, prefers_lower, has_comment } = turn
+  (client, path) = (copy @people[Int(person)], copy @paths[Int(subject)])
+  if (subject == :icon and @is_icon_closed) or @has_finished(person, subject) {
+    expect choose(client, path, 0, 1).status() == 409
+    return
+  }
+
+  (low, high) = offered(client, path)
+  own = @made.filter(it => it.turn.person == person and it.turn.subject == subject)
+  expect not own.any(it => [it.winner, it.loser].sorted() == [low, high])
+
+  (winner, loser) = if prefers_lower { (low, high) } else { (high, low) }
+  comment: Text = if has_comment { " Reason {@made.size}\n" } else { "" }
+  expect choose(client, path, winner, loser, comment).int_at("answered") == own.size + 1
+  @made.push(Made { turn, winner, loser, department: @departments[Int(person)], comment })
+}
+
+fn Company.act(edit self, action: Action) {
+  match action {
+    :answer(turn) => @answer(turn)
+    :everyone_answers(tastes) => for at, person in Person.all {
+      @answer(Turn { person, subject: :logo, prefers_lower: tastes[at], has_comment: false })
+    }
+    :move(person, department) => {
+      id = @designer.get("/api/colleagues").text_at("colleagues.{Int(person)}.id")
+      expect @designer.patch("/api/colleagues/{id}", "\{\"department\":\"{department.name}\"}")
+          .status()
+        == 200
+      @departments[Int(person)] = department
+    }
+    :close_icon => {
+      expect @designer.post("{@paths[Int(Subject.icon)]}/close", "").status() == 200
+      @is_icon_closed = true
+    }
+    :lose_power => {
+      power_loss()
+      start([])
+    }
+  }
+}
+
+fn has_chain(made: [Made], from: Int, to: Int) -> Bool {
+  var reached = Set.of([from])
+  for _ in 0..sketch_count {
+    for it in made {
+      if reached.has_any(Set.of([it.winner, it.loser])) { reached.extend([it.winner, it.loser]) }
+    }
+  }
+
+  reached.has(to)
+}
+
+fn expect_ranking(ranking: RankingView, made: [Made]) {
+  for sketch in 0..sketch_count {
+    (wins, losses) = (made.count(it => it.winner == sketch), made.count(it => it.loser == sketch))
+    shown = ranking.groups.flat_map(group => group.filter(it => it.sketch.id == sketch))
+    expect shown.size == Int(wins + losses > 0)
+    expect shown.all(it => it.wins == wins and it.losses == losses)
+    expect ranking.unranked.count(it => it.id == sketch) == 1 - shown.size
+    for lower in 0..sketch {
+      is_together =
+        ranking.groups.any(group => group.count(it => [lower, sketch].has(it.sketch.id)) == 2)
+      expect is_together == has_chain(made, lower, sketch)
+      expect ranking.not_yet_comparable.count(it => it == (lower, sketch)) == Int(not is_together)
+    }
+  }
+}
+
+// Each department in which `sketch` beats `rival`, with the votes for and against.
+fn supporters(made: [Made], sketch: Int, rival: Int) -> List<(Text, Int, Int)> {
+  Department.all.filter_map(department => {
+    votes = made.filter(it => it.department == department).map(it => (it.winner, it.loser))
+    (ahead, behind) =
+      (votes.count(it => it == (sketch, rival)), votes.count(it => it == (rival, sketch)))
+    if ahead > behind { (copy department.name, Int(ahead), Int(behind)) } else { none }
+  })
+}
+
+fn expect_disagreements(found: [Disagreement], made: [Made]) {
+  for high in 0..sketch_count {
+    for low in 0..high {
+      sides = [supporters(made, low, high), supporters(made, high, low)]
+      shown = found
+        .filter(it => it.first.sketch == low and it.second.sketch == high)
+        .flat_map(it => [it.first, it.second])
+        .map(side => side.preferred_by.map(it => (it.department, it.votes_for, it.votes_against)))
+      if sides.any(side => side.is_empty()) {
+        expect shown.is_empty()
+      } else {
+        expect shown == sides
+      }
+    }
+  }
+}
+
+fn Company.expect_results(self, subject: Subject) {
+  (path, made) = (@paths[Int(subject)], @made.filter(it => it.turn.subject == subject))
+  ranking = @designer.get("{path}/ranking").body
+  expect_ranking(json.decode<RankingView>(ranking), made)
+  expect_disagreements(json.decode<Report>(@designer.get("{path}/report").body).disagreements, made)
+
+  comments = made.filter(it => it.turn.has_comment).reversed().map(it => {
+    CommentView {
+      winner: it.winner,
+      loser: it.loser,
+      department: it.department.name,
+      text: it.comment,
+    }
+  })
+
+  expect json.decode<CommentList>(@designer.get("{path}/comments").body).comments == comments
+
+  for person in Person.all {
+    seen = @people[Int(person)].get("{path}/ranking")
+    if @has_finished(person, subject) {
+      expect seen.body == ranking
+    } else {
+      expect seen.status() == 403
+    }
+  }
+}
+
+test "what everyone is shown agrees with a plain list of the choices" (actions: Actions) {
+  set_time_limit(120s)
+  with_server(() => {
+    dee = log_in("dee")
+    var company = Company {
+      designer: dee,
+      people: [new_colleague(dee, "ann", "it"), new_colleague(dee, "bo"), new_colleague(dee, "cy")],
+      paths: Subject.all.map(_ => post_round(dee, sketch_count, share)),
+    }
+
+    for action in actions {
+      company.act(action)
+      for subject in Subject.all { company.expect_results(subject) }
+    }
+  })
+}
