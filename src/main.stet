@@ -22,7 +22,17 @@ import ./results
 import ./rounds
 import ./state { database, designer_role }
 
+// The routes that someone who isn't signed in may call. None of them shows a round.
+const public_routes: List<Text> = [
+  "GET /join", "POST /join", "GET /login", "POST /login", "POST /api/join", "POST /api/login",
+  "GET /healthz",
+]
+
 fn add_routes(edit router: http.Router<Text>) {
+  claim before http.Router.adds(_, route, _) {
+    route.entry is :credential | :staff | :maybe_staff or public_routes.has(route.text)
+  }
+
   accounts.add_routes(edit router)
   colleagues.add_routes(edit router)
   rounds.add_routes(edit router)

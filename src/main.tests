@@ -390,7 +390,8 @@ test "whatever fails, an accepted choice is kept, and a retry isn't counted twic
 }
 
 // ## Every route
-// These three find the routes by themselves, including any that are added later.
+// `access_test`, `request_search` and `two_worlds` find the routes by themselves, including any
+// that are added later.
 
 fn set_up_company(name: Str) -> Customer {
   dee = log_in("dee")
@@ -422,6 +423,33 @@ fn set_up_company(name: Str) -> Customer {
 test "strangers see nothing, and colleagues are refused the designer's routes" {
   set_time_limit(5m)
   access_test.run(with_server, set_up_company, [:shared("/*")])
+}
+
+// `access_test` lets anyone who has a round's id read it, since colleagues share every round.
+test "a round's address shows nothing to a stranger, or to someone who has left" {
+  with_server(() => {
+    dee = log_in("dee")
+    (ann, unused, round) = (new_colleague(dee, "ann"), invite(dee, "bo"), post_round(dee, 2))
+    answer_pairs(ann, round, 1)
+    for id in [dee.get("/api/colleagues").text_at("colleagues.0.id"), unused.text_at("id")] {
+      expect dee.patch("/api/colleagues/{id}", `{"has_left":true}`).status() == 200
+    }
+
+    expect join("bo", unused).text_at("error") == "bad_code"
+    login = `{"name":"ann","password":"ann password"}`
+    expect anonymous().post("/api/login", login).text_at("error") == "shut_out"
+
+    page = round.trim_prefix("/api")
+    for outsider in [anonymous(), ann] {
+      for path in [round, "{round}/ranking", "{round}/report", "{round}/comments", "/api/feed"] {
+        expect outsider.get(path).status() == 401
+      }
+
+      for path in ["/", page, "{page}/ranking"] {
+        expect outsider.get(path).header("location") == "/login"
+      }
+    }
+  })
 }
 
 test "no sequence of requests breaks a rule" (seed: request_search.Seed) {
