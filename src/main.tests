@@ -124,6 +124,34 @@ test "a colleague keeps their pair, even through a crash, and the next person ge
   })
 }
 
+test "a newcomer is asked about the pair that the others have split on" {
+  favorite = each(0..3)
+  with_server(() => {
+    dee = log_in("dee")
+    round = post_round(dee, 3)
+    for at, name in ["ann", "bo", "cy", "di"] {
+      colleague = new_colleague(dee, name)
+      for _ in 0..3 {
+        (low, high) = offered(colleague, round)
+        winner = if low == favorite or (high != favorite and at % 2 == 0) { low } else { high }
+        expect choose(colleague, round, winner, low + high - winner).status() == 201
+      }
+    }
+
+    (low, high) = offered(new_colleague(dee, "ed"), round)
+    expect low != favorite and high != favorite
+  })
+}
+
+test "people who come one after another join up the sketches in the fewest choices" {
+  with_server(() => {
+    dee = log_in("dee")
+    round = post_round(dee, 5, 1)
+    for name in ["ann", "bo", "cy", "di"] { answer_pairs(new_colleague(dee, name), round, 1) }
+    expect dee.get("{round}/ranking").json_at("not_yet_comparable") == "[]"
+  })
+}
+
 test "either sketch may be on the left" {
   with_server(() => {
     dee = log_in("dee")
