@@ -1,7 +1,9 @@
 import tasks
 import server/access_test { Customer }
 import server/request_search
-import server/scenarios { TestClient, anonymous, day, kill, move_clock, start }
+import server/scenarios {
+  TestClient, anonymous, count_writes_containing, day, kill, move_clock, start,
+}
 import server/two_worlds
 import ./scenes {
   answer_pairs, choose, invite, join, log_in, new_colleague, offered, post_round, round_json,
@@ -40,6 +42,24 @@ test "a round that can't be shown or finished is refused" {
   })
 }
 
+test "a title, a link and a department are taken up to their limits, and no further" {
+  (excess, status) = each((0, 201), (1, 400))
+  with_server(() => {
+    dee = log_in("dee")
+    (title, link) = ("é".repeat(200 + excess), "https://example.com/".pad_end(2_000 + excess, 'a'))
+    for (usual, long) in [
+      (`"Logo"`, title),
+      (`"Logo 1"`, title),
+      (`"https://example.com/1"`, link),
+    ] {
+      expect dee.post("/api/rounds", round_json(2).replace(usual, "\"{long}\"")).status() == status
+    }
+
+    expect invite(dee, "ann", "é".repeat(60 + excess)).status() == status
+    expect invite(dee, "bo", " ").status() == 400
+  })
+}
+
 test "rounds are listed newest first, a page at a time" {
   with_server(() => {
     dee = log_in("dee")
@@ -71,6 +91,15 @@ test "an invitation works once, within a week, unless a newer one replaces it" {
     expect listed.int_at("colleagues.size") == 2
     expect listed.json_at("colleagues.0.has_joined") == "true"
     expect listed.json_at("colleagues.1.has_joined") == "false"
+  })
+}
+
+test "an invitation's code isn't saved, even for a repeat of its request" {
+  with_server(() => {
+    dee = log_in("dee").with_header("idempotency-key", "invite-ann")
+    code = invite(dee, "ann", "support").text_at("code")
+    expect invite(dee, "ann", "support").text_at("error") == "already_done"
+    expect count_writes_containing("support") > 0 and count_writes_containing(code) == 0
   })
 }
 

@@ -1,6 +1,6 @@
 // The strengths and chances in these tests were worked out separately, by gradient ascent.
 import server/scenarios { TestClient }
-import ./reader { lines, links }
+import ./reader { attributes, lines, links }
 import /src/scenes { answer_pairs, choose, log_in, new_colleague, offered, post_round, with_server }
 
 with scenarios
@@ -47,6 +47,8 @@ test "the ranked page has each number under its heading, and each winner before 
     expect lines(ann.get(ranked_page_of(round))) == ranking
     expect lines(dee.get(ranked_page_of(round))) == ranking + report
     expect links(ann.get(ranked_page_of(round)))[1] == ("Logo 0", "https://example.com/0")
+    expect attributes(ann.get(ranked_page_of(round)), "meter", "value")
+      == ["1.000", "0.660", "0.436"]
   })
 }
 

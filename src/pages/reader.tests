@@ -27,6 +27,11 @@ pub fn links(page: Reply) -> List<(Text, Text)> {
   elements(page).filter(it => it.tag.name == "a").map(it => (it.label, attribute(it.tag, "href")))
 }
 
+// The value of this attribute in each element of that name.
+pub fn attributes(page: Reply, element: Str, name: Str) -> List<Text> {
+  elements(page).filter(it => it.tag.name == element).map(it => attribute(it.tag, name))
+}
+
 pub fn buttons(page: Reply) -> List<Text> {
   elements(page).filter(it => it.tag.name == "button").map(it => it.label)
 }
