@@ -20,7 +20,7 @@
 - A round has 2 to 50 sketches. A title has up to 200 characters, a comment 2,000 and a department 60. A link is http or https, has up to 2,000 bytes, and is never fetched.
 - A round can't be edited, deleted or reopened. Every colleague is asked about every open round, even one from before they joined.
 - The designer makes no choices, and sees the ranking at any time. Colleagues never see the circles, the disagreements or the comments.
-- A pair can't be skipped or called a tie. Which sketch is on the left is random. A blank comment isn't kept.
+- A pair can't be skipped or called a tie. Which sketch is on the left is random. A blank comment isn't kept, and a line break that's typed on the page is one character.
 - Pairs that are not yet comparable are asked about first. After that, a pair is worth the chance that its order is wrong, times what one more choice would teach. Pairs that others are looking at are worth less.
 - The fit pulls strengths slightly toward 1, so an unbeaten sketch has a finite one. Strengths mean nothing across groups. Equal sketches share a rank, as in 1, 1, 3.
 - A circle is made of strict majorities in direct comparisons. The report has a shortest circle through each sketch that's on one.

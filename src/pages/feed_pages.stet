@@ -84,13 +84,17 @@ fn ask_for_pair(caller: SignedIn<Text>, request: Request, id: Str) -> Response {
   })
 }
 
-data PairForm is http.Form { left: Int, right: Int, winner: Int, comment: CommentText = "" }
+data PairForm is http.Form { left: Int, right: Int, winner: Int, comment: Text = "" }
 
 fn choose(caller: SignedIn<Text>, request: Request, id: Str, form: PairForm) -> Response {
   error.check(form.winner == form.left or form.winner == form.right, "choose one of the two")
   loser = if form.winner == form.left { form.right } else { form.left }
+
+  // A browser counts a line break as one character, and then sends it as two.
+  comment = CommentText.of(form.comment.replace("\r\n", "\n"))
+    else fail error.bad_request("a comment must have at most 2,000 characters")
   database.write(request, caller, (state, tx) => {
-    state.record_choice(edit tx, id, form.winner, loser, form.comment)
+    state.record_choice(edit tx, id, form.winner, loser, comment)
     state.offer_pair(tx, id)
     http.redirect("/rounds/{id}")
   })

@@ -1,5 +1,5 @@
 import server/scenarios { BrowserClient, anonymous }
-import ./reader { buttons, links, press }
+import ./reader { attributes, buttons, links, press }
 import /src/scenes { log_in, new_colleague, post_round, with_server }
 
 with scenarios
@@ -35,6 +35,23 @@ test "the button that names a sketch chooses it, whichever side it's on" {
 
     expect sides_of_lower.size == 2
     expect ann.path == "{round.trim_prefix("/api")}/ranking"
+  })
+}
+
+test "the longest comment that the page lets someone type is accepted, line breaks and all" {
+  with_server(() => {
+    dee = log_in("dee")
+    (_, round) = (new_colleague(dee, "ann"), post_round(dee, 2))
+    var ann = browser_of("ann")
+    page = press(edit ann, ann.get(round.trim_prefix("/api")), "Start")
+    expect attributes(page, "textarea", "maxlength") == ["2000"]
+
+    longest = "Bold\n".repeat(400)
+    too_long = press(edit ann, page, "Choose Logo 0", longest + "!")
+    expect too_long.status() == 400
+    expect press(edit ann, page, "Choose Logo 0", longest).status() == 200
+    expect dee.get("{round}/comments").text_at("comments.0.text") == longest
+    expect too_long.contains("at most 2,000 characters")
   })
 }
 

@@ -43,7 +43,7 @@ pub fn press(edit browser: BrowserClient, page: Reply, button: Str, comment: Str
     match tag.name[..] {
       "form" => (action, fields) = (attribute(tag, "action"), [])
       "input" => fields.push(field(tag, attribute(tag, "value")))
-      "textarea" => fields.push(field(tag, comment))
+      "textarea" => fields.push(field(tag, comment.replace("\n", "\r\n")))
       "button" if label == button => {
         if tag.get("name") is not none { fields.push(field(tag, attribute(tag, "value"))) }
         return browser.post(action, fields.join("&"))
