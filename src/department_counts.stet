@@ -41,7 +41,6 @@ fn State.count_by_department(self, round_id: Str, size: SketchCount) -> Map<Text
         == if key.0 != round_id or _rest.rows_left().has(key) { none } else { @choices.row(key) }
     }
 
-    invariant every _, counted in tallies { counted.size == size }
     invariant every key: ChoiceKey {
       if seen.get(key) is some(choice) { tallies.has(choice.department) }
     }

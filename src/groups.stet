@@ -49,6 +49,8 @@ pub fn group_labels(tally: Tally) -> List<Int> {
   var labels = List.filled_by(tally.size, sketch => sketch)
   for winner in 0..tally.size {
     invariant labels.size == tally.size
+
+    // Each comparison that has been looked at is inside one group.
     invariant every a in 0..winner {
       every b in 0..tally.size {
         if tally.counts[a][b] > 0 { labels[a] == labels[b] }
@@ -62,6 +64,7 @@ pub fn group_labels(tally: Tally) -> List<Int> {
       }
     }
 
+    // Only a comparison makes a sketch take another's label, or lend its own.
     invariant every a, label in labels {
       label == a or (is_compared(tally, a) and is_compared(tally, label))
     }

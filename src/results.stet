@@ -124,6 +124,8 @@ fn view_of(round: Round, tally: Tally) -> RankingView {
   groups = joined.map(group => group_view(round, group))
   unranked = alone.map(group => sketch_view(round, group[0].sketch))
   apart = ranked.not_yet_comparable.map(pair => (pair.low, pair.high))
+
+  // These steps carry the claims of `rank` through the filters and the maps.
   prove every i, group in joined {
     identical(groups[i], group_view(round, group)) and groups[i].size == group.size
   }

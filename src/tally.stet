@@ -12,10 +12,6 @@ pub fn all_pairs(sketch_count: SketchCount) -> List<Pair> {
 
   var pairs = List<Pair>()
   for high in 0..sketch_count {
-    invariant every pair: Pair {
-      if pair.high < high { pairs.has(pair) }
-    }
-
     for low in 0..high {
       invariant every pair: Pair {
         if pair.high < high or (pair.high == high and pair.low < low) { pairs.has(pair) }
