@@ -43,18 +43,27 @@ A sketch of strength s is expected to beat one of strength t with a chance of s 
 
 ## What's proved and what's tested
 
-The proofs take the library's store and sign-in on trust.
+The proofs take the library's store and sign-in on trust, and say nothing of a call that panics. "For every route" marks a rule about stored data, which is also checked before each change is saved. The other proofs are about one function each. That the handlers call those with the right arguments, and what the JSON and the pages make of their answers, is only tested.
 
 | Rule | Proved | Only tested |
 |-|-|-|
-| Nobody is asked about the same pair twice | For every route: a pair stays on offer until it's answered, and an answered one is never offered again | That replies show the stored offer |
-| The ranking waits for a finished share | The function that gives out a round's counts does so to the designer and to those who have finished, and to nobody else | That no route shows them in another way |
-| Sketches with no chain are not yet comparable | A ranking lists just those pairs as not yet comparable, and never has such a pair in one group | That each sketch appears once, and the JSON and the page |
-| Counts match the choices | For every route, the stored counts follow the stored choices. A ranking's wins and losses are the sums of those counts | The JSON, the page and the departments' counts |
-| My choice is mine, and is kept | For every route: a choice answers its maker's own offer, and is never changed or removed. It's recorded the right way round | That it survives crashes, disk faults and races, and that its comment is saved |
-| I can always finish an open round | Asking for a pair is never refused to a colleague and leaves one on offer until their share is done, and an answer to it is accepted | That neither of those panics. That the fit converges and that a pair is left are checked on every call |
-| Only invited people see the sketches | Only the designer changes the stored rounds and colleagues | Invitations, and what each route shows to whom |
+| Nobody is asked about the same pair twice | For every route: a pair stays on offer until it's answered, and an answered one is never offered again. The function that reports someone's progress shows just their stored offer, with its titles and links | The JSON and the page |
+| The ranking waits for a finished share | The functions that give out a round's counts and its ranking do so to the designer and to those who have finished, and to nobody else. Until then, what the functions in src/access.stet tell a colleague, including a refusal, doesn't depend on the counts, the comments or anyone else's choice | That no route shows them in another way |
+| Sketches with no chain are not yet comparable | The ranking that's given out has every sketch once, and it's unranked just if it has never been compared. Two sketches are in one group just if a chain joins them, and are otherwise listed as not yet comparable | The JSON and the page |
+| Counts match the choices | For every route, the stored counts follow the stored choices. The wins and losses that a ranking gives each sketch are the sums of those counts. Each department's counts are those of the stored choices that were made in it | The JSON, and which column each number is in on the page |
+| My choice is mine, and is kept | For every route: a choice answers its maker's own offer and has their department, a comment comes with its writer's new choice, and neither is ever changed or removed. The function that records a choice saves it the right way round, with its whole comment unless that's blank | That the button which names a sketch chooses it, and that a choice survives crashes, disk faults and races |
+| I can always finish an open round | Asking for a pair is never refused to a colleague and leaves one on offer until their share is done, and an answer to it is accepted. For every route: nobody is offered more than their share, and a posted round can only be closed | That asking and answering don't panic. That the fit converges and that a pair is left are checked on every call |
+| Only invited people see the sketches | Every route needs a signed-in member, but for joining, logging in and the health check. For every route, only the designer changes the stored rounds and colleagues | Invitations, shutting out someone who has left, and which routes are for the designer alone |
+| Departments disagree | Given the departments' counts, a pair is reported just if one department has a majority for each sketch. Each side names just the departments that prefer it, with their votes | That each is reported once and the sharpest first, and the JSON and the page |
 
-The statistics are only tested: the strengths and their order, which pair is most worth asking about, the circles and the disagreements.
+The proof about an unfinished share leaves out which pair a colleague is offered next. That's meant to depend on what others chose, so it hints at which calls are close.
+
+These are only tested:
+- The strengths, the ranks and the chances. That a group is in order of its ranks is proved.
+- Which pair is most worth asking about, and that the server picks it from the recorded choices.
+- The circles, and how the page words them and the comments.
+- That a colleague can't tell what another wrote, and that the designer can't tell who in a department chose or wrote something.
+
+src/results.tests compares the server with a plain list of choices, on generated actions. The tests in src/pages/ read the pages' HTML and press their buttons, but no test draws them in a browser.
 
 Start reading at src/state.stet, which has the data and its rules, and src/pairing.stet, which picks the pairs.
