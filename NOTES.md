@@ -17,7 +17,7 @@
 7. Only the designer and the people she has invited see her sketches.
 
 ## Other rules
-- A round has 2 to 50 sketches. A title has up to 200 characters, a comment 2,000 and a department 60. A link is http or https, has up to 2,000 bytes, and is never fetched.
+- A round has 2 to 50 sketches. A title has up to 200 characters, a comment 2,000 and a department 60. A link is http or https, has up to 2,000 bytes, and is never fetched. One with a user name or a backslash is refused, since a page can't lead to it.
 - A round can't be edited, deleted or reopened. Every colleague is asked about every open round, even one from before they joined.
 - The designer makes no choices, and sees the ranking at any time. Colleagues never see the circles, the disagreements or the comments.
 - A pair can't be skipped or called a tie. Which sketch is on the left is random. A blank comment isn't kept, and a line break that's typed on the page is one character.

@@ -3,7 +3,7 @@ import error
 import json { Json }
 import server/http { Created, Reply, Request, Response, SignedIn, Staff }
 import server/verbs { Verbs }
-import ./sketches { pair_count, Round, Sketches, Title }
+import ./sketches { Link, max_sketches, pair_count, Round, Sketch, Title }
 import ./state { database }
 
 const usual_share = 10
@@ -41,7 +41,11 @@ fn round_view(id: Str, round: Round) -> RoundView {
   RoundView { id, title: round.title, share: round.share, is_open: round.is_open, sketches: views }
 }
 
-data NewRound is Json { title: Title, sketches: Sketches, share: Int? = none }
+// What may be posted. The stored types allow more, since older rounds have to stay readable.
+type NewLink = Link where safe_href(it) is not none, "can't have a user name or a backslash"
+data NewSketch { title: Title, link: NewLink }
+type NewSketches = List<NewSketch> where 2 <= it.size <= max_sketches, "must have 2 to 50 sketches"
+data NewRound is Json { title: Title, sketches: NewSketches, share: Int? = none }
 
 fn post(designer: Staff<Text>, request: Request, new: NewRound) -> Response {
   pairs = pair_count(new.sketches.size)
@@ -50,7 +54,8 @@ fn post(designer: Staff<Text>, request: Request, new: NewRound) -> Response {
     fail error.bad_request("share must be 1 to {pairs}, the number of pairs", code: "bad_share")
   }
 
-  round = Round { title: new.title, sketches: new.sketches, share }
+  posted = new.sketches.map(it => Sketch { title: it.title, link: it.link })
+  round = Round { title: new.title, sketches: posted, share }
   database.write(request, designer, (state, tx) => {
     id = tx.new_id()
     state.rounds.insert(id, round)
