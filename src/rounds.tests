@@ -50,3 +50,10 @@ test "a link is accepted as a browser or a design tool gives it" {
     }
   })
 }
+
+test "a round can't be titled with a zero-width space" {
+  with_server(() => {
+    body = round_json(2).replace(`"Logo"`, `"\u200b"`)
+    expect log_in("dee").post("/api/rounds", body).status() == 400
+  })
+}
