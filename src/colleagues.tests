@@ -1,4 +1,5 @@
 import server/scenarios
+import ./samples { unseen_text, UnseenRun }
 import ./scenes { choose, log_in, new_colleague, offered, post_round, with_server }
 
 with scenarios
@@ -14,5 +15,23 @@ test "a department that was typed with a doubled space doesn't disagree with its
     }
 
     expect dee.get("{round}/report").json_at("disagreements") == "[]"
+  })
+}
+
+test "a department is known by how it reads, and has to have something to read" (
+  before: UnseenRun,
+  inside: UnseenRun,
+  after: UnseenRun,
+) {
+  with_server(() => {
+    dee = log_in("dee")
+    typed = "{unseen_text(before)}Après{unseen_text(inside)}Vente{unseen_text(after)}"
+    expected = if inside.any(it => it.is_gap) { "après vente" } else { "aprèsvente" }
+    expect scenes.invite(dee, "ann", typed).text_at("department") == expected
+    expect scenes.invite(dee, "ann", unseen_text(inside)).status() == 400
+
+    bo = "/api/colleagues/{scenes.invite(dee, "bo").text_at("id")}"
+    moved = dee.patch(bo, json.object().put("department", typed).finish())
+    expect moved.text_at("department") == expected
   })
 }

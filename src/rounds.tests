@@ -1,5 +1,6 @@
 import server/scenarios { TestClient }
 import ./pages/reader { links }
+import ./samples { unseen_text, UnseenRun }
 import ./scenes { log_in, round_json, with_server }
 
 with scenarios
@@ -55,5 +56,16 @@ test "a round can't be titled with a zero-width space" {
   with_server(() => {
     body = round_json(2).replace(`"Logo"`, `"\u200b"`)
     expect log_in("dee").post("/api/rounds", body).status() == 400
+  })
+}
+
+test "a title is accepted just if it has something to read" (run: UnseenRun, has_letter: Bool) {
+  title = unseen_text(run) + if has_letter { "A" } else { "" }
+  with_server(() => {
+    dee = log_in("dee")
+    for usual in [`"Logo"`, `"Logo 1"`] {
+      reply = dee.post("/api/rounds", round_json(2).replace(usual, json.quote(title)))
+      expect reply.status() == if has_letter { 201 } else { 400 }
+    }
   })
 }
