@@ -17,7 +17,7 @@
 7. Only the designer and the people she has invited see her sketches.
 
 ## Other rules
-- A round has 2 to 50 sketches. A title has up to 200 characters, a comment 2,000 and a department 60. A link is http or https, has up to 2,000 bytes, and is never fetched. One with a user name or a backslash is refused, since a page can't lead to it.
+- A round has 2 to 50 sketches. A title has up to 200 characters, a comment 2,000 and a department 60. A title or a department needs one that can be seen. A link is http or https, has up to 2,000 bytes, and is never fetched. One with a user name or a backslash is refused, since a page can't lead to it.
 - A round can't be edited, deleted or reopened. Every colleague is asked about every open round, even one from before they joined.
 - The designer makes no choices, and sees the ranking at any time. Colleagues never see the circles, the disagreements or the comments.
 - A pair can't be skipped or called a tie. Which sketch is on the left is random. A blank comment isn't kept, and a line break that's typed on the page is one character.
@@ -25,5 +25,5 @@
 - The fit pulls strengths slightly toward 1, so an unbeaten sketch has a finite one. Strengths mean nothing across groups. Equal sketches share a rank, as in 1, 1, 3.
 - A circle is made of strict majorities in direct comparisons. The report has a shortest circle through each sketch that's on one.
 - Departments disagree on a pair when one has a strict majority for each sketch, however few chose. The votes are shown, and the pairs whose weaker side has the largest lead come first.
-- Department names ignore case and outer spaces, and are shown in lower case. A choice counts for the department that its maker was in at the time, and still counts after they've left.
+- Department names ignore case, extra spaces and invisible characters, and are shown in lower case. A choice counts for the department that its maker was in at the time, and still counts after they've left.
 - An invitation works once, for a week, and for whoever holds its code. Inviting the same name again before they've joined replaces it.

@@ -7,6 +7,7 @@ import server/http { Created, Reply, Request, Response, Staff }
 import server/members { Member }
 import server/password_reset
 import server/verbs { Verbs }
+import ./legible { as_read }
 import ./state { Colleague, database }
 
 pub fn add_routes(edit router: http.Router<Text>) {
@@ -16,11 +17,11 @@ pub fn add_routes(edit router: http.Router<Text>) {
 }
 
 type Department = Text
-  where not unicode.trim(it).is_empty() and it.char_count() <= 60, "must have 1 to 60 characters"
+  where not as_read(it).is_empty() and it.char_count() <= 60, "must have 1 to 60 characters"
 
 // "Sales" and "sales " have to be one department, or it could disagree with itself.
 fn colleague_in(department: Department) -> Colleague {
-  Colleague { department: unicode.name_key(department) }
+  Colleague { department: unicode.name_key(as_read(department)) }
 }
 
 data ColleagueView is Json {

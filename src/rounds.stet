@@ -3,6 +3,7 @@ import error
 import json { Json }
 import server/http { Created, Reply, Request, Response, SignedIn, Staff }
 import server/verbs { Verbs }
+import ./legible { as_read }
 import ./sketches { Link, max_sketches, pair_count, Round, Sketch, Title }
 import ./state { database }
 
@@ -42,10 +43,11 @@ fn round_view(id: Str, round: Round) -> RoundView {
 }
 
 // What may be posted. The stored types allow more, since older rounds have to stay readable.
+type NewTitle = Title where not as_read(it).is_empty(), "can't be blank"
 type NewLink = Link where safe_href(it) is not none, "can't have a user name or a backslash"
-data NewSketch { title: Title, link: NewLink }
+data NewSketch { title: NewTitle, link: NewLink }
 type NewSketches = List<NewSketch> where 2 <= it.size <= max_sketches, "must have 2 to 50 sketches"
-data NewRound is Json { title: Title, sketches: NewSketches, share: Int? = none }
+data NewRound is Json { title: NewTitle, sketches: NewSketches, share: Int? = none }
 
 fn post(designer: Staff<Text>, request: Request, new: NewRound) -> Response {
   pairs = pair_count(new.sketches.size)
