@@ -73,6 +73,18 @@ test "the ranked page keeps apart the sketches that no chain joins" {
   })
 }
 
+test "when ten people agree about eight sketches, the last still has a strength" {
+  with_server(() => {
+    dee = log_in("dee")
+    round = post_round(dee, 8)
+    for person in 0..10 {
+      answer_pairs(new_colleague(dee, "person {person}"), round, 10)
+    }
+
+    expect lines(dee.get(ranked_page_of(round)))[9].starts_with("| 8 | Logo 0 | 0.004")
+  })
+}
+
 test "a link leads from the newest comments to the older ones" {
   with_server(() => {
     dee = log_in("dee")
