@@ -2,6 +2,10 @@
 import server/scenarios { TestClient }
 import ./reader { attributes, lines, links }
 import /src/scenes { answer_pairs, choose, log_in, new_colleague, offered, post_round, with_server }
+import /src/ranking
+import /src/rounds { SketchView }
+import /src/sketches { SketchCount }
+import /src/tally { Tally }
 
 with scenarios
 
@@ -102,6 +106,29 @@ test "a link leads from the newest comments to the older ones" {
     expect lines(older).last_items(3)
       == ["Comments", "I like 0", "sales, choosing Logo 0 over Logo 1"]
   })
+}
+
+test "each strength on the page is within 5% of the fitted one, however far apart they are" (
+  sketch_count: SketchCount,
+  extra_people: u16,
+) {
+  var tally = Tally(max(2, sketch_count))
+  for loser in 1..tally.size { tally.counts[loser - 1][loser] = 1 + Int(extra_people) }
+  group = ranking.rank(tally).groups[0].map(it => StandingView {
+    sketch: SketchView { id: it.sketch, title: "Logo", link: "https://example.com" },
+    rank: it.rank,
+    strength: it.strength,
+    wins: it.wins,
+    losses: it.losses,
+    against: it.against,
+  })
+
+  for at, standing in group {
+    row = standing_row(group, at).into_text()
+    shown =
+      row.cut_text("</meter>").1?.cut('<').0.trim().to_float() else panic("there's no strength")
+    expect 0.95 <= shown / standing.strength <= 1.05
+  }
 }
 
 test likelihood {
