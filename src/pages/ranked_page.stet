@@ -69,10 +69,16 @@ fn standing_row(group: [StandingView], at: Int) -> Html {
   """
     <tr>
       <td>{rank}<td>{sketch_link(sketch)}
-      <td><meter value="{(strength / group[0].strength).to_fixed(3)}"></meter>{strength.to_fixed(2)}
+      <td><meter value="{(strength / group[0].strength).to_fixed(3)}"></meter>{strength_text(strength)}
       <td>{wins}<td>{losses}<td>{next.map(odds => likelihood(odds.chance_stronger)) else ""}
     </tr>
     """
+}
+
+// Strengths are compared by their ratio, so even a tiny one keeps two significant digits.
+fn strength_text(strength: F64) -> Text {
+  places = (1.0 - strength.log10().floor()).to_int() else panic("a strength is positive and finite")
+  strength.to_fixed(max(2, places))
 }
 
 fn likelihood(chance: F64) -> Text {
