@@ -153,6 +153,22 @@ test "a colleague keeps their pair, even through a crash, and the next person ge
   })
 }
 
+test "asking again for a pair stores nothing more, even under new idempotency keys" {
+  (prefix, status) = each(("/api", 200), ("", 303))
+  with_server(() => {
+    dee = log_in("dee")
+    (ann, round) = (new_colleague(dee, "ann"), post_round(dee, 2))
+    _ = offered(ann, round)
+    row_count = scenarios.stored_rows().size
+    for attempt in 0..10 {
+      with_key = ann.with_header("idempotency-key", "attempt-{attempt}")
+      expect with_key.post(round.replace("/api", prefix) + "/pair", "").status() == status
+    }
+
+    expect scenarios.stored_rows().size == row_count
+  })
+}
+
 test "a newcomer is asked about the pair that the others have split on" {
   favorite = each(0..3)
   with_server(() => {
