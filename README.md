@@ -33,7 +33,7 @@ Bodies are JSON, a session is a cookie, and a refusal is `{"error", "message"}`.
 | `GET /rounds` *, `GET /rounds/:id` | members | Lists rounds, newest first, or shows one |
 | `POST /rounds/:id/close` | designer | Stops taking choices |
 | `GET /feed` * | colleagues | The open rounds that they haven't finished, with any `pair` that's waiting |
-| `POST /rounds/:id/pair` | colleagues | Starts their share, or returns the `pair` that's waiting |
+| `POST /rounds/:id/pair` | colleagues | Starts their share, or returns the `pair` that's waiting. It's safe to repeat, and ignores an `idempotency-key` |
 | `POST /rounds/:id/choices` | colleagues | Takes `winner`, `loser` and an optional `comment`. Returns the next `pair`, which is null at the end |
 | `GET /rounds/:id/ranking` | designer, and those who have finished | Ranked `groups`, the `unranked` sketches that are in no choice, and the pairs that are `not_yet_comparable` |
 | `GET /rounds/:id/report` | designer | `circles` and `disagreements` |

@@ -2,6 +2,7 @@
 import error
 import json { Json }
 import server/http { Request, Response, SignedIn }
+import server/rules
 import server/verbs { Verbs }
 import ./rounds { is_from, Paging, sketch_view, SketchView }
 import ./sketches { Round }
@@ -66,7 +67,8 @@ fn show_feed(caller: SignedIn<Text>, request: Request, paging: Paging) -> Feed {
 }
 
 fn ask_for_pair(caller: SignedIn<Text>, request: Request, id: Str) -> Response {
-  database.write(request, caller, (state, tx) => {
+  // Asking is safe to repeat, and a reply kept for each key would let a colleague fill memory.
+  database.write(request, rules.caller(caller).ignore_idempotency_key(), (state, tx) => {
     state.offer_pair(tx, id)
     http.json_of(200, progress(state, caller, id))
   })

@@ -2,6 +2,7 @@
 import error
 import markup
 import server/http { Request, Response, SignedIn }
+import server/rules
 import server/verbs { Verbs }
 import ./layout
 import /src/feed { PairView }
@@ -78,7 +79,8 @@ fn pair_form(id: Str, pair: PairView) -> Html {
 }
 
 fn ask_for_pair(caller: SignedIn<Text>, request: Request, id: Str) -> Response {
-  database.write(request, caller, (state, tx) => {
+  // Asking is safe to repeat, and a reply kept for each key would let a colleague fill memory.
+  database.write(request, rules.caller(caller).ignore_idempotency_key(), (state, tx) => {
     state.offer_pair(tx, id)
     http.redirect("/rounds/{id}")
   })
