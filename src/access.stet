@@ -17,6 +17,12 @@ pub fn State.own_choice_count(self, caller: SignedIn<Text>, round_id: Str) -> In
 
 // Whether this round still needs choices from the caller.
 pub fn State.awaits(self, caller: SignedIn<Text>, round_id: Str, round: Round) -> Bool {
+  // In an open round, a colleague is never left with neither a pair to ask for nor the ranking.
+  claim if @rounds.row(round_id) == round and caller.role < designer_role {
+    result
+      == (round.is_open and @colleagues.has(caller.id) and not @may_see_ranking(caller, round_id))
+  }
+
   round.is_open and @colleagues.has(caller.id) and @own_choice_count(caller, round_id) < round.share
 }
 

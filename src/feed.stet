@@ -6,7 +6,7 @@ import server/rules
 import server/verbs { Verbs }
 import ./rounds { is_from, Paging, sketch_view, SketchView }
 import ./sketches { Round }
-import ./state { CommentText, database, Offer, State }
+import ./state { CommentText, database, designer_role, Offer, State }
 
 pub fn add_routes(edit router: http.Router<Text>) {
   router.read("GET /api/feed", show_feed)
@@ -29,6 +29,13 @@ pub Progress is Json { writes_null = true }
 
 pub fn progress(state: State, caller: SignedIn<Text>, id: Str) -> Progress {
   claim succeeds == state.rounds.has(id)
+
+  // A colleague is told that they've finished just when the ranking is open to them.
+  claim if succeeds and caller.role < designer_role {
+    state.rounds.row(id)?.share == result.share
+      and (result.answered >= result.share) == state.may_see_ranking(caller, id)
+  }
+
   claim if succeeds and state.rounds.row(id) is some(posted) {
     match (result.pair, state.own_offer(caller, id)) {
       (some(shown), some(offer)) => posted.is_open and shows(shown, offer, posted)

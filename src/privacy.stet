@@ -33,11 +33,11 @@ pub fn hides_what_others_chose(
 ) -> ProofOnly<Bool> fails nothing {
   claim result
 
-  // This doesn't use `may_see_ranking`, or a mistake there would change the rule along with the
-  // code.
+  // This doesn't use `may_see_ranking` or `designer_role`, or a mistake there would change the rule
+  // along with the code. An invitation gives role 0.
   round = state.rounds.get(round_id) else return proof_only(true)
   has_finished = state.choices.count_under((round_id, caller.id)) >= round.share
-  if caller.role >= designer_role or has_finished or key.1 == caller.id { return proof_only(true) }
+  if caller.role > 0 or has_finished or key.1 == caller.id { return proof_only(true) }
 
   before = visible_to(state, caller, round_id, round)
 

@@ -12,6 +12,9 @@ pub fn State.offer_pair(edit self, tx: Tx, round_id: Str) {
         or @choices.count_under((round_id, tx.user_id)) < posted.share)
   }
 
+  // The rules would let a change answer the colleague's own offer for them.
+  claim identical(self, State { ..old self, offers: @offers })
+
   round = @round_to_vote_in(tx.user_id, round_id)
   ballot = (round_id, tx.user_id)
   if @offers.has(ballot) or @choices.count_under(ballot) >= round.share { return }
