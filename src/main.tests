@@ -137,6 +137,14 @@ test "a new password needs the old one, and ends the other sessions" {
   })
 }
 
+test "logging out ends that session alone" {
+  with_server(() => {
+    (dee, elsewhere) = (log_in("dee"), log_in("dee"))
+    expect dee.post("/api/logout", "").status() == 204
+    expect dee.get("/api/rounds").status() == 401 and elsewhere.get("/api/rounds").status() == 200
+  })
+}
+
 // ## The feed
 
 test "a colleague keeps their pair, even through a crash, and the next person gets another" {
@@ -256,6 +264,19 @@ test "a round leaves the feed when it's finished or closed" {
     expect dee.post("{long}/close", "").json_at("is_open") == "false"
     expect ann.get("/api/feed").int_at("rounds.size") == 0
     expect choose(ann, long, low, high).text_at("error") == "round_closed"
+  })
+}
+
+test "the feed has the unfinished rounds, oldest first, a page at a time" {
+  with_server(() => {
+    dee = log_in("dee")
+    ann = new_colleague(dee, "ann")
+    posted = ["A", "B", "C"].map(title => post_round(dee, 2, title: title))
+    answer_pairs(ann, posted[1], 1)
+    first = ann.get("/api/feed?limit=1")
+    expect first.int_at("rounds.size") == 1 and first.text_at("rounds.0.title") == "A"
+    second = ann.get("/api/feed?limit=1&from={first.text_at("next")}")
+    expect second.text_at("rounds.0.title") == "C" and second.json_at("next") == "null"
   })
 }
 

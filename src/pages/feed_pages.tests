@@ -25,7 +25,7 @@ test "the button that names a sketch chooses it, whichever side it's on" {
       expect buttons(page) == ids.map(id => "Choose Logo {id}")
       sides_of_lower.add(ids[0] < ids[1])
 
-      next = press(edit ann, page, "Choose Logo {ids[side]}", "100% & bolder")
+      next = press(edit ann, page, "Choose Logo {ids[side]}", ["100% & bolder"])
       saved = dee.get("{round}/comments")
       expect saved.json_at("comments.0.winner") == ids[side]
       expect saved.json_at("comments.0.loser") == ids[1 - side]
@@ -38,6 +38,17 @@ test "the button that names a sketch chooses it, whichever side it's on" {
   })
 }
 
+test "a sketch opens in another tab, and its site isn't told where from" {
+  with_server(() => {
+    dee = log_in("dee")
+    (_, round) = (new_colleague(dee, "ann"), post_round(dee, 2))
+    var ann = browser_of("ann")
+    page = press(edit ann, ann.get(round.trim_prefix("/api")), "Start")
+    expect attributes(page, "a", "target") == ["_blank", "_blank"]
+    expect attributes(page, "a", "rel") == ["noreferrer", "noreferrer"]
+  })
+}
+
 test "the longest comment that the page lets someone type is accepted, line breaks and all" {
   with_server(() => {
     dee = log_in("dee")
@@ -47,9 +58,9 @@ test "the longest comment that the page lets someone type is accepted, line brea
     expect attributes(page, "textarea", "maxlength") == ["2000"]
 
     longest = "Bold\n".repeat(400)
-    too_long = press(edit ann, page, "Choose Logo 0", longest + "!")
+    too_long = press(edit ann, page, "Choose Logo 0", [longest + "!"])
     expect too_long.status() == 400
-    expect press(edit ann, page, "Choose Logo 0", longest).status() == 200
+    expect press(edit ann, page, "Choose Logo 0", [longest]).status() == 200
     expect dee.get("{round}/comments").text_at("comments.0.text") == longest
     expect too_long.contains("at most 2,000 characters")
   })

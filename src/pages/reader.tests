@@ -27,23 +27,27 @@ pub fn links(page: Reply) -> List<(Text, Text)> {
   elements(page).filter(it => it.tag.name == "a").map(it => (it.label, attribute(it.tag, "href")))
 }
 
-// The value of this attribute in each element of that name.
+// The value of this attribute in each element of that name that has it.
 pub fn attributes(page: Reply, element: Str, name: Str) -> List<Text> {
-  elements(page).filter(it => it.tag.name == element).map(it => attribute(it.tag, name))
+  elements(page).filter(it => it.tag.name == element).filter_map(it => copy try it.tag.get(name))
 }
 
 pub fn buttons(page: Reply) -> List<Text> {
   elements(page).filter(it => it.tag.name == "button").map(it => it.label)
 }
 
-// Types `comment` in any text area, and sends the form that has this button, as a browser would.
-pub fn press(edit browser: BrowserClient, page: Reply, button: Str, comment: Str = "") -> Reply {
-  var action = "", fields = List<Text>()
+// Fills the empty fields in order from `typed`, and sends the form that has this button, as a
+// browser would.
+pub fn press(edit browser: BrowserClient, page: Reply, button: Str, typed: [Str] = []) -> Reply {
+  var action = "", fields = List<Text>(), to_type = typed.reversed()
   for Labeled { tag, label } in elements(page) {
     match tag.name[..] {
-      "form" => (action, fields) = (attribute(tag, "action"), [])
-      "input" => fields.push(field(tag, attribute(tag, "value")))
-      "textarea" => fields.push(field(tag, comment.replace("\n", "\r\n")))
+      "form" => {
+        expect tag.get("method") == "post"
+        (action, fields) = (attribute(tag, "action"), [])
+      }
+      "input" if tag.get("value") is some(value) => fields.push(field(tag, value))
+      "input" | "textarea" => fields.push(field(tag, (to_type.pop() else "").replace("\n", "\r\n")))
       "button" if label == button => {
         if tag.get("name") is not none { fields.push(field(tag, attribute(tag, "value"))) }
         return browser.post(action, fields.join("&"))
