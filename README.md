@@ -51,19 +51,19 @@ The proofs take the library's store and sign-in on trust, and say nothing of a c
 | The ranking waits for a finished share | The functions that give out a round's counts and its ranking do so to the designer and to those who have finished, and to nobody else. Until then, what the functions in src/access.stet tell a colleague, including a refusal, doesn't depend on the counts, the comments or anyone else's choice | That no route shows them in another way |
 | Sketches with no chain are not yet comparable | The ranking that's given out has every sketch once, and it's unranked just if it has never been compared. Two sketches are in one group just if a chain joins them, and are otherwise listed as not yet comparable | The JSON and the page |
 | Counts match the choices | For every route, the stored counts follow the stored choices. The wins and losses that a ranking gives each sketch are the sums of those counts. Each department's counts are those of the stored choices that were made in it | The JSON, and which column each number is in on the page |
-| My choice is mine, and is kept | For every route: a choice answers its maker's own offer and has their department, a comment comes with its writer's new choice, and neither is ever changed or removed. The function that records a choice saves it the right way round, with its whole comment unless that's blank | That the button which names a sketch chooses it, and that a choice survives crashes, disk faults and races |
-| I can always finish an open round | Asking for a pair is never refused to a colleague and leaves one on offer until their share is done, and an answer to it is accepted. For every route: nobody is offered more than their share, and a posted round can only be closed | That asking and answering don't panic. That the fit converges and that a pair is left are checked on every call |
+| My choice is mine, and is kept | For every route: a choice answers its maker's own offer and has their department, a comment comes with its writer's new choice, and neither is ever changed or removed. The function that records a choice saves it the right way round, with its whole comment unless that's blank. The one that offers a pair changes nothing but offers | That the button which names a sketch chooses it, and that a choice survives crashes, disk faults and races |
+| I can always finish an open round | Asking for a pair is never refused to a colleague and leaves one on offer until their share is done, and an answer to it is accepted. The functions behind the feed say that an open round waits for them just until its ranking is open to them. For every route: nobody is offered more than their share, and a posted round can only be closed | That asking and answering don't panic. That the fit converges and that a pair is left are checked on every call |
 | Only invited people see the sketches | Every route needs a signed-in member, but for joining, logging in and the health check. For every route, only the designer changes the stored rounds and colleagues | Invitations, shutting out someone who has left, and which routes are for the designer alone |
 | Departments disagree | Given the departments' counts, a pair is reported just if one department has a majority for each sketch. Each side names just the departments that prefer it, with their votes | That each is reported once and the sharpest first, and the JSON and the page |
 
-The proof about an unfinished share leaves out which pair a colleague is offered next. That's meant to depend on what others chose, so it hints at which calls are close.
+The proof about an unfinished share leaves out which pair a colleague is offered next. That's meant to depend on what others chose, and it can give away the order of the ranking, though not which end is the top. NOTES.md asks the owner about it.
 
 These are only tested:
 - The strengths, the ranks and the chances. That a group is in order of its ranks is proved.
 - Which pair is most worth asking about, and that the server picks it from the recorded choices.
 - The circles, and how the page words them and the comments.
-- That a colleague can't tell what another wrote, and that the designer can't tell who in a department chose or wrote something.
+- That a colleague can't tell what another wrote, and that the designer can't tell who in a department chose or wrote something. That leaves out a department of one, and what she knows of when people answered.
 
-src/results.tests compares the server with a plain list of choices, on generated actions. The tests in src/pages/ read the pages' HTML and press their buttons, but no test draws them in a browser.
+src/results.tests compares the server with a plain list of choices, on generated actions. The tests in src/pages/ read the pages' HTML and press their buttons, but no test draws them in a browser. Nor does one check that the data's files are private to their owner.
 
 Start reading at src/state.stet, which has the data and its rules, and src/pairing.stet, which picks the pairs.
