@@ -41,6 +41,16 @@ Bodies are JSON, a session is a cookie, and a refusal is `{"error", "message"}`.
 
 A sketch of strength s is expected to beat one of strength t with a chance of s / (s + t), which the ranking calls `chance_to_beat`. Beside it, `chance_stronger` estimates how likely it is to be truly the better of the two.
 
+## Limits
+
+- **Give a large round a larger `share`.** The default is 10 pairs, which is thin for 50 sketches: with 20 people who all agree, some sketches still rank below one that they beat.
+- **The pairs can give away the order.** Close calls are neighbors in the ranking, so once the order is clear, a newcomer's first pairs can spell it out, all but which end is the top.
+- **The designer can sometimes work out who.** She sees departments and no names. But a department of one tells her who, and she can move someone into one. She can also tell when a choice or a comment came.
+- **Circles are the group's.** One person's own circle isn't looked for. One through far-apart sketches can be missed, since they're seldom paired.
+- **A forgotten password can't be replaced.** Inviting the person under a new name makes them a new colleague, who may get pairs that they've seen.
+- **An abandoned pair keeps counting as waiting,** even if its colleague has left, so others are asked about it a little less for the rest of the round.
+- **A link with a non-ASCII host is refused.** Use its xn-- form, such as `https://xn--bcher-kva.example` for `https://bücher.example`.
+
 ## What's proved and what's tested
 
 The proofs take the library's store and sign-in on trust, and say nothing of a call that panics. "For every route" marks a rule about stored data, which is also checked before each change is saved. The other proofs are about one function each. That the handlers call those with the right arguments, and what the JSON and the pages make of their answers, is only tested.
@@ -56,7 +66,7 @@ The proofs take the library's store and sign-in on trust, and say nothing of a c
 | Only invited people see the sketches | Every route needs a signed-in member, but for joining, logging in and the health check. For every route, only the designer changes the stored rounds and colleagues | Invitations, shutting out someone who has left, and which routes are for the designer alone |
 | Departments disagree | Given the departments' counts, a pair is reported just if one department has a majority for each sketch. Each side names just the departments that prefer it, with their votes | That each is reported once and the sharpest first, and the JSON and the page |
 
-The proof about an unfinished share leaves out which pair a colleague is offered next. That's meant to depend on what others chose, and it can give away the order of the ranking, though not which end is the top. NOTES.md asks the owner about it.
+The proof about an unfinished share leaves out which pair a colleague is offered next. That's meant to depend on what others chose, and it can give away the order of the ranking, though not which end is the top.
 
 These are only tested:
 - The strengths, the ranks and the chances. That a group is in order of its ranks is proved.

@@ -17,6 +17,14 @@ test "a link with a user name or a backslash is refused, since no page could lea
   })
 }
 
+test "a link with a non-ASCII host is refused, and its xn-- form is accepted" {
+  with_server(() => {
+    dee = log_in("dee")
+    expect post_with_link(dee, "https://bücher.example").status() == 400
+    expect post_with_link(dee, "https://xn--bcher-kva.example").status() == 201
+  })
+}
+
 test "every link that's accepted leads from the page to where the designer said" {
   pattern = each(
     "*https://example.com",
