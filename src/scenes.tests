@@ -1,6 +1,6 @@
 // Steps that the scenes share. They run the real server on a simulated network, disk and clock.
 import json
-import server/scenarios { Reply, TestClient, anonymous, as_user }
+import server/scenarios { BrowserClient, Reply, TestClient, anonymous, as_user }
 import ./main
 import ./sketches { Sketch }
 
@@ -11,6 +11,12 @@ pub fn with_server(scene: fn()) { scenarios.run(main.main, settings: designer_se
 pub fn log_in(name: Str) -> TestClient {
   login = json.object().put("name", name).put("password", "{name} password").finish()
   as_user(name).with_login(anonymous().post("/api/login", login))
+}
+
+pub fn browser_of(name: Str) -> BrowserClient {
+  var browser = anonymous().with_cookies()
+  expect browser.post("/login", "name={name}&password={name}+password").contains("<h1>Rounds")
+  browser
 }
 
 pub fn invite(designer: TestClient, name: Str, department: Str = "sales") -> Reply {

@@ -1,14 +1,11 @@
-import server/scenarios { BrowserClient, anonymous }
-import ./reader { attributes, buttons, links, press }
-import /src/scenes { log_in, new_colleague, post_round, with_server }
+import json
+import tasks
+import server/scenarios { BrowserClient, Reply, TestClient }
+import ./reader { attributes, buttons, lines, links, press }
+import /src/results { RankingView }
+import /src/scenes { browser_of, log_in, new_colleague, post_round, round_json, with_server }
 
 with scenarios
-
-fn browser_of(name: Str) -> BrowserClient {
-  var browser = anonymous().with_cookies()
-  expect browser.post("/login", "name={name}&password={name}+password").contains("<h1>Rounds")
-  browser
-}
 
 test "the button that names a sketch chooses it, whichever side it's on" {
   side = each(0, 1)
@@ -93,5 +90,117 @@ test "the home page marks just the rounds that wait for choices" {
     expect links(first)[1] == ("Logo", closed.trim_prefix("/api")) and not first.contains("waiting")
     second = ann.get(links(first)[2].1)
     expect links(second)[1] == ("Icon", older.trim_prefix("/api")) and second.contains("waiting")
+  })
+}
+
+// ## Sending a form again
+
+// The round has Fox, Owl and Wave, and a share of 3. `path` is its page.
+data Logo { dee: TestClient, path: Text }
+
+fn set_up_logo() -> Logo {
+  dee = log_in("dee")
+  for (name, department) in [("ann", "Sales"), ("bob", "Engineering"), ("cat", "Engineering")] {
+    _ = new_colleague(dee, name, department)
+  }
+
+  body = round_json(3).replace("Logo 0", "Fox").replace("Logo 1", "Owl").replace("Logo 2", "Wave")
+  Logo { dee, path: "/rounds/{dee.post("/api/rounds", body).text_at("id")}" }
+}
+
+// Starts the round, answers that many pairs, and returns the page that follows.
+fn Logo.answer(self, edit browser: BrowserClient, count: Int) -> Reply {
+  var page = press(edit browser, browser.get(@path), "Start")
+  for _ in 0..count { page = press(edit browser, page, buttons(page)[0]) }
+  page
+}
+
+// The title, wins and losses of each sketch that the designer sees ranked, from the top.
+fn Logo.scores(self) -> List<(Text, Int, Int)> {
+  ranking = json.decode<RankingView>(@dee.get("/api{@path}/ranking").body)
+  ranking.groups.flat_map(group => group.map(it => (it.sketch.title, it.wins, it.losses)))
+}
+
+fn Logo.comment_count(self) -> Int { @dee.get("/api{@path}/comments").int_at("comments.size") }
+
+fn titles_on(page: Reply) -> (Text, Text) {
+  (buttons(page)[0].trim_prefix("Choose "), buttons(page)[1].trim_prefix("Choose "))
+}
+
+fn first_answer_stands(winner: Str, loser: Str) -> Text {
+  "You had already chosen {winner} over {loser}. Your first answer stands."
+}
+
+test "a double click leads to the next pair, and counts once" {
+  with_server(() => {
+    logo = set_up_logo()
+    var ann = browser_of("ann")
+    page = logo.answer(edit ann, 0)
+    (a, b) = titles_on(page)
+    first = press(edit ann, page, "Choose {a}", ["bolder"])
+    second = press(edit ann, page, "Choose {a}", ["bolder"])
+    expect first.contains("Pair 2 of 3") and not first.contains("already")
+    expect second.status() == 200 and second.contains("Pair 2 of 3")
+    expect buttons(second) == buttons(first) and lines(second).has(first_answer_stands(a, b))
+    expect logo.scores() == [(a, 1, 0), (b, 0, 1)] and logo.comment_count() == 1
+  })
+}
+
+test "of two forms that are sent at the same moment, one counts and the other is told so" {
+  second_button = each(0, 1)
+  with_server(() => {
+    logo = set_up_logo()
+    var ann = browser_of("ann")
+    page = logo.answer(edit ann, 0)
+    pressed = [0, second_button]
+    replies = simulate(only: [], () => tasks.map_index(2, i => {
+      var tab = copy ann
+      press(edit tab, page, buttons(page)[pressed[i]], ["bolder"])
+    }))
+
+    expect replies.all(it => it.contains("Pair 2 of 3") and not it.contains("That didn't work"))
+    accepted = replies.find_where(it => not it.contains("already")) else panic("neither counted")
+    (a, b) = titles_on(page)
+    (winner, loser) = if pressed[accepted] == 0 { (a, b) } else { (b, a) }
+    expect lines(replies[1 - accepted]).has(first_answer_stands(winner, loser))
+    expect logo.scores() == [(winner, 1, 0), (loser, 0, 1)] and logo.comment_count() == 1
+  })
+}
+
+test "second thoughts change nothing, and only the page that follows them says so" {
+  with_server(() => {
+    logo = set_up_logo()
+    var ann = browser_of("ann")
+    page = logo.answer(edit ann, 0)
+    (a, b) = titles_on(page)
+    next = press(edit ann, page, "Choose {a}")
+    again = press(edit ann, page, "Choose {b}", ["second thoughts"])
+    expect again.contains("Pair 2 of 3") and lines(again).has(first_answer_stands(a, b))
+    expect logo.scores() == [(a, 1, 0), (b, 0, 1)] and logo.comment_count() == 0
+    from_list = links(ann.get("/"))[1].1
+    expect ann.get(from_list).body == next.body
+  })
+}
+
+test "the last pair's form, sent again, leads to the ranking" {
+  with_server(() => {
+    logo = set_up_logo()
+    var ann = browser_of("ann")
+    page = logo.answer(edit ann, 2)
+    (a, b) = titles_on(page)
+    _ = press(edit ann, page, "Choose {a}")
+    again = press(edit ann, page, "Choose {a}")
+    expect again.contains("<th>Strength") and lines(again).has(first_answer_stands(a, b))
+    expect logo.scores().sum(it => it.1) == 3
+  })
+}
+
+test "the API refuses a choice that's sent again" {
+  with_server(() => {
+    (round, ann) = ("/api{set_up_logo().path}", log_in("ann"))
+    (low, high) = scenes.offered(ann, round)
+    expect scenes.choose(ann, round, low, high).status() == 201
+    again = scenes.choose(ann, round, low, high)
+    expect again.status() == 409 and again.text_at("error") == "not_offered"
   })
 }
