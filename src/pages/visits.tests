@@ -1,0 +1,177 @@
+// Sends generated forms in any order, as from pages that were left open, and compares what each
+// colleague is told with a plain list of their choices.
+import json
+import server/scenarios { BrowserClient, Reply, TestClient }
+import ./reader { buttons, lines }
+import /src/scenes { browser_of, log_in, new_colleague, post_round, with_server }
+
+with scenarios
+
+// Three sketches make three pairs, so each person has one that they're never offered.
+const share = 2
+
+type Person = ann | bo
+type SketchId = Int where 0 <= it <= 2
+
+table Remark | length: Size {
+  blank      | 0
+  short      | 5
+  too_long   | 2_001
+}
+
+data Form { winner: SketchId, loser: SketchId, is_winner_left: Bool, remark: Remark }
+
+// `answer` sends its form for the pair on offer, and `repeat` for one that has been answered. Few
+// forms would get that far by chance.
+type Action = start(Person) | send(Person, Form) | answer(Person, Form) | repeat(Person, Form)
+
+type Actions = List<Action> where it.size <= 12
+
+type Visitor {
+  browser: BrowserClient,
+  waiting: (SketchId, SketchId)? = none,
+  chosen: List<(SketchId, SketchId)> = [],  // winner and loser
+}
+
+type Office {
+  designer: TestClient,
+  path: Text,
+  visitors: List<Visitor>,
+  addresses: Set<Text>,  // wherever anyone's browser has been sent
+  accepted: List<Form> = [],
+}
+
+fn Form.is_for(self, pair: (SketchId, SketchId)) -> Bool {
+  pair == (@winner, @loser) or pair == (@loser, @winner)
+}
+
+fn Form.aimed_at(self, pair: (SketchId, SketchId)) -> Form {
+  (winner, loser) = if @winner <= @loser { pair } else { (pair.1, pair.0) }
+  Form { ..self, winner, loser }
+}
+
+fn Form.body(self) -> Text {
+  (left, right) = if @is_winner_left { (@winner, @loser) } else { (@loser, @winner) }
+  "left={left}&right={right}&winner={@winner}&comment={"a".repeat(@remark.length)}"
+}
+
+fn first_answer_stands(choice: (SketchId, SketchId)) -> Text {
+  "You had already chosen Logo {choice.0} over Logo {choice.1}. Your first answer stands."
+}
+
+fn notices(page: Reply) -> List<Text> { lines(page).filter(line => line.contains("already")) }
+
+// Expects the page that opening the round should lead to, whatever notices it has.
+fn Visitor.expect_round_page(self, page: Reply) {
+  has_finished = @chosen.size == share
+  expect page.status() == 200 and lines(page)[0] == "Logo"
+  expect page.contains("<table>") == has_finished
+  expect page.contains("Pair {@chosen.size + 1} of {share}.") == (@waiting is not none)
+  expected: List<Text> = match @waiting {
+    some((left, right)) => ["Choose Logo {left}", "Choose Logo {right}"]
+    none => if has_finished { [] } else { ["Start"] }
+  }
+
+  expect buttons(page) == expected
+}
+
+// Which pair comes next is up to the server, so it's read from the page.
+fn Visitor.read_next_pair(edit self, page: Reply) {
+  shown = buttons(page).filter_map(it => SketchId.of(try it.trim_prefix("Choose Logo ").to_int()))
+  @waiting = if @chosen.size < share { (shown[0], shown[1]) } else { none }
+}
+
+fn Office.start(edit self, person: Person) {
+  edit visitor = @visitors[Int(person)]
+  page = visitor.browser.post("{@path}/pair", "")
+  if visitor.waiting is none { visitor.read_next_pair(page) }
+  visitor.expect_round_page(page)
+  expect notices(page).is_empty()
+}
+
+fn Office.send(edit self, person: Person, form: Form) {
+  edit visitor = @visitors[Int(person)]
+  page = visitor.browser.post("{@path}/choices", form.body())
+  if visitor.chosen.first_where(pair => form.is_for(pair)) is some(first) {
+    visitor.expect_round_page(page)
+    expect notices(page) == [first_answer_stands(first)]
+    @addresses.add(visitor.browser.path)
+    return
+  }
+
+  expect notices(page).is_empty()
+  if form.remark == :too_long {
+    expect page.status() == 400 and page.contains("at most 2,000 characters")
+  } else if visitor.waiting is some(pair) and form.is_for(pair) {
+    @accepted.push(form)
+    visitor.chosen.push((form.winner, form.loser))
+    visitor.read_next_pair(page)
+    visitor.expect_round_page(page)
+  } else {
+    expect page.status() == 409 and lines(page)[0] == "That didn't work"
+  }
+}
+
+fn Office.act(edit self, action: Action) {
+  match action {
+    :start(person) => @start(person)
+    :send(person, form) => @send(person, form)
+    :answer(person, form) => {
+      @start(person)
+      @send(person, form.aimed_at(@visitors[Int(person)].waiting else return))
+    }
+    :repeat(person, form) => for pair in copy @visitors[Int(person)].chosen {
+      @send(person, form.aimed_at(pair))
+    }
+  }
+}
+
+fn Office.expect_just_first_answers_stored(self) {
+  ranking = json.parse(@designer.get("/api{@path}/ranking").body)
+  var wins = [0; 3]
+  for group in ranking.at("groups").items() {
+    for it in group.items() { wins[it.at("sketch").at("id").int()] = it.at("wins").int() }
+  }
+
+  for sketch, count in wins {
+    expect count == @accepted.count(form => form.winner == sketch)
+  }
+
+  expect @designer.get("/api{@path}/comments").int_at("comments.size")
+    == @accepted.count(form => form.remark != :blank)
+}
+
+// An address can be reloaded later, or passed to someone else.
+fn Office.expect_every_address_is_truthful(edit self) {
+  for edit visitor in @visitors {
+    ordinary = visitor.browser.get(@path)
+    visitor.expect_round_page(ordinary)
+    expect notices(ordinary).is_empty()
+    for address in @addresses {
+      page = visitor.browser.get(address)
+      expect notices(page).all(line => visitor.chosen.map(first_answer_stands).has(line))
+      expect page.contains("<table>") == (visitor.chosen.size == share)
+    }
+  }
+}
+
+test "whatever forms they send, each colleague is told what really happened" (actions: Actions) {
+  set_time_limit(120s)
+  with_server(() => {
+    dee = log_in("dee")
+    for person in Person.all { _ = new_colleague(dee, person.name) }
+    path = copy post_round(dee, 3, share).trim_prefix("/api")
+    var office = Office {
+      designer: dee,
+      path,
+      visitors: Person.all.map(person => Visitor { browser: browser_of(person.name) }),
+      addresses: Set.of(["{path}/ranking"]),
+    }
+
+    for action in actions {
+      office.act(action)
+      office.expect_just_first_answers_stored()
+      office.expect_every_address_is_truthful()
+    }
+  })
+}
