@@ -21,6 +21,7 @@ None.
 - A round can't be edited, deleted or reopened. Every colleague is asked about every open round, even one from before they joined.
 - The designer makes no choices, and sees the ranking at any time. She sees departments and no names, and nothing stops her from working out who by timing, or by moving someone. Colleagues never see the circles, the disagreements or the comments.
 - A pair can't be skipped or called a tie. Which sketch is on the left is random. A blank comment isn't kept, and a line break that's typed on the page is one character.
+- A choosing form for a pair that I've answered stores nothing, whatever its button or comment, even after the close. It leads where opening the round would, and that page says which I had chosen. Opening the round in the ordinary way doesn't. The API refuses a repeated choice with 409.
 - Pairs that are not yet comparable are asked about first. After that, a pair is worth the chance that its order is wrong, times what one more choice would teach, even where that gives away the order. Pairs that others have been offered and haven't answered are worth less, however long ago they were abandoned.
 - The fit pulls strengths slightly toward 1, so an unbeaten sketch has a finite one. Strengths mean nothing across groups. Equal sketches share a rank, as in 1, 1, 3.
 - A circle is the group's, and not one person's. It's made of strict majorities in direct comparisons. The report has a shortest circle through each sketch that's on one.

@@ -11,6 +11,19 @@ pub fn State.own_offer(self, caller: SignedIn<Text>, round_id: Str) -> Offer? {
   @offers.get((round_id, caller.id))
 }
 
+// The caller's choice between these two sketches, which may be given in either order.
+pub fn State.own_choice(
+  self,
+  caller: SignedIn<Text>,
+  round_id: Str,
+  one: Int,
+  other: Int,
+) -> Choice? {
+  claim result == @choices.row((round_id, caller.id, min(one, other), max(one, other)))
+
+  @choices.get((round_id, caller.id, min(one, other), max(one, other)))
+}
+
 pub fn State.own_choice_count(self, caller: SignedIn<Text>, round_id: Str) -> Int {
   @choices.count_under((round_id, caller.id))
 }

@@ -5,11 +5,18 @@ part of state
 type Counts = given(Tally) | refused(error.Error)
 
 // All that a colleague can read of the private tables. Add a field for each new way to read them.
-data Visible { offer: Offer?, answered: Int, is_awaited: Bool, counts: Counts }
+data Visible { offer: Offer?, choice: Choice?, answered: Int, is_awaited: Bool, counts: Counts }
 
-fn visible_to(state: State, caller: SignedIn<Text>, round_id: Str, round: Round) -> Visible {
+fn visible_to(
+  state: State,
+  caller: SignedIn<Text>,
+  round_id: Str,
+  round: Round,
+  pair: (Int, Int),
+) -> Visible {
   Visible {
     offer: state.own_offer(caller, round_id),
+    choice: state.own_choice(caller, round_id, pair.0, pair.1),
     answered: state.own_choice_count(caller, round_id),
     is_awaited: state.awaits(caller, round_id, round),
     counts: counts_for(state, caller, round_id),
@@ -26,6 +33,7 @@ pub fn hides_what_others_chose(
   take state: State,
   caller: SignedIn<Text>,
   round_id: Str,
+  pair: (Int, Int),
   other: State,
   key: ChoiceKey,
   choice: Choice,
@@ -39,13 +47,13 @@ pub fn hides_what_others_chose(
   has_finished = state.choices.count_under((round_id, caller.id)) >= round.share
   if caller.role > 0 or has_finished or key.1 == caller.id { return proof_only(true) }
 
-  before = visible_to(state, caller, round_id, round)
+  before = visible_to(state, caller, round_id, round, pair)
 
   // allow(lost-edit): this is only another world to compare with.
   state.wins = copy other.wins
   state.comments = copy other.comments
   state.choices.put(key, choice)
   state.offers.put((key.0, key.1), offer)
-  after = visible_to(state, caller, round_id, round)
+  after = visible_to(state, caller, round_id, round, pair)
   proof_only(identical(before, after))
 }

@@ -5,6 +5,7 @@ import server/http { Request, Response, SignedIn }
 import server/rules
 import server/verbs { Verbs }
 import ./layout
+import ./notices { Repeat }
 import /src/feed { PairView }
 import /src/rounds { Paging }
 import /src/state { CommentText, database }
@@ -43,10 +44,12 @@ fn home(caller: SignedIn<Text>, request: Request, paging: Paging) -> Response {
   )
 }
 
-fn show_round(caller: SignedIn<Text>, id: Str) -> Response {
+fn show_round(caller: SignedIn<Text>, request: Request, id: Str, repeat: Repeat) -> Response {
   state = database.state()
   round = error.found(state.rounds.get(id))
-  if not state.awaits(caller, id, round) { return http.redirect("/rounds/{id}/ranking") }
+  if not state.awaits(caller, id, round) {
+    return http.redirect_with_query("/rounds/{id}/ranking", request)
+  }
 
   progress = feed.progress(state, caller, id)
   pair = progress.pair else return layout.respond(round.title, """
@@ -55,6 +58,7 @@ fn show_round(caller: SignedIn<Text>, id: Str) -> Response {
     """)
 
   layout.respond(round.title, """
+    {notices.first_answer(state, caller, id, round, repeat)}
     <p>Pair {progress.answered + 1} of {round.share}. Open both, and choose the one that works better.</p>
     {pair_form(id, pair)}
     """)
@@ -92,10 +96,15 @@ fn choose(caller: SignedIn<Text>, request: Request, id: Str, form: PairForm) -> 
   error.check(form.winner == form.left or form.winner == form.right, "choose one of the two")
   loser = if form.winner == form.left { form.right } else { form.left }
 
-  // A browser counts a line break as one character, and then sends it as two.
-  comment = CommentText.of(form.comment.replace("\r\n", "\n"))
-    else fail error.bad_request("a comment must have at most 2,000 characters")
-  database.write(request, caller, (state, tx) => {
+  // This is safe to repeat too, so it keeps no reply for a key.
+  database.write(request, rules.caller(caller).ignore_idempotency_key(), (state, tx) => {
+    if state.own_choice(caller, id, form.left, form.right) is not none {
+      return http.redirect("/rounds/{id}?repeated={form.left}&repeated={form.right}")
+    }
+
+    // A browser counts a line break as one character, and then sends it as two.
+    comment = CommentText.of(form.comment.replace("\r\n", "\n"))
+      else fail error.bad_request("a comment must have at most 2,000 characters")
     state.record_choice(edit tx, id, form.winner, loser, comment)
     state.offer_pair(tx, id)
     http.redirect("/rounds/{id}")

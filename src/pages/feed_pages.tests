@@ -72,7 +72,12 @@ test "a page that was left open, or a forged form, chooses nothing" {
     page = press(edit ann, ann.get(path), "Start")
     expect ann.post("{path}/choices", "left=1&right=1&winner=0").status() == 400
     expect press(edit ann, page, buttons(page)[0]).status() == 200
-    for button in buttons(page) { expect press(edit ann, page, button).status() == 409 }
+    (winner, loser) = titles_on(page)
+    for button in buttons(page) {
+      again = press(edit ann, page, button)
+      expect again.status() == 200 and lines(again).has(first_answer_stands(winner, loser))
+    }
+
     expect ann.get(path).contains("Pair 2 of 3.")
   })
 }
@@ -192,6 +197,46 @@ test "the last pair's form, sent again, leads to the ranking" {
     again = press(edit ann, page, "Choose {a}")
     expect again.contains("<th>Strength") and lines(again).has(first_answer_stands(a, b))
     expect logo.scores().sum(it => it.1) == 3
+  })
+}
+
+test "a form that's sent again stores nothing, under the same idempotency key or a new one" {
+  with_server(() => {
+    (path, ann) = (set_up_logo().path, log_in("ann"))
+    (low, high) = scenes.offered(ann, "/api{path}")
+    form = "left={low}&right={high}&winner={low}"
+    first = ann.with_header("idempotency-key", "attempt-0").post("{path}/choices", form, :form)
+    row_count = scenarios.stored_rows().size
+    for attempt in 0..5 {
+      with_key = ann.with_header("idempotency-key", "attempt-{attempt}")
+      again = with_key.post("{path}/choices", form, :form)
+      expect ann.get(again.header("location")).contains("Your first answer stands.")
+    }
+
+    expect first.status() == 303 and scenarios.stored_rows().size == row_count
+  })
+}
+
+test "a made-up address tells someone just their own choice, in that round" {
+  with_server(() => {
+    logo = set_up_logo()
+    (ann, bob) = (log_in("ann"), log_in("bob"))
+    round = post_round(logo.dee, 2, title: "<i>Icon")
+    path = round.trim_prefix("/api")
+    scenes.answer_pairs(ann, round, 1)
+    expect scenes.offered(bob, round) == (0, 1) and scenes.offered(ann, "/api{logo.path}") == (0, 1)
+    for query in ["repeated=0&repeated=1", "repeated=1&repeated=0"] {
+      expect lines(ann.get("{path}/ranking?{query}"))[1]
+        == first_answer_stands("<i>Icon 1", "<i>Icon 0")
+      for (reader, page) in [(ann, logo.path), (bob, copy path), (logo.dee, "{path}/ranking")] {
+        expect reader.get("{page}?{query}").body == reader.get(page).body
+      }
+    }
+
+    for ids in ["1", "1 1", "0 2", "0 1 0", "-1 {Int.max_value()}"] {
+      query = ids.words().map(id => "repeated={id}").join("&")
+      expect ann.get("{path}/ranking?{query}").body == ann.get("{path}/ranking").body
+    }
   })
 }
 

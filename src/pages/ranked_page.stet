@@ -5,6 +5,7 @@ import server/http { MaybeStaff, Request, Response }
 import server/store
 import server/verbs { Verbs }
 import ./layout { sketch_link }
+import ./notices { Repeat }
 import /src/circles { Majority }
 import /src/disagreements { Disagreement, Side }
 import /src/results { RankingView, StandingView }
@@ -14,10 +15,19 @@ import /src/state { Comment, database }
 
 pub fn add_routes(edit router: http.Router<Text>) { router.read("GET /rounds/:id/ranking", show) }
 
-fn show(viewer: MaybeStaff<Text>, request: Request, id: Str, paging: Paging) -> Response {
+fn show(
+  viewer: MaybeStaff<Text>,
+  request: Request,
+  id: Str,
+  paging: Paging,
+  repeat: Repeat,
+) -> Response {
   (title, sections) = database.read(request, state => {
     round = error.found(state.rounds.get(id))
-    var parts: List<Html> = [ranking_section(results.ranking_view(state, viewer.caller, id))]
+    var parts: List<Html> = [
+      notices.first_answer(state, viewer.caller, id, round, repeat),
+      ranking_section(results.ranking_view(state, viewer.caller, id)),
+    ]
     if viewer.staff is some(designer) {
       report = results.report(state, designer, id)
       parts.push(circles_section(round, report.circles))

@@ -12,6 +12,7 @@
   table { width: 100%; margin: 1rem 0; border-collapse: collapse; background: white; }
   th, td { padding: .55rem .7rem; text-align: left; border-bottom: 1px solid #e6e5e0; }
   th, .note { color: #666b75; font-size: .875rem; }
+  .notice { padding: .55rem .7rem; background: #fdf3d1; border-radius: .4rem; }
   meter { width: 6rem; margin-right: .4rem; }
   q { white-space: pre-wrap; }
   .pair { display: grid; grid-template-columns: repeat(2, minmax(0, 1fr)); gap: 1rem; }
