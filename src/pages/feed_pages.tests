@@ -249,3 +249,75 @@ test "the API refuses a choice that's sent again" {
     expect again.status() == 409 and again.text_at("error") == "not_offered"
   })
 }
+
+// ## A closed round
+
+const too_late = "Your last choice came too late, and wasn't saved."
+
+fn Logo.close(self) { expect @dee.post("/api{@path}/close", "").status() == 200 }
+
+fn closed_after(answered: Int) -> Text {
+  "This round is closed. You answered {answered} of 3 pairs, and the ranking is only for those who finished."
+}
+
+test "a closed round tells those who didn't finish how far they got" {
+  suffix = each("", "/ranking")
+  with_server(() => {
+    logo = set_up_logo()
+    var ann = browser_of("ann"), bob = browser_of("bob"), cat = browser_of("cat")
+    _ = logo.answer(edit ann, 1)
+    ranking = logo.answer(edit bob, 3)
+    logo.close()
+
+    path = logo.path + suffix
+    for (page, answered) in [(ann.get(path), 1), (cat.get(path), 0)] {
+      expect page.status() == 403
+      expect lines(page) == ["Logo", closed_after(answered), "See all rounds"]
+      expect links(page).last() == ("See all rounds", "/")
+    }
+
+    expect bob.get(path).body == ranking.body
+  })
+}
+
+test "a choice after the close is called too late, unless it was saved before" {
+  with_server(() => {
+    logo = set_up_logo()
+    var ann = browser_of("ann")
+    first = logo.answer(edit ann, 0)
+    (a, b) = titles_on(first)
+    second = press(edit ann, first, "Choose {a}")
+    logo.close()
+
+    late = press(edit ann, second, buttons(second)[0], ["bolder"])
+    expect late.status() == 409
+    expect lines(late) == ["Logo", too_late, closed_after(1), "See all rounds"]
+    again = press(edit ann, first, "Choose {a}")
+    expect again.status() == 403
+    expect lines(again) == ["Logo", first_answer_stands(a, b), closed_after(1), "See all rounds"]
+    expect logo.scores() == [(a, 1, 0), (b, 0, 1)] and logo.comment_count() == 0
+  })
+}
+
+test "pressing Start after the close says that the round is closed" {
+  with_server(() => {
+    logo = set_up_logo()
+    var cat = browser_of("cat")
+    page = cat.get(logo.path)
+    logo.close()
+    late = press(edit cat, page, "Start")
+    expect late.status() == 409 and lines(late) == ["Logo", closed_after(0), "See all rounds"]
+  })
+}
+
+test "the designer is never told that she missed a round" {
+  with_server(() => {
+    logo = set_up_logo()
+    logo.close()
+    expect logo.dee.get("{logo.path}/ranking").status() == 200
+    for action in ["pair", "choices"] {
+      reply = logo.dee.post("{logo.path}/{action}", "left=0&right=1&winner=0", :form)
+      expect reply.status() == 403 and reply.contains("only colleagues choose")
+    }
+  })
+}
