@@ -31,6 +31,7 @@ type Visitor {
   browser: BrowserClient,
   waiting: (SketchId, SketchId)? = none,
   chosen: List<(SketchId, SketchId)> = [],  // winner and loser
+  is_cut_off: Bool = false,                 // by the round closing before they finished
 }
 
 type Office {
@@ -59,10 +60,20 @@ fn first_answer_stands(choice: (SketchId, SketchId)) -> Text {
   "You had already chosen Logo {choice.0} over Logo {choice.1}. Your first answer stands."
 }
 
-fn notices(page: Reply) -> List<Text> { lines(page).filter(line => line.contains("already")) }
+fn notices(page: Reply) -> List<Text> {
+  lines(page).filter(line => line.contains("already") or line.contains("too late"))
+}
+
+fn Visitor.expect_closed_page(self, page: Reply, status: Int) {
+  closed = "This round is closed. You answered {@chosen.size} of {share} pairs, and the ranking is only for those who finished."
+  expect page.status() == status and buttons(page).is_empty()
+  expect lines(page).filter(line => not notices(page).has(line))
+    == ["Logo", closed, "See all rounds"]
+}
 
 // Expects the page that opening the round should lead to, whatever notices it has.
 fn Visitor.expect_round_page(self, page: Reply) {
+  if @is_cut_off { return @expect_closed_page(page, 403) }
   has_finished = @chosen.size == share
   expect page.status() == 200 and lines(page)[0] == "Logo"
   expect page.contains("<table>") == has_finished
@@ -84,9 +95,10 @@ fn Visitor.read_next_pair(edit self, page: Reply) {
 fn Office.start(edit self, person: Person) {
   edit visitor = @visitors[Int(person)]
   page = visitor.browser.post("{@path}/pair", "")
+  expect notices(page).is_empty()
+  if visitor.is_cut_off { return visitor.expect_closed_page(page, 409) }
   if visitor.waiting is none { visitor.read_next_pair(page) }
   visitor.expect_round_page(page)
-  expect notices(page).is_empty()
 }
 
 fn Office.send(edit self, person: Person, form: Form) {
@@ -97,6 +109,11 @@ fn Office.send(edit self, person: Person, form: Form) {
     expect notices(page) == [first_answer_stands(first)]
     @addresses.add(visitor.browser.path)
     return
+  }
+
+  if visitor.is_cut_off {
+    expect notices(page) == ["Your last choice came too late, and wasn't saved."]
+    return visitor.expect_closed_page(page, 409)
   }
 
   expect notices(page).is_empty()
@@ -110,6 +127,11 @@ fn Office.send(edit self, person: Person, form: Form) {
   } else {
     expect page.status() == 409 and lines(page)[0] == "That didn't work"
   }
+}
+
+fn Office.close(edit self) {
+  expect @designer.post("/api{@path}/close", "").status() == 200
+  for edit visitor in @visitors { visitor.is_cut_off = visitor.chosen.size < share }
 }
 
 fn Office.act(edit self, action: Action) {
@@ -151,11 +173,23 @@ fn Office.expect_every_address_is_truthful(edit self) {
       page = visitor.browser.get(address)
       expect notices(page).all(line => visitor.chosen.map(first_answer_stands).has(line))
       expect page.contains("<table>") == (visitor.chosen.size == share)
+      if visitor.is_cut_off { visitor.expect_closed_page(page, 403) }
     }
   }
 }
 
-test "whatever forms they send, each colleague is told what really happened" (actions: Actions) {
+fn Office.play(edit self, actions: Actions) {
+  for action in actions {
+    @act(action)
+    @expect_just_first_answers_stored()
+    @expect_every_address_is_truthful()
+  }
+}
+
+test "whatever forms they send, each colleague is told what really happened" (
+  while_open: Actions,
+  once_closed: Actions,
+) {
   set_time_limit(120s)
   with_server(() => {
     dee = log_in("dee")
@@ -168,10 +202,8 @@ test "whatever forms they send, each colleague is told what really happened" (ac
       addresses: Set.of(["{path}/ranking"]),
     }
 
-    for action in actions {
-      office.act(action)
-      office.expect_just_first_answers_stored()
-      office.expect_every_address_is_truthful()
-    }
+    office.play(while_open)
+    office.close()
+    office.play(once_closed)
   })
 }
