@@ -1,7 +1,8 @@
 # Notes
 
 ## Open questions for the owner
-None.
+- After the close, what does a form get for a pair that was never offered? The ticket has such a form "refused as now", and also gives the closed round's page for any unanswered pair. For now someone who hadn't finished gets that page, since the old one says to try again. Both are 409, and only a made-up form can meet this.
+- What does someone who had finished get for pressing an old Start button after the close? For now it's the ranking, as before the close. The closed round's page would tell them that they can't see it.
 
 ## Rules that must always hold
 1. Nobody is asked about the same pair twice.
@@ -22,6 +23,7 @@ None.
 - The designer makes no choices, and sees the ranking at any time. She sees departments and no names, and nothing stops her from working out who by timing, or by moving someone. Colleagues never see the circles, the disagreements or the comments.
 - A pair can't be skipped or called a tie. Which sketch is on the left is random. A blank comment isn't kept, and a line break that's typed on the page is one character.
 - A choosing form for a pair that I've answered stores nothing, whatever its button or comment, even after the close. It leads where opening the round would, and that page says which I had chosen. Opening the round in the ordinary way doesn't. The API refuses a repeated choice with 409.
+- If a round closed before I finished, its pages say so, with how many pairs I answered, and don't suggest trying again. That's a 403, or a 409 if I pressed Start or chose in an unanswered pair. After such a choice, the page adds that it came too late and wasn't saved.
 - Pairs that are not yet comparable are asked about first. After that, a pair is worth the chance that its order is wrong, times what one more choice would teach, even where that gives away the order. Pairs that others have been offered and haven't answered are worth less, however long ago they were abandoned.
 - The fit pulls strengths slightly toward 1, so an unbeaten sketch has a finite one. Strengths mean nothing across groups. Equal sketches share a rank, as in 1, 1, 3.
 - A circle is the group's, and not one person's. It's made of strict majorities in direct comparisons. The report has a shortest circle through each sketch that's on one.

@@ -39,6 +39,25 @@ pub fn State.awaits(self, caller: SignedIn<Text>, round_id: Str, round: Round) -
   round.is_open and @colleagues.has(caller.id) and @own_choice_count(caller, round_id) < round.share
 }
 
+pub fn State.has_finished(self, caller: SignedIn<Text>, round_id: Str) -> Bool {
+  @rounds.get(round_id) is some(round) and @own_choice_count(caller, round_id) >= round.share
+}
+
+// Whether this round closed before the caller had finished their share.
+pub fn State.has_missed(self, caller: SignedIn<Text>, round_id: Str) -> Bool {
+  // That's just when a colleague is left with neither a pair to ask for nor the ranking.
+  claim if @rounds.row(round_id) is some(posted) and caller.role < designer_role {
+    result
+      == (@colleagues.has(caller.id)
+        and not @awaits(caller, round_id, posted)
+        and not @may_see_ranking(caller, round_id))
+  }
+
+  @rounds.get(round_id)?.is_open == false
+    and @colleagues.has(caller.id)
+    and not @has_finished(caller, round_id)
+}
+
 // The counts that a ranking is made from.
 pub fn State.tally_for(self, caller: SignedIn<Text>, round_id: Str) -> Tally {
   claim succeeds == @may_see_ranking(caller, round_id)

@@ -5,7 +5,15 @@ part of state
 type Counts = given(Tally) | refused(error.Error)
 
 // All that a colleague can read of the private tables. Add a field for each new way to read them.
-data Visible { offer: Offer?, choice: Choice?, answered: Int, is_awaited: Bool, counts: Counts }
+data Visible {
+  offer: Offer?,
+  choice: Choice?,
+  answered: Int,
+  is_awaited: Bool,
+  has_finished: Bool,
+  has_missed: Bool,
+  counts: Counts,
+}
 
 fn visible_to(
   state: State,
@@ -19,6 +27,8 @@ fn visible_to(
     choice: state.own_choice(caller, round_id, pair.0, pair.1),
     answered: state.own_choice_count(caller, round_id),
     is_awaited: state.awaits(caller, round_id, round),
+    has_finished: state.has_finished(caller, round_id),
+    has_missed: state.has_missed(caller, round_id),
     counts: counts_for(state, caller, round_id),
   }
 }

@@ -85,7 +85,12 @@ fn pair_form(id: Str, pair: PairView) -> Html {
 fn ask_for_pair(caller: SignedIn<Text>, request: Request, id: Str) -> Response {
   // Asking is safe to repeat, and a reply kept for each key would let a colleague fill memory.
   database.write(request, rules.caller(caller).ignore_idempotency_key(), (state, tx) => {
-    state.offer_pair(tx, id)
+    if state.has_missed(caller, id) {
+      return notices.closed_page(feed.progress(state, caller, id), 409)
+    }
+
+    // Someone who has finished goes on to the ranking, even once the round is closed.
+    if not state.has_finished(caller, id) { state.offer_pair(tx, id) }
     http.redirect("/rounds/{id}")
   })
 }
@@ -100,6 +105,10 @@ fn choose(caller: SignedIn<Text>, request: Request, id: Str, form: PairForm) -> 
   database.write(request, rules.caller(caller).ignore_idempotency_key(), (state, tx) => {
     if state.own_choice(caller, id, form.left, form.right) is not none {
       return http.redirect("/rounds/{id}?repeated={form.left}&repeated={form.right}")
+    }
+
+    if state.has_missed(caller, id) {
+      return notices.closed_page(feed.progress(state, caller, id), 409, notices.too_late)
     }
 
     // A browser counts a line break as one character, and then sends it as two.

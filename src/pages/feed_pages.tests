@@ -310,6 +310,17 @@ test "pressing Start after the close says that the round is closed" {
   })
 }
 
+test "an old Start button leads someone who has finished to the ranking, even after the close" {
+  with_server(() => {
+    logo = set_up_logo()
+    var bob = browser_of("bob")
+    page = bob.get(logo.path)
+    ranking = logo.answer(edit bob, 3)
+    logo.close()
+    expect press(edit bob, page, "Start").body == ranking.body
+  })
+}
+
 test "the designer is never told that she missed a round" {
   with_server(() => {
     logo = set_up_logo()

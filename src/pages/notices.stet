@@ -1,6 +1,8 @@
 // What a round's pages tell a colleague about their own part in it.
 import markup
-import server/http { SignedIn }
+import server/http { Response, SignedIn }
+import ./layout
+import /src/feed { Progress }
 import /src/sketches { Round }
 import /src/state { State }
 
@@ -21,4 +23,20 @@ pub fn first_answer(
   choice = state.own_choice(caller, id, one, other) else return ""
   (winner, loser) = (round.sketches[choice.winner].title, round.sketches[choice.loser].title)
   "<p class='notice'>You had already chosen {winner} over {loser}. Your first answer stands.</p>"
+}
+
+pub const too_late: Html = "<p class='notice'>Your last choice came too late, and wasn't saved.</p>"
+
+// The page for someone who hadn't finished when the round closed.
+pub fn closed_page(progress: Progress, status: u16, notice: Html = "") -> Response {
+  Progress { title, share, answered, .. } = progress
+  layout.respond(
+    title,
+    """
+      {notice}
+      <p>This round is closed. You answered {answered.with_commas()} of {share.with_noun("pair")}, and the ranking is only for those who finished.</p>
+      <p><a href="/">See all rounds</a></p>
+      """,
+    status,
+  )
 }

@@ -8,6 +8,7 @@ import ./layout { sketch_link }
 import ./notices { Repeat }
 import /src/circles { Majority }
 import /src/disagreements { Disagreement, Side }
+import /src/feed
 import /src/results { RankingView, StandingView }
 import /src/rounds { Paging }
 import /src/sketches { Round }
@@ -22,12 +23,15 @@ fn show(
   paging: Paging,
   repeat: Repeat,
 ) -> Response {
-  (title, sections) = database.read(request, state => {
+  database.read(request, state => {
     round = error.found(state.rounds.get(id))
-    var parts: List<Html> = [
-      notices.first_answer(state, viewer.caller, id, round, repeat),
-      ranking_section(results.ranking_view(state, viewer.caller, id)),
-    ]
+    notice = notices.first_answer(state, viewer.caller, id, round, repeat)
+    if state.has_missed(viewer.caller, id) {
+      return notices.closed_page(feed.progress(state, viewer.caller, id), 403, notice)
+    }
+
+    ranking = results.ranking_view(state, viewer.caller, id)
+    var parts: List<Html> = [notice, ranking_section(ranking)]
     if viewer.staff is some(designer) {
       report = results.report(state, designer, id)
       parts.push(circles_section(round, report.circles))
@@ -37,10 +41,8 @@ fn show(
       )
     }
 
-    (round.title, parts)
+    layout.respond(round.title, "{parts}")
   })
-
-  layout.respond(title, "{sections}")
 }
 
 fn ranking_section(ranking: RankingView) -> Html {
