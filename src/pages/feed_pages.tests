@@ -1,7 +1,7 @@
 import json
 import tasks
 import server/scenarios { BrowserClient, Reply, TestClient }
-import ./reader { attributes, buttons, lines, links, press }
+import ./reader { attributes, buttons, labels, lines, links, press }
 import /src/results { RankingView }
 import /src/scenes { browser_of, log_in, new_colleague, post_round, round_json, with_server }
 
@@ -330,5 +330,27 @@ test "the designer is never told that she missed a round" {
       reply = logo.dee.post("{logo.path}/{action}", "left=0&right=1&winner=0", :form)
       expect reply.status() == 403 and reply.contains("only colleagues choose")
     }
+  })
+}
+
+// ## What the designer can tell
+
+test "the choosing page names the department, and warns whoever is alone in it" {
+  with_server(() => {
+    logo = set_up_logo()
+    var ann = browser_of("ann"), bob = browser_of("bob")
+    in_sales = "Why? The designer sees this with your department, sales, but not your name."
+    warning = " You're the only one in sales, so she can tell that it's you."
+    expect labels(logo.answer(edit ann, 0)) == [in_sales + warning]
+    expect labels(logo.answer(edit bob, 0)) == [in_sales.replace("sales", "engineering")]
+
+    invitation = scenes.invite(logo.dee, "dan", "Sales")
+    expect labels(ann.get(logo.path)) == [in_sales + warning]
+    expect scenes.join("dan", invitation).status() == 204
+    expect labels(ann.get(logo.path)) == [in_sales]
+
+    cat_id = logo.dee.get("/api/colleagues").text_at("colleagues.2.id")
+    expect logo.dee.patch("/api/colleagues/{cat_id}", `{"has_left":true}`).status() == 200
+    expect labels(bob.get(logo.path)) == [(in_sales + warning).replace("sales", "engineering")]
   })
 }

@@ -36,6 +36,11 @@ pub fn buttons(page: Reply) -> List<Text> {
   elements(page).filter(it => it.tag.name == "button").map(it => it.label)
 }
 
+// The words that label each field.
+pub fn labels(page: Reply) -> List<Text> {
+  elements(page).filter(it => it.tag.name == "label").map(it => it.label.words().list().join(" "))
+}
+
 // Fills the empty fields in order from `typed`, and sends the form that has this button, as a
 // browser would.
 pub fn press(edit browser: BrowserClient, page: Reply, button: Str, typed: [Str] = []) -> Reply {
