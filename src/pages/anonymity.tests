@@ -1,0 +1,93 @@
+// Has people join, move, leave and come back, and compares what the choosing page promises each of
+// them with a plain list of who works where.
+import json
+import server/scenarios { Reply, TestClient }
+import ./reader { labels }
+import /src/scenes { browser_of, invite, join, log_in, post_round, with_server }
+
+with scenarios
+
+type Person = ann | bo | cy
+
+table Department | typed: Str | shown: Str {
+  sales          | "sales"    | "sales"
+  sales_retyped  | " SALES"   | "sales"
+  research       | "<R&D>"    | "<r&d>"
+}
+
+type Change = join(Person) | move(Person, Department) | leave_or_return(Person)
+type Changes = List<Change> where it.size <= 12
+
+type Worker {
+  name: Text,
+  invitation: Reply,
+  department: Department,
+  has_joined: Bool = false,
+  has_left: Bool = false,
+}
+
+fn Worker.is_present(self) -> Bool { @has_joined and not @has_left }
+
+fn Worker.tell(self, designer: TestClient) {
+  body = json.object().put("department", @department.typed).put("has_left", @has_left).finish()
+  expect designer.patch("/api/colleagues/{@invitation.text_at("id")}", body).status() == 200
+}
+
+fn apply(edit workers: List<Worker>, designer: TestClient, change: Change) {
+  match change {
+    :join(person) => {
+      edit worker = workers[Int(person)]
+      if join(worker.name, worker.invitation).status() == 204 { worker.has_joined = true }
+    }
+    :move(person, department) => {
+      workers[Int(person)].department = department
+      workers[Int(person)].tell(designer)
+    }
+    :leave_or_return(person) => {
+      edit worker = workers[Int(person)]
+      worker.has_left = not worker.has_left
+      worker.tell(designer)
+    }
+  }
+}
+
+fn expect_promises(workers: [Worker], path: Str) {
+  present = workers.filter(it => it.is_present())
+  for worker in present {
+    department = worker.department.shown
+    var expected =
+      "Why? The designer sees this with your department, {department}, but not your name."
+    if present.count(it => it.department.shown == department) == 1 {
+      expected.add(" You're the only one in {department}, so she can tell that it's you.")
+    }
+
+    var browser = browser_of(worker.name)
+    expect labels(browser.post("{path}/pair", "")) == [expected]
+  }
+}
+
+test "whoever comes, goes or moves, just those who are alone in a department are warned" (
+  departments: [Department; 3],
+  changes: Changes,
+) {
+  set_time_limit(120s)
+  with_server(() => {
+    dee = log_in("dee")
+    round = post_round(dee, 2)
+    var workers = Person.all.map(person => {
+      department = departments[Int(person)]
+      Worker {
+        name: person.name,
+        invitation: invite(dee, person.name, department.typed),
+        department,
+      }
+    })
+
+    // Nobody can be shown a page until someone has joined.
+    apply(edit workers, dee, :join(:bo))
+    for change in changes {
+      apply(edit workers, dee, change)
+      expect_promises(workers, round.trim_prefix("/api"))
+    }
+  })
+}
