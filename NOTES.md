@@ -29,5 +29,6 @@
 - A circle is the group's, and not one person's. It's made of strict majorities in direct comparisons. The report has a shortest circle through each sketch that's on one.
 - Departments disagree on a pair when one has a strict majority for each sketch, however few chose. The votes are shown, and the pairs whose weaker side has the largest lead come first.
 - Department names ignore case, extra spaces and invisible characters, and are shown in lower case. A choice counts for the department that its maker was in at the time, and still counts after they've left.
+- The choosing page names my department. It warns that the designer can tell it's me if no other colleague who has joined, and hasn't left, is in it when the page is shown.
 - An invitation works once, for a week, and for whoever holds its code. Inviting the same name again before they've joined replaces it.
 - A forgotten password can't be replaced.

@@ -4,11 +4,11 @@ import json { Json }
 import unicode
 import server/auth
 import server/http { Created, Reply, Request, Response, Staff }
-import server/members { Member }
+import server/members { Member, Members }
 import server/password_reset
 import server/verbs { Verbs }
 import ./legible { as_read }
-import ./state { Colleague, database }
+import ./state { Colleague, database, State }
 
 pub fn add_routes(edit router: http.Router<Text>) {
   router.read("GET /api/colleagues", list)
@@ -22,6 +22,19 @@ type Department = Text
 // "Sales" and "sales " have to be one department, or it could disagree with itself.
 fn colleague_in(department: Department) -> Colleague {
   Colleague { department: unicode.name_key(as_read(department)) }
+}
+
+// Whether no other colleague who has joined, and hasn't left, is in this department.
+pub fn is_alone_in(state: State, accounts: Members, id: Str, department: Str) -> Bool {
+  for other in state.colleagues.all() {
+    if other.key() == id or other.value().department != department { continue }
+
+    // Someone who was invited since `accounts` was read isn't in it.
+    member = accounts.get(other.key()) else continue
+    if not member.invited and not member.disabled { return false }
+  }
+
+  true
 }
 
 data ColleagueView is Json {

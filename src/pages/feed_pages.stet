@@ -45,33 +45,35 @@ fn home(caller: SignedIn<Text>, request: Request, paging: Paging) -> Response {
 }
 
 fn show_round(caller: SignedIn<Text>, request: Request, id: Str, repeat: Repeat) -> Response {
-  state = database.state()
-  round = error.found(state.rounds.get(id))
-  if not state.awaits(caller, id, round) {
-    return http.redirect_with_query("/rounds/{id}/ranking", request)
-  }
+  accounts = database.members()
+  database.read(request, state => {
+    round = error.found(state.rounds.get(id))
+    if not state.awaits(caller, id, round) {
+      return http.redirect_with_query("/rounds/{id}/ranking", request)
+    }
 
-  progress = feed.progress(state, caller, id)
-  pair = progress.pair else return layout.respond(round.title, """
-    <p>You'll be asked about {round.share.with_noun("pair", "pairs")}, and then you'll see the ranking.</p>
-    <form method="post" action="/rounds/{id}/pair"><button>Start</button></form>
-    """)
+    progress = feed.progress(state, caller, id)
+    pair = progress.pair else return layout.respond(round.title, """
+      <p>You'll be asked about {round.share.with_noun("pair", "pairs")}, and then you'll see the ranking.</p>
+      <form method="post" action="/rounds/{id}/pair"><button>Start</button></form>
+      """)
 
-  layout.respond(round.title, """
-    {notices.first_answer(state, caller, id, round, repeat)}
-    <p>Pair {progress.answered + 1} of {round.share}. Open both, and choose the one that works better.</p>
-    {pair_form(id, pair)}
-    """)
+    layout.respond(round.title, """
+      {notices.first_answer(state, caller, id, round, repeat)}
+      <p>Pair {progress.answered + 1} of {round.share}. Open both, and choose the one that works better.</p>
+      {pair_form(id, pair, notices.what_designer_sees(state, accounts, caller))}
+      """)
+  })
 }
 
-fn pair_form(id: Str, pair: PairView) -> Html {
+fn pair_form(id: Str, pair: PairView, what_designer_sees: Html) -> Html {
   PairView { left, right } = pair
   """
     <form method="post" action="/rounds/{id}/choices">
       <input type="hidden" name="left" value="{left.id}">
       <input type="hidden" name="right" value="{right.id}">
       <div class="pair">{layout.sketch_link(left)}{layout.sketch_link(right)}</div>
-      <label>Why? The designer sees this with your department, but not your name.
+      <label>Why? {what_designer_sees}
         <textarea name="comment" rows="3" maxlength="2000"></textarea>
       </label>
       <div class="pair">

@@ -1,7 +1,9 @@
 // What a round's pages tell a colleague about their own part in it.
 import markup
 import server/http { Response, SignedIn }
+import server/members { Members }
 import ./layout
+import /src/colleagues
 import /src/feed { Progress }
 import /src/sketches { Round }
 import /src/state { State }
@@ -39,4 +41,11 @@ pub fn closed_page(progress: Progress, status: u16, notice: Html = "") -> Respon
       """,
     status,
   )
+}
+
+pub fn what_designer_sees(state: State, accounts: Members, caller: SignedIn<Text>) -> Html {
+  department = state.colleagues.get(caller.id)?.department else panic("only a colleague may vote")
+  promise: Html = "The designer sees this with your department, {department}, but not your name."
+  if not colleagues.is_alone_in(state, accounts, caller.id, department) { return promise }
+  "{promise} You're the only one in {department}, so she can tell that it's you."
 }
