@@ -71,13 +71,22 @@ fn main() {
     json.object().put("title", title).put("sketches", sketches).put("share", 1_225).finish(),
   ).id
 
-  // Ann always prefers the earlier sketch.
+  // Ann always prefers the earlier sketch, and then tries to change her mind on the page.
   var asked = Set<(Int, Int)>(), progress = ann.post_json<Progress>("/api/rounds/{id}/pair", `{}`)
   while progress.pair is some(Offer { left, right }) {
     (winner, loser) = (min(left.id, right.id), max(left.id, right.id))
     if not asked.add((winner, loser)) { panic("a pair was offered twice") }
     answer = json.object().put("winner", winner).put("loser", loser).put("comment", comment)
     progress = ann.post_json<Progress>("/api/rounds/{id}/choices", answer.finish())
+
+    form = "left={left.id}&right={right.id}&winner={loser}&comment={comment.percent_encode()}"
+    page = ann.request("/rounds/{id}/choices", web.Request {
+      method: "POST",
+      body: :bytes("application/x-www-form-urlencoded", form),
+      max_redirects: 2,
+    })
+
+    if not page.body.contains("Your first answer stands.") { panic("a repeat wasn't explained") }
   }
 
   _ = exec.stop(server, :kill, 0s)

@@ -173,13 +173,14 @@ test "of two forms that are sent at the same moment, one counts and the other is
 }
 
 test "second thoughts change nothing, and only the page that follows them says so" {
+  comment = "second thoughts".repeat(each(1, 200))  // The longer is too long for a first answer.
   with_server(() => {
     logo = set_up_logo()
     var ann = browser_of("ann")
     page = logo.answer(edit ann, 0)
     (a, b) = titles_on(page)
     next = press(edit ann, page, "Choose {a}")
-    again = press(edit ann, page, "Choose {b}", ["second thoughts"])
+    again = press(edit ann, page, "Choose {b}", [comment])
     expect again.contains("Pair 2 of 3") and lines(again).has(first_answer_stands(a, b))
     expect logo.scores() == [(a, 1, 0), (b, 0, 1)] and logo.comment_count() == 0
     from_list = links(ann.get("/"))[1].1
