@@ -18,6 +18,8 @@ It listens on `HOST` and `PORT` (127.0.0.1 and 8080), and keeps its data in the 
 
 The invitation's reply has a `code`. Ann opens `http://127.0.0.1:8080/join?code=CODE`, chooses a password, logs in as ann and makes her choices. The designer logs in at `http://127.0.0.1:8080/`, and opens the round to see its ranked page.
 
+If Ann sends a pair's form again, as by a double click, she carries on, and is told that her first answer stands. If the round closes before she has finished, its page says how many pairs she answered, and she never sees its ranking.
+
 ## The API
 
 Bodies are JSON, a session is a cookie, and a refusal is `{"error", "message"}`. A sketch's id is its position in its round, from 0. A list marked * takes `limit` and `from`, which is the last page's `next`.
@@ -34,7 +36,7 @@ Bodies are JSON, a session is a cookie, and a refusal is `{"error", "message"}`.
 | `POST /rounds/:id/close` | designer | Stops taking choices |
 | `GET /feed` * | colleagues | The open rounds that they haven't finished, with any `pair` that's waiting |
 | `POST /rounds/:id/pair` | colleagues | Starts their share, or returns the `pair` that's waiting. It's safe to repeat, and ignores an `idempotency-key` |
-| `POST /rounds/:id/choices` | colleagues | Takes `winner`, `loser` and an optional `comment`. Returns the next `pair`, which is null at the end |
+| `POST /rounds/:id/choices` | colleagues | Takes `winner`, `loser` and an optional `comment`. Returns the next `pair`, which is null at the end. A repeat gets 409, unless it repeats an `idempotency-key` |
 | `GET /rounds/:id/ranking` | designer, and those who have finished | Ranked `groups`, the `unranked` sketches that are in no choice, and the pairs that are `not_yet_comparable` |
 | `GET /rounds/:id/report` | designer | `circles` and `disagreements` |
 | `GET /rounds/:id/comments` * | designer | Newest first, with departments and no names |
@@ -45,7 +47,7 @@ A sketch of strength s is expected to beat one of strength t with a chance of s 
 
 - **Give a large round a larger `share`.** The default is 10 pairs, which is thin for 50 sketches: with 20 people who all agree, some sketches still rank below one that they beat.
 - **The pairs can give away the order.** Close calls are neighbors in the ranking, so once the order is clear, a newcomer's first pairs can spell it out, all but which end is the top.
-- **The designer can sometimes work out who.** She sees departments and no names. But a department of one tells her who, and she can move someone into one. She can also tell when a choice or a comment came.
+- **The designer can sometimes work out who.** She sees departments and no names. But a department of one tells her who, and she can move someone into one. She can also tell when a choice or a comment came. The choosing page warns someone who is alone in their department as it's shown, and of nothing else.
 - **Circles are the group's.** One person's own circle isn't looked for. One through far-apart sketches can be missed, since they're seldom paired.
 - **A forgotten password can't be replaced.** Inviting the person under a new name makes them a new colleague, who may get pairs that they've seen.
 - **An abandoned pair keeps counting as waiting,** even if its colleague has left, so others are asked about it a little less for the rest of the round.
@@ -63,6 +65,7 @@ The proofs take the library's store and sign-in on trust, and say nothing of a c
 | Counts match the choices | For every route, the stored counts follow the stored choices. The wins and losses that a ranking gives each sketch are the sums of those counts. Each department's counts are those of the stored choices that were made in it | The JSON, and which column each number is in on the page |
 | My choice is mine, and is kept | For every route: a choice answers its maker's own offer and has their department, a comment comes with its writer's new choice, and neither is ever changed or removed. The function that records a choice saves it the right way round, with its whole comment unless that's blank. The one that offers a pair changes nothing but offers | That the button which names a sketch chooses it, and that a choice survives crashes, disk faults and races |
 | I can always finish an open round | Asking for a pair is never refused to a colleague and leaves one on offer until their share is done, and an answer to it is accepted. The functions behind the feed say that an open round waits for them just until its ranking is open to them. For every route: nobody is offered more than their share, and a posted round can only be closed | That asking and answering don't panic. That the fit converges and that a pair is left are checked on every call |
+| A page says what really happened | The function that looks up my earlier answer gives just my stored choice for that pair and round. The one that says I missed a round does so just when it no longer waits for me and its ranking isn't open to me | Which page each form and address leads to, with its words and status. That a repeated form stores nothing, even in a race. Who is warned that they're alone in a department |
 | Only invited people see the sketches | Every route needs a signed-in member, but for joining, logging in and the health check. For every route, only the designer changes the stored rounds and colleagues | Invitations, shutting out someone who has left, and which routes are for the designer alone |
 | Departments disagree | Given the departments' counts, a pair is reported just if one department has a majority for each sketch. Each side names just the departments that prefer it, with their votes | That each is reported once and the sharpest first, and the JSON and the page |
 
@@ -74,6 +77,6 @@ These are only tested:
 - The circles, and how the page words them and the comments.
 - That a colleague can't tell what another wrote, and that the designer can't tell who in a department chose or wrote something. That leaves out a department of one, and what she knows of when people answered.
 
-src/results.tests compares the server with a plain list of choices, on generated actions. The tests in src/pages/ read the pages' HTML and press their buttons, but no test draws them in a browser. Nor does one check that the data's files are private to their owner.
+src/results.tests compares the server with a plain list of choices, on generated actions. src/pages/visits.tests does that for the pages, and src/pages/anonymity.tests checks the warning against a list of who works where. The tests in src/pages/ read the pages' HTML and press their buttons, but no test draws them in a browser. Nor does one check that the data's files are private to their owner.
 
 Start reading at src/state.stet, which has the data and its rules, and src/pairing.stet, which picks the pairs.
