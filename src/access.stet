@@ -3,6 +3,7 @@ part of state
 
 import server/http { SignedIn, Staff }
 import ./disagreements { DepartmentTally }
+import ./turnout { DepartmentTurnout, Participant }
 
 // The pair that the caller is being asked about.
 pub fn State.own_offer(self, caller: SignedIn<Text>, round_id: Str) -> Offer? {
@@ -121,6 +122,18 @@ spec fn State.has_department_counts(self, round_id: Str, it: DepartmentTally) ->
       count_in(it.tally, vote) == choices_for(@choices.contents(), round_id, vote).size()
     }
   }
+}
+
+// `present` has the department of each colleague who has joined and hasn't left.
+pub fn State.turnout_of(
+  self,
+  _designer: Staff<Text>,
+  round_id: Str,
+  present: [Text],
+) -> List<DepartmentTurnout> {
+  share = error.found(@rounds.get(round_id)).share
+  participants = @choosers(round_id).map(user_id => @participant(round_id, user_id, share))
+  turnout.by_department(participants, present)
 }
 
 // A page of a round's comments, newest first.

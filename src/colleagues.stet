@@ -28,13 +28,25 @@ fn colleague_in(department: Department) -> Colleague {
 pub fn is_alone_in(state: State, accounts: Members, id: Str, department: Str) -> Bool {
   for other in state.colleagues.all() {
     if other.key() == id or other.value().department != department { continue }
-
-    // Someone who was invited since `accounts` was read isn't in it.
-    member = accounts.get(other.key()) else continue
-    if not member.invited and not member.disabled { return false }
+    if is_present(accounts, other.key()) { return false }
   }
 
   true
+}
+
+// The department of each colleague who has joined and hasn't left.
+pub fn present_departments(state: State, accounts: Members) -> List<Text> {
+  var departments = List<Text>()
+  for row in state.colleagues.all() {
+    if is_present(accounts, row.key()) { departments.push(row.value().department) }
+  }
+
+  departments
+}
+
+// Someone who was invited since `accounts` was read isn't in it.
+fn is_present(accounts: Members, id: Str) -> Bool {
+  accounts.get(id) is some(member) and not member.invited and not member.disabled
 }
 
 data ColleagueView is Json {

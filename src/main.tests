@@ -507,6 +507,7 @@ fn set_up_company(name: Str) -> Customer {
     "POST /api/rounds/:id/close",
     "GET /api/rounds/:id/report",
     "GET /api/rounds/:id/comments",
+    "GET /api/rounds/:id/turnout",
   ]
   Customer {
     people: [dee, colleague],

@@ -2,8 +2,10 @@
 import error
 import json { Json }
 import server/http { Request, SignedIn, Staff }
+import server/members { Members }
 import server/verbs { Verbs }
 import ./circles { Majority }
+import ./colleagues
 import ./disagreements { Disagreement }
 import ./groups { group_labels, is_compared }
 import ./ranking { Odds, Standing }
@@ -11,11 +13,13 @@ import ./rounds { is_from, Paging, sketch_view, SketchView }
 import ./sketches { Round }
 import ./state { Comment, database, State }
 import ./tally { Pair, Tally }
+import ./turnout { DepartmentTurnout }
 
 pub fn add_routes(edit router: http.Router<Text>) {
   router.read("GET /api/rounds/:id/ranking", show_ranking)
   router.read("GET /api/rounds/:id/report", show_report)
   router.read("GET /api/rounds/:id/comments", list_comments)
+  router.read("GET /api/rounds/:id/turnout", show_turnout)
 }
 
 pub data StandingView {
@@ -195,4 +199,22 @@ fn list_comments(designer: Staff<Text>, request: Request, id: Str, paging: Pagin
   })
 
   CommentList { comments, next: page.next }
+}
+
+pub data TurnoutView { departments: List<DepartmentTurnout> }
+pub TurnoutView is Json
+
+pub fn turnout_view(
+  state: State,
+  accounts: Members,
+  designer: Staff<Text>,
+  id: Str,
+) -> TurnoutView {
+  present = colleagues.present_departments(state, accounts)
+  TurnoutView { departments: state.turnout_of(designer, id, present) }
+}
+
+fn show_turnout(designer: Staff<Text>, request: Request, id: Str) -> TurnoutView {
+  accounts = database.members()
+  database.read(request, state => turnout_view(state, accounts, designer, id))
 }

@@ -2,6 +2,7 @@
 import json
 import server/scenarios { BrowserClient, Reply, TestClient, anonymous, as_user }
 import ./main
+import ./results { TurnoutView }
 import ./sketches { Sketch }
 
 const designer_settings: List<Text> = ["DESIGNER_NAME=dee", "DESIGNER_PASSWORD=dee password"]
@@ -36,6 +37,29 @@ pub fn new_colleague(designer: TestClient, name: Str, department: Str = "sales")
   log_in(name)
 }
 
+// Ann joins Sales, and Bob and Cat join Engineering. Returns the designer.
+pub fn set_up_team() -> TestClient {
+  dee = log_in("dee")
+  for (name, department) in [("ann", "Sales"), ("bob", "Engineering"), ("cat", "Engineering")] {
+    _ = new_colleague(dee, name, department)
+  }
+
+  dee
+}
+
+pub fn colleague_id(designer: TestClient, name: Str) -> Text {
+  listed = json.parse(designer.get("/api/colleagues").body)
+  for colleague in listed.at("colleagues").items() {
+    if colleague.at("name").text() == name { return colleague.at("id").text() }
+  }
+
+  panic("there's no such colleague")
+}
+
+pub fn update_colleague(designer: TestClient, name: Str, changes: Str) {
+  expect designer.patch("/api/colleagues/{colleague_id(designer, name)}", changes).status() == 200
+}
+
 pub fn round_json(sketch_count: Size, share: Int? = none, title: Str = "Logo") -> Text {
   posted = List.filled_by(sketch_count, id => {
     Sketch { title: "{title} {id}", link: "https://example.com/{id}" }
@@ -54,6 +78,12 @@ pub fn post_round(
 ) -> Text {
   reply = designer.post("/api/rounds", round_json(sketch_count, share, title))
   "/api/rounds/{reply.text_at("id")}"
+}
+
+// Posts Fox, Owl and Wave, with a share of 3, and returns the round's path in the API.
+pub fn post_logo(designer: TestClient) -> Text {
+  body = round_json(3).replace("Logo 0", "Fox").replace("Logo 1", "Owl").replace("Logo 2", "Wave")
+  "/api/rounds/{designer.post("/api/rounds", body).text_at("id")}"
 }
 
 // Returns the ids of the pair that the colleague is offered, with the lower first.
@@ -80,4 +110,10 @@ pub fn answer_pairs(colleague: TestClient, round: Str, count: Int) {
     (low, high) = offered(colleague, round)
     expect choose(colleague, round, high, low).status() == 201
   }
+}
+
+// The API's turnout, with each row as "department finished partway people".
+pub fn turnout_rows(designer: TestClient, round: Str) -> List<Text> {
+  json.decode<TurnoutView>(designer.get("{round}/turnout").body).departments
+    .map(it => "{it.department} {it.finished} {it.partway} {it.people}")
 }

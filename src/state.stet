@@ -1,5 +1,5 @@
 // The stored data, and the rules that every change has to follow.
-part access, department_counts, privacy, voting
+part access, department_counts, participants, privacy, voting
 
 import error
 import server/saved_state { Tx }

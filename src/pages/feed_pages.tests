@@ -3,7 +3,9 @@ import tasks
 import server/scenarios { BrowserClient, Reply, TestClient }
 import ./reader { attributes, buttons, labels, lines, links, press }
 import /src/results { RankingView }
-import /src/scenes { browser_of, log_in, new_colleague, post_round, round_json, with_server }
+import /src/scenes {
+  browser_of, log_in, new_colleague, post_logo, post_round, round_json, set_up_team, with_server,
+}
 
 with scenarios
 
@@ -104,13 +106,8 @@ test "the home page marks just the rounds that wait for choices" {
 data Logo { dee: TestClient, path: Text }
 
 fn set_up_logo() -> Logo {
-  dee = log_in("dee")
-  for (name, department) in [("ann", "Sales"), ("bob", "Engineering"), ("cat", "Engineering")] {
-    _ = new_colleague(dee, name, department)
-  }
-
-  body = round_json(3).replace("Logo 0", "Fox").replace("Logo 1", "Owl").replace("Logo 2", "Wave")
-  Logo { dee, path: "/rounds/{dee.post("/api/rounds", body).text_at("id")}" }
+  dee = set_up_team()
+  Logo { dee, path: post_logo(dee).trim_prefix("/api") }
 }
 
 // Starts the round, answers that many pairs, and returns the page that follows.
