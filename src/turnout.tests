@@ -1,4 +1,5 @@
-import server/scenarios { anonymous }
+import json
+import server/scenarios { TestClient, anonymous }
 import ./scenes {
   answer_pairs, invite, log_in, offered, post_logo, set_up_team, turnout_rows, update_colleague,
   with_server,
@@ -51,5 +52,107 @@ test "the API gives turnout to the designer alone, even once a colleague has fin
     expect bob.get("{round}/turnout").status() == 403
     expect anonymous().get("{round}/turnout").status() == 401
     expect dee.get("/api/rounds/nothing/turnout").status() == 404
+  })
+}
+
+// ## Against a plain list
+
+type Person = ann | bob | cat
+type Department = engineering | ops | sales  // in order of name
+type Step = answer(Person) | start(Person) | move(Person, Department) | leave_or_return(Person)
+type Steps = List<Step> where it.size <= 16
+
+type Worker {
+  name: Text,
+  department: Department,
+  has_left: Bool = false,
+  chosen_in: List<Department> = [],
+}
+
+fn team() -> List<Worker> {
+  Person.all.map(person => Worker {
+    name: person.name,
+    department: if person == :ann { :sales } else { :engineering },
+  })
+}
+
+fn take_step(edit workers: List<Worker>, dee: TestClient, round: Str, step: Step) {
+  match step {
+    :answer(person) => {
+      edit worker = workers[Int(person)]
+      if worker.has_left or worker.chosen_in.size == 3 { return }
+      answer_pairs(log_in(worker.name), round, 1)
+      worker.chosen_in.push(worker.department)
+    }
+    :start(person) => if not workers[Int(person)].has_left {
+      expect log_in(person.name).post("{round}/pair", "").status() == 200
+    }
+    :move(person, department) => {
+      workers[Int(person)].department = department
+      update_colleague(dee, person.name, json.object().put("department", department.name).finish())
+    }
+    :leave_or_return(person) => {
+      edit worker = workers[Int(person)]
+      worker.has_left = not worker.has_left
+      update_colleague(dee, worker.name, json.object().put("has_left", worker.has_left).finish())
+    }
+  }
+}
+
+fn Worker.counted_in(self) -> Department? {
+  var best: Department? = none, most = 0
+  for department in Department.all {
+    made = @chosen_in.count(it => it == department)
+    if made > most { (best, most) = (department, made) }
+  }
+
+  best
+}
+
+fn expected_rows(workers: [Worker]) -> List<Text> {
+  rows = Department.all.map(department => {
+    finished = workers.count(it => it.counted_in() == department and it.chosen_in.size == 3)
+    partway = workers.count(it => it.counted_in() == department and it.chosen_in.size < 3)
+    people = workers.count(it => it.department == department and not it.has_left)
+    "{department.name} {finished} {partway} {people}"
+  })
+
+  rows.filter(row => not row.ends_with(" 0 0 0"))
+}
+
+test "turnout agrees with a plain list as people answer, move, leave and come back" (steps: Steps)
+    with scenarios {
+  set_time_limit(120s)
+  with_server(() => {
+    dee = set_up_team()
+    (earlier, round, later) = (post_logo(dee), post_logo(dee), post_logo(dee))
+    for other in [earlier, later] { answer_pairs(log_in("ann"), other, 2) }
+
+    var workers = team()
+    for step in steps {
+      take_step(edit workers, dee, round, step)
+      expect turnout_rows(dee, round) == expected_rows(workers)
+    }
+  })
+}
+
+test "turnout is the same if two people swap their answers, even once one moves or leaves"
+    with scenarios {
+  (more, fewer) = each((1, 0), (2, 1), (3, 0), (3, 2))
+  with_server(() => {
+    dee = set_up_team()
+    (bob, cat, round, swapped) = (log_in("bob"), log_in("cat"), post_logo(dee), post_logo(dee))
+    for (one, other, answered) in [(bob, cat, more), (cat, bob, fewer)] {
+      answer_pairs(one, round, answered)
+      answer_pairs(other, swapped, answered)
+    }
+
+    expect turnout_rows(dee, round) == turnout_rows(dee, swapped)
+    for name in ["bob", "cat"] {
+      for change in [`{"has_left":true}`, `{"department":"ops"}`, `{"has_left":false}`] {
+        update_colleague(dee, name, change)
+        expect turnout_rows(dee, round) == turnout_rows(dee, swapped)
+      }
+    }
   })
 }
