@@ -322,7 +322,7 @@ test "sketches are not yet comparable until a chain of choices joins them" {
     expect apart.int_at("groups.size") == 2 and apart.int_at("unranked.size") == 0
     expect apart.json_at("not_yet_comparable") == "[[0,2],[1,2],[0,3],[1,3]]"
     page = dee.get("{round.trim_prefix("/api")}/ranking").body
-    expect page.count("<table>") == 2 and page.contains("not yet comparable")
+    expect page.count("<th>Rank") == 2 and page.contains("not yet comparable")
 
     answer_pairs(bo, round, 1)
     joined = dee.get("{round}/ranking")
@@ -429,7 +429,7 @@ test "the ranked page waits for a finished share, and only the designer's has th
     (ann, bo) = (new_colleague(dee, "ann"), new_colleague(dee, "bo", "<i>it"))
     round = post_round(dee, 2, title: "<i>Logo")
     page = "{round.trim_prefix("/api")}/ranking"
-    expect dee.get(page).contains("Not yet comparable") and not dee.get(page).contains("<table>")
+    expect dee.get(page).contains("Not yet comparable") and not dee.get(page).contains("<th>Rank")
     for winner, colleague in [ann, bo] {
       _ = offered(colleague, round)
       expect colleague.get(page).status() == 403

@@ -2,6 +2,7 @@
 import json
 import server/scenarios { BrowserClient, Reply, TestClient, anonymous, as_user }
 import ./main
+import ./pages/reader
 import ./results { TurnoutView }
 import ./sketches { Sketch }
 
@@ -112,8 +113,10 @@ pub fn answer_pairs(colleague: TestClient, round: Str, count: Int) {
   }
 }
 
-// The API's turnout, with each row as "department finished partway people".
+// Each row as "department finished partway people". The API and the ranked page have to agree.
 pub fn turnout_rows(designer: TestClient, round: Str) -> List<Text> {
-  json.decode<TurnoutView>(designer.get("{round}/turnout").body).departments
-    .map(it => "{it.department} {it.finished} {it.partway} {it.people}")
+  view = json.decode<TurnoutView>(designer.get("{round}/turnout").body)
+  rows = view.departments.map(it => "{it.department} {it.finished} {it.partway} {it.people}")
+  expect reader.turnout_on(designer.get("{round.trim_prefix("/api")}/ranking")) == rows
+  rows
 }

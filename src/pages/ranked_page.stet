@@ -1,4 +1,5 @@
-// The page with a round's ranking. The designer's also has her report and the comments.
+// The page with a round's ranking. The designer's also has the turnout, her report and the
+// comments.
 import error
 import markup
 import server/http { MaybeStaff, Request, Response }
@@ -6,6 +7,7 @@ import server/store
 import server/verbs { Verbs }
 import ./layout { sketch_link }
 import ./notices { Repeat }
+import ./turnout_table
 import /src/circles { Majority }
 import /src/disagreements { Disagreement, Side }
 import /src/feed
@@ -23,6 +25,7 @@ fn show(
   paging: Paging,
   repeat: Repeat,
 ) -> Response {
+  accounts = database.members()
   database.read(request, state => {
     round = error.found(state.rounds.get(id))
     notice = notices.first_answer(state, viewer.caller, id, round, repeat)
@@ -33,6 +36,7 @@ fn show(
     ranking = results.ranking_view(state, viewer.caller, id)
     var parts: List<Html> = [notice, ranking_section(ranking)]
     if viewer.staff is some(designer) {
+      parts.push(turnout_table.section(results.turnout_view(state, accounts, designer, id)))
       report = results.report(state, designer, id)
       parts.push(circles_section(round, report.circles))
       parts.push(disagreements_section(round, report.disagreements))

@@ -39,6 +39,11 @@ test "the ranked page has each number under its heading, and each winner before 
       "With twice another's strength, a sketch should beat it 2 times in 3.",
     ]
     report: List<Text> = [
+      "Turnout",
+      "| Department | Finished | Partway | People",
+      "| it | 1 | 0 | 1",
+      "| sales | 2 | 0 | 2",
+      "Each person counts where they made most of their choices. People are those who are there now.",
       "Circular preferences",
       "Logo 0 beats Logo 1 3–0. Logo 1 beats Logo 2 2–1. Logo 2 beats Logo 0 2–1.",
       "Where departments disagree",

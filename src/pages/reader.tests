@@ -84,3 +84,15 @@ pub fn lines(page: Reply) -> List<Text> {
 
   found.map(line => line.words().list().join(" "))
 }
+
+// The rows of the table of turnout, with a space between their cells.
+pub fn turnout_on(page: Reply) -> List<Text> {
+  shown = lines(page)
+  heading = shown.find("| Department | Finished | Partway | People") else return []
+  var rows = List<Text>()
+  for line in shown[heading + 1..] {
+    rows.push((line.strip_prefix("| ") else break).replace(" | ", " "))
+  }
+
+  rows
+}
