@@ -15,6 +15,7 @@ import ./accounts
 import ./colleagues
 import ./feed
 import ./pages/account_pages
+import ./pages/closing_page
 import ./pages/feed_pages
 import ./pages/layout
 import ./pages/ranked_page
@@ -41,6 +42,7 @@ fn add_routes(edit router: http.Router<Text>) {
   account_pages.add_routes(edit router)
   feed_pages.add_routes(edit router)
   ranked_page.add_routes(edit router)
+  closing_page.add_routes(edit router)
   router.health("/healthz", () => true)
 }
 

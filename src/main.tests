@@ -508,6 +508,7 @@ fn set_up_company(name: Str) -> Customer {
     "GET /api/rounds/:id/report",
     "GET /api/rounds/:id/comments",
     "GET /api/rounds/:id/turnout",
+    "/rounds/:id/close",
   ]
   Customer {
     people: [dee, colleague],

@@ -5,7 +5,7 @@ import server/http { Created, Reply, Request, Response, SignedIn, Staff }
 import server/verbs { Verbs }
 import ./legible { as_read }
 import ./sketches { Link, max_sketches, pair_count, Round, Sketch, Title }
-import ./state { database }
+import ./state { database, State }
 
 const usual_share = 10
 
@@ -89,8 +89,12 @@ fn show(_: SignedIn<Text>, id: Str) -> RoundView {
 
 fn close(designer: Staff<Text>, request: Request, id: Str) -> Response {
   database.write(request, designer, (state, _) => {
-    round = Round { ..error.found(state.rounds.get(id)), is_open: false }
-    state.rounds.put(id, round)
-    http.json_of(200, round_view(id, round))
+    http.json_of(200, round_view(id, close_round(edit state, id)))
   })
+}
+
+pub fn close_round(edit state: State, id: Str) -> Round {
+  round = Round { ..error.found(state.rounds.get(id)), is_open: false }
+  state.rounds.put(id, round)
+  round
 }

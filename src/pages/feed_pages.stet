@@ -1,7 +1,7 @@
 // The pages on which a colleague works through their feed.
 import error
 import markup
-import server/http { Request, Response, SignedIn }
+import server/http { MaybeStaff, Request, Response, SignedIn }
 import server/rules
 import server/verbs { Verbs }
 import ./layout
@@ -17,16 +17,23 @@ pub fn add_routes(edit router: http.Router<Text>) {
   router.write("POST /rounds/:id/choices", choose)
 }
 
-fn home(caller: SignedIn<Text>, request: Request, paging: Paging) -> Response {
+fn home(viewer: MaybeStaff<Text>, request: Request, paging: Paging) -> Response {
   page = database.read(request, state => {
     state.rounds.all().reversed().page(paging.from, paging.limit, (id, round) => {
-      (id, round.title, state.awaits(caller, id, round))
+      (id, round.title, round.is_open, state.awaits(viewer.caller, id, round))
     })
   })
 
   var items = List<Html>()
-  for (id, title, awaits) in page.items {
-    note = if awaits { "waiting for your choices" } else { "" }
+  for (id, title, is_open, awaits) in page.items {
+    note = if awaits {
+      "waiting for your choices"
+    } else if viewer.staff is not none and not is_open {
+      "closed"
+    } else {
+      ""
+    }
+
     items.push("<li><a href='/rounds/{id}'>{title}</a> <b class='note'>{note}</b></li>")
   }
 

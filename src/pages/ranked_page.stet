@@ -36,6 +36,7 @@ fn show(
     ranking = results.ranking_view(state, viewer.caller, id)
     var parts: List<Html> = [notice, ranking_section(ranking)]
     if viewer.staff is some(designer) {
+      parts.insert(0, open_or_closed(id, round))
       parts.push(turnout_table.section(results.turnout_view(state, accounts, designer, id)))
       report = results.report(state, designer, id)
       parts.push(circles_section(round, report.circles))
@@ -47,6 +48,11 @@ fn show(
 
     layout.respond(round.title, "{parts}")
   })
+}
+
+fn open_or_closed(id: Str, round: Round) -> Html {
+  if not round.is_open { return "<p class='notice'>This round is closed.</p>" }
+  "<p>This round is open. <a href='/rounds/{id}/close'>Close round</a></p>"
 }
 
 fn ranking_section(ranking: RankingView) -> Html {

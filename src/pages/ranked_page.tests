@@ -54,7 +54,9 @@ test "the ranked page has each number under its heading, and each winner before 
       "it, choosing Logo 2 over Logo 1",
     ]
     expect lines(ann.get(ranked_page_of(round))) == ranking
-    expect lines(dee.get(ranked_page_of(round))) == ranking + report
+    var for_designer = ranking + report
+    for_designer.insert(1, "This round is open. Close round")
+    expect lines(dee.get(ranked_page_of(round))) == for_designer
     expect links(ann.get(ranked_page_of(round)))[1] == ("Logo 0", "https://example.com/0")
     expect attributes(ann.get(ranked_page_of(round)), "meter", "value")
       == ["1.000", "0.660", "0.436"]
@@ -90,7 +92,7 @@ test "when ten people agree about eight sketches, the last still has a strength"
       answer_pairs(new_colleague(dee, "person {person}"), round, 10)
     }
 
-    expect lines(dee.get(ranked_page_of(round)))[9].starts_with("| 8 | Logo 0 | 0.004")
+    expect lines(dee.get(ranked_page_of(round)))[10].starts_with("| 8 | Logo 0 | 0.004")
   })
 }
 

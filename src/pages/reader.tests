@@ -27,6 +27,10 @@ pub fn links(page: Reply) -> List<(Text, Text)> {
   elements(page).filter(it => it.tag.name == "a").map(it => (it.label, attribute(it.tag, "href")))
 }
 
+pub fn follow(edit browser: BrowserClient, page: Reply, words: Str) -> Reply {
+  browser.get(links(page).first_where(it => it.0 == words)?.1 else panic("there's no such link"))
+}
+
 // The value of this attribute in each element of that name that has it.
 pub fn attributes(page: Reply, element: Str, name: Str) -> List<Text> {
   elements(page).filter(it => it.tag.name == element).filter_map(it => copy try it.tag.get(name))
