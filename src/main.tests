@@ -570,6 +570,7 @@ test "someone who hasn't finished can't tell which sketch is ahead" {
     for outsider in [bo, anonymous()] {
       _ = outsider.patch("/api/colleagues/{ann_id}", `{"department":"it"}`)
       _ = outsider.post("{round}/close", "")
+      _ = outsider.post("{round.trim_prefix("/api")}/close", "", :form)
       _ = outsider.post("/join", "code=guess&password=a+long+password", :form)
     }
   }, except: finishing)

@@ -1,0 +1,96 @@
+// Reads a round from what the designer typed, or gives every reason that it can't be posted.
+import unicode
+import /src/legible { as_read }
+import /src/rounds { NewLink, NewTitle }
+import /src/sketches { max_sketches, pair_count, Round, Sketch }
+
+pub data Refusal { reasons: List<Text> }
+
+pub fn read_round(title: Str, share: Str, sketch_lines: Str) -> Round {
+  lines = split_lines(sketch_lines)
+  var reasons = List<Text>()
+  if NewTitle.of(title) is none {
+    reasons.push("The round's title must have 1 to 200 characters.")
+  }
+
+  if not (2 <= lines.size <= max_sketches) {
+    reasons.push("A round must have 2 to 50 sketches, and this has {lines.size.with_commas()}.")
+  }
+
+  typed_share = unicode.trim(share)
+  if share_fault(typed_share, lines.size) is some(fault) { reasons.push(fault) }
+  reasons.append(line_faults(lines))
+  if not reasons.is_empty() { fail Refusal { reasons } }
+
+  Round {
+    title,
+    sketches: lines.map(line => Sketch { title: line.title, link: line.link }),
+    share: typed_share.to_int() else rounds.default_share(lines.size),
+  }
+}
+
+fn share_fault(typed: Str, sketch_count: Size) -> Text? {
+  if typed.is_empty() { return none }
+
+  // If the number of sketches has to change, any share that some round allows may yet be right.
+  pairs = pair_count(if 2 <= sketch_count <= max_sketches { sketch_count } else { max_sketches })
+  if typed.to_int() is some(share) and 1 <= share <= pairs { return none }
+  "The share must be blank, or a number of pairs from 1 to {pairs}."
+}
+
+// A line that isn't blank. A part that it lacks is empty.
+data Line { number: Int, title: Str, link: Str }
+
+fn split_lines(typed: Str) -> List<Line> {
+  var lines = List<Line>()
+  for index, line in typed.lines() {
+    if as_read(line).is_empty() { continue }
+    at = link_start(line)
+    lines.push(Line {
+      number: index + 1,
+      title: unicode.trim(line[..at]),
+      link: unicode.trim(line[at..]),
+    })
+  }
+
+  lines
+}
+
+// This is the line's end if it has no link.
+fn link_start(line: Str) -> Int {
+  lower = line.lower_ascii()
+  min(lower.find_bytes("http://") else line.size, lower.find_bytes("https://") else line.size)
+}
+
+// A bad line's title and link count as taken, so that mending it doesn't bring up a new fault.
+fn line_faults(lines: [Line]) -> List<Text> {
+  var reasons = List<Text>(), titles = Map<Text, Int>(), links = Map<Text, Int>()
+  for Line { number, title, link } in lines {
+    first_with_title = copy titles.get_or_insert(title, number)
+    first_with_link = copy links.get_or_insert(link, number)
+    var faults = List<Text>()
+    if as_read(title).is_empty() {
+      faults.push("It has no title before its link.")
+    } else if NewTitle.of(title) is none {
+      faults.push("Its title has more than 200 characters.")
+    } else if first_with_title < number {
+      faults.push("It has the same title as line {first_with_title}.")
+    }
+
+    if link.is_empty() {
+      faults.push("It has no link that starts with http:// or https://.")
+    } else if link.size > 2_000 {
+      faults.push("Its link has more than 2,000 bytes.")
+    } else if NewLink.of(link) is none {
+      faults.push(
+        "Its link must be a web address with an ASCII host, and no user name or backslash."
+      )
+    } else if first_with_link < number {
+      faults.push("It has the same link as line {first_with_link}.")
+    }
+
+    if not faults.is_empty() { reasons.push("Line {number}: {faults.join(" ")}") }
+  }
+
+  reasons
+}
