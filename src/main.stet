@@ -18,6 +18,7 @@ import ./pages/account_pages
 import ./pages/closing_page
 import ./pages/feed_pages
 import ./pages/layout
+import ./pages/posting_page
 import ./pages/ranked_page
 import ./results
 import ./rounds
@@ -42,6 +43,7 @@ fn add_routes(edit router: http.Router<Text>) {
   account_pages.add_routes(edit router)
   feed_pages.add_routes(edit router)
   ranked_page.add_routes(edit router)
+  posting_page.add_routes(edit router)
   closing_page.add_routes(edit router)
   router.health("/healthz", () => true)
 }

@@ -501,6 +501,8 @@ fn set_up_company(name: Str) -> Customer {
   )
   code = invite(dee, "{name}2").text_at("code")
   _ = anonymous().post("/join", "code={code}&password={name}+password", :form)
+  sketches = "Fox https://example.com/fox\nOwl https://example.com/owl".percent_encode()
+  _ = dee.post("/new-round", "title={name}&sketches={sketches}", :form)
   designer_routes = [
     "/api/colleagues/*",
     "POST /api/rounds",
@@ -509,6 +511,7 @@ fn set_up_company(name: Str) -> Customer {
     "GET /api/rounds/:id/comments",
     "GET /api/rounds/:id/turnout",
     "/rounds/:id/close",
+    "/new-round",
   ]
   Customer {
     people: [dee, colleague],

@@ -8,9 +8,13 @@ import ./sketches { Link, max_sketches, pair_count, Round, Sketch, SketchCount, 
 import ./state { database, State }
 
 const usual_share = 10
+pub const max_posted_bytes = 1 << 20
 
 pub fn add_routes(edit router: http.Router<Text>) {
-  router.with(http.Options { max_body: 1 << 20 }, group => group.write("POST /api/rounds", post))
+  router.with(
+    http.Options { max_body: max_posted_bytes },
+    group => group.write("POST /api/rounds", post),
+  )
   router.read("GET /api/rounds", list)
   router.read("GET /api/rounds/:id", show)
   router.write("POST /api/rounds/:id/close", close)

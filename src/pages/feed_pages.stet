@@ -17,6 +17,8 @@ pub fn add_routes(edit router: http.Router<Text>) {
   router.write("POST /rounds/:id/choices", choose)
 }
 
+const designer_links: Html = "<p><a href='/new-round'>New round</a></p>"
+
 fn home(viewer: MaybeStaff<Text>, request: Request, paging: Paging) -> Response {
   page = database.read(request, state => {
     state.rounds.all().reversed().page(paging.from, paging.limit, (id, round) => {
@@ -42,9 +44,11 @@ fn home(viewer: MaybeStaff<Text>, request: Request, paging: Paging) -> Response 
     items.push("<li><a href='/?from={cursor}'>Older rounds</a></li>")
   }
 
+  tools: Html = if viewer.staff is none { "" } else { designer_links }
   layout.respond(
     "Rounds",
     """
+      {tools}
       <ul>{items}</ul>
       <form method="post" action="/logout"><button>Log out</button></form>
       """,

@@ -40,6 +40,10 @@ pub fn buttons(page: Reply) -> List<Text> {
   elements(page).filter(it => it.tag.name == "button").map(it => it.label)
 }
 
+pub fn notices_on(page: Reply) -> List<Text> {
+  elements(page).filter(it => it.tag.get("class") == "notice").map(it => it.label)
+}
+
 // The words that label each field.
 pub fn labels(page: Reply) -> List<Text> {
   elements(page).filter(it => it.tag.name == "label").map(it => it.label.words().list().join(" "))
@@ -66,6 +70,35 @@ pub fn press(edit browser: BrowserClient, page: Reply, button: Str, typed: [Str]
   }
 
   panic("the page has no such button")
+}
+
+pub data FilledForm { action: Text, body: Text }
+
+// The first form that has this button, with `typed` in place of what the fields of those names
+// hold.
+pub fn fill(page: Reply, button: Str, typed: [(Str, Str)] = []) -> FilledForm {
+  var action = "", fields = List<Text>()
+  for Labeled { tag, label } in elements(page) {
+    match tag.name[..] {
+      "form" => {
+        expect tag.get("method") == "post"
+        (action, fields) = (attribute(tag, "action"), [])
+      }
+      "input" | "textarea" => {
+        held = if tag.name == "input" { tag.get("value") else "" } else { label.trim_prefix("\n") }
+        value = typed.first_where(it => it.0 == tag.get("name"))?.1 else held
+        fields.push(field(tag, value.replace("\n", "\r\n")))
+      }
+      "button" if label == button => return FilledForm { action, body: fields.join("&") }
+      else => {}
+    }
+  }
+
+  panic("the page has no such button")
+}
+
+pub fn send(edit browser: BrowserClient, form: FilledForm) -> Reply {
+  browser.post(form.action, form.body)
 }
 
 fn attribute(tag: Tag, name: Str) -> Text { tag.get(name) else panic("an attribute is missing") }

@@ -1,0 +1,53 @@
+// The page on which the designer posts a round.
+import server/http { Request, Response, Staff }
+import server/verbs { Verbs }
+import ./layout
+import ./round_form
+import /src/rounds
+import /src/state { database }
+
+pub fn add_routes(edit router: http.Router<Text>) {
+  router.read("GET /new-round", show)
+  router.with(
+    http.Options { max_body: rounds.max_posted_bytes },
+    group => group.write("POST /new-round", post),
+  )
+}
+
+data RoundForm is http.Form { title: Text = "", share: Text = "", sketches: Text = "" }
+
+fn show(_: Staff<Text>) -> Response { form_page(RoundForm {}, [], 200) }
+
+fn post(designer: Staff<Text>, request: Request, form: RoundForm) -> Response {
+  round = round_form.read_round(form.title, form.share, form.sketches) catch refusal {
+    return form_page(form, refusal.reasons, 400)
+  }
+
+  database.write(request, designer, (state, tx) => {
+    id = tx.new_id()
+    state.rounds.insert(id, round)
+    http.redirect("/rounds/{id}/ranking")
+  })
+}
+
+fn form_page(form: RoundForm, reasons: [Text], status: u16) -> Response {
+  // A browser sends each line break as two characters.
+  typed_lines = form.sketches.replace("\r\n", "\n")
+  layout.respond(
+    "New round",
+    """
+      {reasons.map(layout.notice)}
+      <form method="post" action="/new-round">
+        <label>Title <input name="title" value="{form.title}" required></label>
+        <label>Share: how many pairs each colleague is asked about. If it's blank, that's 10, or every pair if there are fewer.
+          <input name="share" value="{form.share}" inputmode="numeric">
+        </label>
+        <label>Sketches: one on each line, with its title and then its link
+          <textarea name="sketches" rows="12" wrap="off" required>{typed_lines}</textarea>
+        </label>
+        <button>Post round</button>
+      </form>
+      """,
+    status,
+  )
+}

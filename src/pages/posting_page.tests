@@ -1,0 +1,102 @@
+import server/scenarios { BrowserClient, Reply }
+import ./reader { fill, FilledForm, follow, notices_on, send }
+import /src/scenes { browser_of, log_in, with_server }
+
+with scenarios
+
+const logo_lines = """
+  Red fox https://example.com/fox
+
+    Owl   https://example.com/owl
+  Wave https://example.com/go?to=https://example.com/wave
+  """
+
+fn type_round(page: Reply, title: Str, share: Str = "", sketches: Str = logo_lines) -> FilledForm {
+  fill(page, "Post round", [("title", title), ("share", share), ("sketches", sketches)])
+}
+
+fn round_count() -> Int { log_in("dee").get("/api/rounds").int_at("rounds.size") }
+
+test "the designer posts a round from her list, and lands on its ranked page" {
+  with_server(() => {
+    var dee = browser_of("dee")
+    page = follow(edit dee, dee.get("/"), "New round")
+    expect send(edit dee, type_round(page, "Logo")).status() == 200
+    expect dee.path.ends_with("/ranking")
+
+    round = dee.get("/api{dee.path.trim_suffix("/ranking")}")
+    expect round.text_at("title") == "Logo" and round.int_at("share") == 3
+    expect round.json_at("sketches")
+      == `[{"id":0,"title":"Red fox","link":"https://example.com/fox"},`
+        + `{"id":1,"title":"Owl","link":"https://example.com/owl"},`
+        + `{"id":2,"title":"Wave","link":"https://example.com/go?to=https://example.com/wave"}]`
+  })
+}
+
+// Sends a form that has to be refused, and shown again just as it was.
+fn refused(title: Str, share: Str, sketches: Str) -> Reply {
+  var dee = browser_of("dee")
+  form = type_round(dee.get("/new-round"), title, share, sketches)
+  page = send(edit dee, form)
+  expect page.status() == 400 and fill(page, "Post round") == form and round_count() == 0
+  page
+}
+
+test "a refusal explains every bad line, counting the blank ones" {
+  with_server(() => {
+    page = refused(
+      "Logo",
+      "2",
+      """
+        Fox https://example.com/fox
+
+        Owl
+        https://example.com/wave
+        Fox https://example.com/fox2
+        Hare https://example.com/fox
+        """,
+    )
+    expect notices_on(page) == [
+      "Line 3: It has no link that starts with http:// or https://.",
+      "Line 4: It has no title before its link.",
+      "Line 5: It has the same title as line 1.",
+      "Line 6: It has the same link as line 1.",
+    ]
+  })
+}
+
+fn longest_lines(count: Size) -> Text {
+  typed = List.filled_by(count, id => {
+    "{"狐".repeat(id)}{"波".repeat(200 - id)} {"https://example.com/{id}".pad_end(2_000, '/')}"
+  })
+
+  typed.join("\n")
+}
+
+test "a bad share, or too few or too many sketches, gets the filled form too" {
+  with_server(() => {
+    for share in ["4", "many"] {
+      expect refused("Logo", share, logo_lines).contains("from 1 to 3")
+    }
+
+    for count in [1, 51] {
+      expect refused("Logo", "", longest_lines(count)).contains("2 to 50")
+    }
+  })
+}
+
+test "a refused form keeps markup, quotes and blank first lines as they were typed" {
+  with_server(() => {
+    page = refused(`"><i>'s &amp; `, `"<i>`, "\n\n</textarea><i>&lt;\n")
+    expect page.contains("Line 3: ") and not page.body.contains("<i>")
+  })
+}
+
+test "fifty of the longest lines are accepted" {
+  with_server(() => {
+    var dee = browser_of("dee")
+    _ = send(edit dee, type_round(dee.get("/new-round"), "Logo", "7", longest_lines(50)))
+    round = dee.get("/api{dee.path.trim_suffix("/ranking")}")
+    expect round.int_at("sketches.size") == 50 and round.int_at("share") == 7
+  })
+}
