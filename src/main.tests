@@ -487,6 +487,8 @@ test "whatever fails, an accepted choice is kept, and a retry isn't counted twic
 // `access_test`, `request_search` and `two_worlds` find the routes by themselves, including any
 // that are added later.
 
+const two_sketches = "Fox https://example.com/fox\nOwl https://example.com/owl".percent_encode()
+
 fn set_up_company(name: Str) -> Customer {
   dee = log_in("dee")
   (colleague, finished, begun) =
@@ -501,8 +503,7 @@ fn set_up_company(name: Str) -> Customer {
   )
   code = invite(dee, "{name}2").text_at("code")
   _ = anonymous().post("/join", "code={code}&password={name}+password", :form)
-  sketches = "Fox https://example.com/fox\nOwl https://example.com/owl".percent_encode()
-  _ = dee.post("/new-round", "title={name}&sketches={sketches}", :form)
+  _ = dee.post("/new-round", "visit={name}&title={name}&share=1&sketches={two_sketches}", :form)
   designer_routes = [
     "/api/colleagues/*",
     "POST /api/rounds",
@@ -572,6 +573,7 @@ test "someone who hasn't finished can't tell which sketch is ahead" {
     ann_id = dee.get("/api/colleagues").text_at("colleagues.0.id")
     for outsider in [bo, anonymous()] {
       _ = outsider.patch("/api/colleagues/{ann_id}", `{"department":"it"}`)
+      _ = outsider.post("/new-round", "title=Logo&sketches={two_sketches}", :form)
       _ = outsider.post("{round}/close", "")
       _ = outsider.post("{round.trim_prefix("/api")}/close", "", :form)
       _ = outsider.post("/join", "code=guess&password=a+long+password", :form)
@@ -583,6 +585,7 @@ test "someone who hasn't finished can't tell which sketch is ahead" {
 fn try_forms(outsider: TestClient, round: Str) {
   _ = outsider.post("/join", "code=guess&password=a+long+password", :form)
   _ = outsider.post("{round.trim_prefix("/api")}/choices", "left=0&right=1&winner=0", :form)
+  _ = outsider.post("/new-round", "title=Logo&sketches={two_sketches}", :form)
 }
 
 test "someone who has finished can't tell what another wrote" {

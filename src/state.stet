@@ -1,5 +1,5 @@
 // The stored data, and the rules that every change has to follow.
-part access, department_counts, participants, privacy, voting
+part access, department_counts, participants, posting, privacy, voting
 
 import error
 import server/saved_state { Tx }
@@ -21,6 +21,9 @@ pub data Choice { round: Text, winner: Int, loser: Int, department: Text }
 
 pub data Comment { choice: Choice, text: CommentText }
 
+// Stands for all that was sent in one form for posting a round.
+pub type FormHash = [u8; 32]
+
 pub type State {
   pub colleagues: store.Table<Text, Colleague> = store.Table(),  // by member id
   pub rounds: store.Table<Text, Round> = store.Table(),
@@ -34,6 +37,9 @@ pub type State {
 
   // By round and id. A page's cursor shows a key, so these keys mustn't say who wrote what.
   comments: store.Table<(Text, Text), Comment> = store.Table(),
+
+  // The id of the round that each form posted.
+  posted_forms: store.Table<FormHash, Text> = store.Table(),
 }
 
 pub State is store.Tables
@@ -45,7 +51,7 @@ pub State is saved_state.Stored {
 
   // Each rule is proved for every route, and is also tested before a change is saved.
   fn rules(before: State, after: State, edit tx: Tx) {
-    State { colleagues, rounds, offers, choices, wins, comments } = after
+    State { colleagues, rounds, offers, choices, wins, comments, posted_forms } = after
 
     by_designer = tx.role >= designer_role
       or (rounds.all_changes(before.rounds, (_, _, _) => false)
@@ -61,6 +67,13 @@ pub State is saved_state.Stored {
 
     kept_rounds_fixed = tx.keeps_rule("a posted round can only be closed", rounds_fixed)
     proved require kept_rounds_fixed
+
+    posts_once = posted_forms.all_changes(before.posted_forms, (_, earlier, added) => {
+      earlier is none and added is some(id) and rounds.has(id) and not before.rounds.has(id)
+    })
+
+    kept_posts_once = tx.keeps_rule("a form always leads to the round that it posted", posts_once)
+    proved require kept_posts_once
 
     own_offers = offers.all_changes(before.offers, ((round_id, user_id), _, _) => {
       user_id == tx.user_id and colleagues.has(user_id) and rounds.get(round_id)?.is_open == true

@@ -2,6 +2,9 @@
 // would notice if a rule were weakened or removed.
 import ./sketches { Sketch }
 
+const sent_form: FormHash = [1; 32]
+const new_form: FormHash = [2; 32]
+
 fn sample_round() -> Round {
   sketch = Sketch { title: "A", link: "https://example.com" }
   Round { title: "Logo", sketches: List.filled(3, sketch), share: 3 }
@@ -12,6 +15,7 @@ fn sample_round() -> Round {
 fn sample_state() -> State {
   var state = State {}
   state.rounds.put("r", sample_round())
+  state.posted_forms.put(sent_form, "r")
   state.rounds.put("closed", Round { ..sample_round(), is_open: false })
   for name in ["ann", "bo"] {
     state.colleagues.put(name, Colleague { department: "sales" })
@@ -60,6 +64,20 @@ test "a posted round can only be closed" {
     ..sample_round(),
     is_open: false,
   })) is none
+}
+
+test "a form always leads to the round that it posted" {
+  rule = "a form always leads to the round that it posted"
+  for form in [new_form, sent_form] {
+    expect broken_rule("dee", state => {
+      state.rounds.put("s", sample_round())
+      state.posted_forms.put(form, "s")
+    }) == if form == sent_form { some(rule) } else { none }
+  }
+
+  expect broken_rule("dee", state => state.posted_forms.remove(sent_form)) == rule
+  expect broken_rule("dee", state => state.posted_forms.put(new_form, "r")) == rule
+  expect broken_rule("dee", state => state.posted_forms.put(new_form, "nothing")) == rule
 }
 
 fn State.put_offer(edit self, user_id: Str, low: Int, high: Int, round_id: Str = "r") {

@@ -1,10 +1,13 @@
 // The page on which the designer posts a round.
+import json
+import sha256
+import uuid
 import server/http { Request, Response, Staff }
 import server/verbs { Verbs }
 import ./layout
 import ./round_form
 import /src/rounds
-import /src/state { database }
+import /src/state { database, FormHash }
 
 pub fn add_routes(edit router: http.Router<Text>) {
   router.read("GET /new-round", show)
@@ -14,9 +17,21 @@ pub fn add_routes(edit router: http.Router<Text>) {
   )
 }
 
-data RoundForm is http.Form { title: Text = "", share: Text = "", sketches: Text = "" }
+// `visit` is new each time that the page is opened, so that she can post the same round twice.
+data RoundForm is http.Form {
+  visit: Text = "",
+  title: Text = "",
+  share: Text = "",
+  sketches: Text = "",
+}
 
-fn show(_: Staff<Text>) -> Response { form_page(RoundForm {}, [], 200) }
+fn RoundForm.hash(self) -> FormHash {
+  sha256.sha256(json.encode((@visit, @title, @share, @sketches)))
+}
+
+fn show(_: Staff<Text>) -> Response {
+  form_page(RoundForm { visit: "{uuid.v4(Random.bytes(16))}" }, [], 200)
+}
 
 fn post(designer: Staff<Text>, request: Request, form: RoundForm) -> Response {
   round = round_form.read_round(form.title, form.share, form.sketches) catch refusal {
@@ -24,8 +39,7 @@ fn post(designer: Staff<Text>, request: Request, form: RoundForm) -> Response {
   }
 
   database.write(request, designer, (state, tx) => {
-    id = tx.new_id()
-    state.rounds.insert(id, round)
+    id = state.post_once(edit tx, form.hash(), round)
     http.redirect("/rounds/{id}/ranking")
   })
 }
@@ -38,6 +52,7 @@ fn form_page(form: RoundForm, reasons: [Text], status: u16) -> Response {
     """
       {reasons.map(layout.notice)}
       <form method="post" action="/new-round">
+        <input type="hidden" name="visit" value="{form.visit}">
         <label>Title <input name="title" value="{form.title}" required></label>
         <label>Share: how many pairs each colleague is asked about. If it's blank, that's 10, or every pair if there are fewer.
           <input name="share" value="{form.share}" inputmode="numeric">

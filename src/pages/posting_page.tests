@@ -1,4 +1,5 @@
-import server/scenarios { BrowserClient, Reply }
+import tasks
+import server/scenarios { Reply, TestClient, day, kill, move_clock, start }
 import ./reader { fill, FilledForm, follow, notices_on, send }
 import /src/scenes { browser_of, log_in, with_server }
 
@@ -98,5 +99,75 @@ test "fifty of the longest lines are accepted" {
     _ = send(edit dee, type_round(dee.get("/new-round"), "Logo", "7", longest_lines(50)))
     round = dee.get("/api{dee.path.trim_suffix("/ranking")}")
     expect round.int_at("sketches.size") == 50 and round.int_at("share") == 7
+  })
+}
+
+// ## Sending a form again
+
+fn post_form(designer: TestClient, form: FilledForm) -> Reply {
+  designer.post(form.action, form.body, :form)
+}
+
+test "a form posts one round, in a race or after a restart, unless it's changed or opened afresh" {
+  with_server(() => {
+    dee = log_in("dee")
+    page = dee.get("/new-round")
+    form = type_round(page, "Logo")
+    replies = simulate(only: [], () => tasks.map_index(2, _ => post_form(dee, form)))
+    ranked = replies[0].header("location")
+    expect replies[1].header("location") == ranked
+    kill()
+    start([])
+    expect post_form(dee, form).header("location") == ranked and round_count() == 1
+
+    expect post_form(dee, type_round(page, "Logo 2")).header("location") != ranked
+    expect round_count() == 2
+    expect post_form(dee, type_round(dee.get("/new-round"), "Logo")).header("location") != ranked
+    expect round_count() == 3
+  })
+}
+
+test "a form still leads to its round a year after that was closed" {
+  with_server(() => {
+    dee = log_in("dee")
+    form = type_round(dee.get("/new-round"), "Logo")
+    ranked = post_form(dee, form).header("location")
+    expect dee.post(ranked.replace("/ranking", "/close"), "", :form).status() == 303
+    move_clock(day * 365)
+    expect post_form(log_in("dee"), form).header("location") == ranked and round_count() == 1
+    expect log_in("dee").get(ranked).contains("This round is closed.")
+  })
+}
+
+test "each version of a form posts its own round, once" {
+  with_server(() => {
+    dee = log_in("dee")
+    page = dee.get("/new-round")
+    versions = [
+      type_round(page, "Logo"),
+      type_round(page, "Logo3"),
+      type_round(page, "Logo", "3"),
+      type_round(page, "Logo", "", logo_lines + "2"),
+    ]
+    first = versions.map(form => post_form(dee, form).header("location"))
+    expect versions.map(form => post_form(dee, form).header("location")) == first
+
+    refusal = post_form(dee, type_round(page, "Logo", "many"))
+    expect post_form(dee, type_round(refusal, "Logo")).header("location") == first[0]
+    expect Set.of(first).size == 4 and round_count() == 4
+  })
+}
+
+test "whatever fails, a form that's sent again has posted one round" {
+  with_server(() => {
+    dee = log_in("dee")
+    form = type_round(dee.get("/new-round"), "Logo")
+    replies = simulate(() => tasks.map_index(2, _ => post_form(dee, form)))
+    ranked = post_form(dee, form).header("location")
+    for reply in replies {
+      if reply.end is :status(303) { expect reply.header("location") == ranked }
+    }
+
+    expect round_count() == 1
   })
 }
