@@ -2,10 +2,12 @@
 import error
 import json { Json }
 import unicode
+import client/new_token { NewToken }
 import server/auth
 import server/http { Created, Reply, Request, Response, Staff }
 import server/members { Member, Members }
 import server/password_reset
+import server/saved_state { Tx }
 import server/verbs { Verbs }
 import ./legible { as_read }
 import ./state { Colleague, database, State }
@@ -16,7 +18,7 @@ pub fn add_routes(edit router: http.Router<Text>) {
   router.write("PATCH /api/colleagues/:id", update)
 }
 
-type Department = Text
+pub type Department = Text
   where not as_read(it).is_empty() and it.char_count() <= 60, "must have 1 to 60 characters"
 
 // "Sales" and "sales " have to be one department, or it could disagree with itself.
@@ -49,7 +51,7 @@ fn is_present(accounts: Members, id: Str) -> Bool {
   accounts.get(id) is some(member) and not member.invited and not member.disabled
 }
 
-data ColleagueView is Json {
+pub data ColleagueView is Json {
   id: Text,
   name: Text,
   department: Text,
@@ -70,27 +72,39 @@ fn colleague_view(member: Member, colleague: Colleague) -> ColleagueView {
 data ColleagueList is Json { colleagues: List<ColleagueView> }
 
 fn list(_: Staff<Text>, request: Request) -> ColleagueList {
-  everyone = database.members().list().items
-  database.read(request, state => ColleagueList {
-    colleagues: everyone.filter_map(
-      member => colleague_view(member, try state.colleagues.get(member.id))
-    ),
+  accounts = database.members()
+  database.read(request, state => ColleagueList { colleagues: everyone(state, accounts) })
+}
+
+pub fn everyone(state: State, accounts: Members) -> List<ColleagueView> {
+  accounts.list().items
+    .filter_map(member => colleague_view(member, try state.colleagues.get(member.id)))
+}
+
+pub data Invitation is Json { name: Text, department: Department }
+
+fn invite(designer: Staff<Text>, request: Request, invitation: Invitation) -> Response {
+  database.write(request, designer, (state, tx) => {
+    code = auth.new_token()
+    invited = add_invited(edit state, edit tx, designer, invitation, code)
+    Created(invited).respond().with_token("code", code)
   })
 }
 
-data Invitation is Json { name: Text, department: Department }
-
 // Inviting someone again before they've joined replaces their code.
-fn invite(designer: Staff<Text>, request: Request, invitation: Invitation) -> Response {
+pub fn add_invited(
+  edit state: State,
+  edit tx: Tx,
+  designer: Staff<Text>,
+  invitation: Invitation,
+  code: NewToken,
+) -> ColleagueView {
   colleague = colleague_in(invitation.department)
-  database.write(request, designer, (state, tx) => {
-    code = auth.new_token()
-    permission = members.as_staff(designer)
-    member = password_reset.invite_by_hand(edit tx, invitation.name, code, permission, database)
-    state.colleagues.put(member.id, colleague)
-    tx.mark_response_secret()
-    Created(colleague_view(member, colleague)).respond().with_token("code", code)
-  })
+  permission = members.as_staff(designer)
+  member = password_reset.invite_by_hand(edit tx, invitation.name, code, permission, database)
+  state.colleagues.put(member.id, colleague)
+  tx.mark_response_secret()
+  colleague_view(member, colleague)
 }
 
 data Changes is Json { department: Department? = none, has_left: Bool? = none }

@@ -16,6 +16,7 @@ import ./colleagues
 import ./feed
 import ./pages/account_pages
 import ./pages/closing_page
+import ./pages/colleagues_page
 import ./pages/feed_pages
 import ./pages/layout
 import ./pages/posting_page
@@ -45,6 +46,7 @@ fn add_routes(edit router: http.Router<Text>) {
   ranked_page.add_routes(edit router)
   posting_page.add_routes(edit router)
   closing_page.add_routes(edit router)
+  colleagues_page.add_routes(edit router)
   router.health("/healthz", () => true)
 }
 

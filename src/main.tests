@@ -513,6 +513,7 @@ fn set_up_company(name: Str) -> Customer {
     "GET /api/rounds/:id/turnout",
     "/rounds/:id/close",
     "/new-round",
+    "/colleagues/*",
   ]
   Customer {
     people: [dee, colleague],

@@ -17,7 +17,8 @@ pub fn add_routes(edit router: http.Router<Text>) {
   router.write("POST /rounds/:id/choices", choose)
 }
 
-const designer_links: Html = "<p><a href='/new-round'>New round</a></p>"
+const designer_links: Html =
+  "<p><a href='/new-round'>New round</a> · <a href='/colleagues'>Colleagues</a></p>"
 
 fn home(viewer: MaybeStaff<Text>, request: Request, paging: Paging) -> Response {
   page = database.read(request, state => {

@@ -33,12 +33,15 @@ pub fn refusal(failure: error.Error) -> Response {
 }
 
 // The library's refusals about accounts have only a code, which would mean little to a person.
-fn explain(failure: error.Error) -> Text {
+pub fn explain(failure: error.Error) -> Text {
   match (failure.status, failure.code[..]) {
     (401, "bad_password") => "The name or the password is wrong."
     (400, "bad_password") => "Choose a password of at least 8 characters that isn't a common one."
     (_, "bad_code") => "That invitation has been used or has expired. Ask the designer for another."
     (_, "shut_out") => "The designer has closed this account."
+    (_, "taken") => "That name is already taken."
+    (_, "bad_name") =>
+      "That isn't a valid name. It can't be blank or very long, or have stray spaces."
     (429, _) => "There have been too many tries. Wait a while."
     else => failure.public_message()
   }

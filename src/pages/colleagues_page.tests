@@ -1,0 +1,110 @@
+import server/scenarios { BrowserClient, Reply, anonymous, count_writes_containing }
+import ./reader { fill, FilledForm, follow, lines, links, notices_on, press, send }
+import /src/scenes { browser_of, log_in, set_up_team, with_server }
+
+with scenarios
+
+// Each colleague's name, department and status.
+fn listed(page: Reply) -> List<Text> {
+  rows = lines(page).filter_map(line => copy try line.strip_prefix("| "))
+  rows[1..].map(row => row.split_text(" | ").list()[..3].join(" "))
+}
+
+fn type_invitation(page: Reply, name: Str, department: Str) -> FilledForm {
+  fill(page, "Invite", [("name", name), ("department", department)])
+}
+
+fn send_invitation(edit dee: BrowserClient, name: Str, department: Str) -> Reply {
+  send(edit dee, type_invitation(dee.get("/colleagues"), name, department))
+}
+
+fn join_by_link(name: Str, invitation: Reply) -> Reply {
+  var guest = anonymous().with_cookies()
+  press(edit guest, guest.get(links(invitation)[1].1), "Join", ["{name} password"])
+}
+
+test "the designer invites someone, who joins by a link that's shown once" {
+  with_server(() => {
+    _ = set_up_team()
+    var dee = browser_of("dee")
+    reply = send_invitation(edit dee, "dan", " SALES ")
+    page = follow(edit dee, dee.get("/"), "Colleagues")
+    expect listed(page) == [
+      "ann sales joined",
+      "bob engineering joined",
+      "cat engineering joined",
+      "dan sales invited",
+    ]
+    expect listed(reply) == listed(page) and not page.contains("/join")
+
+    expect join_by_link("dan", reply).contains("<h1>Log in")
+    expect listed(dee.get("/colleagues"))[3] == "dan sales joined"
+  })
+}
+
+test "colleagues are in order of name, whatever its case" {
+  with_server(() => {
+    var dee = browser_of("dee")
+    for name in ["Zoe", "ann", "<i>"] { _ = send_invitation(edit dee, name, "<i>R&D") }
+    expect listed(dee.get("/colleagues"))
+      == ["<i> <i>r&d invited", "ann <i>r&d invited", "Zoe <i>r&d invited"]
+  })
+}
+
+test "inviting someone again before they've joined replaces their link" {
+  with_server(() => {
+    var dee = browser_of("dee")
+    first = send_invitation(edit dee, "dan", "Sales")
+    second = send_invitation(edit dee, "dan", "Ops")
+    expect join_by_link("dan", first).status() == 403
+      and join_by_link("dan", second).status() == 200
+    expect listed(dee.get("/colleagues")) == ["dan ops joined"]
+  })
+}
+
+test "a join link has the address at which the designer reached the site" {
+  with_server(() => {
+    dee = log_in("dee")
+    by_proxy =
+      dee.with_header("origin", "https://example.com").with_header("sec-fetch-site", "same-origin")
+    for (client, site) in [(dee, "http://127.0.0.1:8090"), (by_proxy, "https://example.com")] {
+      (words, address) = links(client.post("/colleagues", "name=dan&department=ops", :form))[1]
+      expect words == site + address
+    }
+  })
+}
+
+test "a join link isn't cached or saved, even for a repeat of its request" {
+  with_server(() => {
+    dee = log_in("dee").with_header("idempotency-key", "invite-dan")
+    reply = dee.post("/colleagues", "name=dan&department=support", :form)
+    code = links(reply)[1].1.trim_prefix("/join?code=")
+    expect reply.header("cache-control").contains("no-store")
+    expect not dee.post("/colleagues", "name=dan&department=support", :form).contains("/join")
+    expect count_writes_containing("support") > 0 and count_writes_containing(code) == 0
+  })
+}
+
+test "a refused invitation has the API's status, with the reason and what she typed" {
+  with_server(() => {
+    api = set_up_team()
+    var dee = browser_of("dee")
+    before = dee.get("/colleagues")
+    for (name, department, status, reason) in [
+      ("ann", "Ops", 409, "That name is already taken."),
+      ("Dee", "Ops", 409, "That name is already taken."),
+      ("", "Ops", 400, "That isn't a valid name."),
+      (`"><i> `, `"<i>`, 400, "That isn't a valid name."),
+      ("dan", " ", 400, "A department must have 1 to 60 characters."),
+      ("dan", "é".repeat(61), 400, "A department must have 1 to 60 characters."),
+    ] {
+      form = type_invitation(before, name, department)
+      page = send(edit dee, form)
+      expect page.status() == status and scenes.invite(api, name, department).status() == status
+      expect notices_on(page)[0].starts_with(reason) and fill(page, "Invite") == form
+      expect listed(page) == listed(before) and not page.contains("/join")
+    }
+
+    expect listed(dee.get("/colleagues"))[0] == "ann sales joined"
+  })
+}
