@@ -107,20 +107,30 @@ pub fn add_invited(
   colleague_view(member, colleague)
 }
 
-data Changes is Json { department: Department? = none, has_left: Bool? = none }
+pub data Changes is Json { department: Department? = none, has_left: Bool? = none }
 
 fn update(designer: Staff<Text>, request: Request, id: Str, changes: Changes) -> Response {
   database.write(request, designer, (state, tx) => {
-    current = error.found(state.colleagues.get(id))
-    colleague = changes.department.map(colleague_in) else current
-    state.colleagues.put(id, colleague)
-    match changes.has_left {
-      some(true) => members.disable(edit tx, id, members.as_staff(designer), database)
-      some(false) => members.enable(edit tx, id, members.as_staff(designer), database)
-      none => {}
-    }
-
-    member = tx.members.get(id) else panic("a colleague's account is never removed")
-    http.json_of(200, colleague_view(member, colleague))
+    http.json_of(200, apply_changes(edit state, edit tx, designer, id, changes))
   })
+}
+
+pub fn apply_changes(
+  edit state: State,
+  edit tx: Tx,
+  designer: Staff<Text>,
+  id: Str,
+  changes: Changes,
+) -> ColleagueView {
+  current = error.found(state.colleagues.get(id))
+  colleague = changes.department.map(colleague_in) else current
+  state.colleagues.put(id, colleague)
+  match changes.has_left {
+    some(true) => members.disable(edit tx, id, members.as_staff(designer), database)
+    some(false) => members.enable(edit tx, id, members.as_staff(designer), database)
+    none => {}
+  }
+
+  member = tx.members.get(id) else panic("a colleague's account is never removed")
+  colleague_view(member, colleague)
 }

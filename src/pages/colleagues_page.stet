@@ -8,12 +8,15 @@ import server/http { Request, Response, Staff }
 import server/members { Members }
 import server/verbs { Verbs }
 import ./layout
-import /src/colleagues { ColleagueView, Department, Invitation }
+import /src/colleagues { Changes, ColleagueView, Department, Invitation }
 import /src/state { database, State }
 
 pub fn add_routes(edit router: http.Router<Text>) {
   router.read("GET /colleagues", show)
   router.write("POST /colleagues", invite)
+  router.write("POST /colleagues/:id/department", change_department)
+  router.write("POST /colleagues/:id/left", mark_as_left)
+  router.write("POST /colleagues/:id/back", mark_as_back)
 }
 
 fn show(_: Staff<Text>, request: Request) -> Response {
@@ -53,17 +56,56 @@ fn join_link(name: Str, site: Str, code: Str) -> Html {
     """
 }
 
+data DepartmentForm is http.Form { department: Text = "" }
+
+fn change_department(
+  designer: Staff<Text>,
+  request: Request,
+  id: Str,
+  form: DepartmentForm,
+) -> Response {
+  update(designer, request, id, Changes {
+    department: read_department(form.department),
+  }) catch failure {
+    refuse(request, failure, :department(id, form.department))
+  }
+}
+
+fn mark_as_left(designer: Staff<Text>, request: Request, id: Str) -> Response {
+  update(designer, request, id, Changes { has_left: true }) catch failure {
+    refuse(request, failure, :nothing)
+  }
+}
+
+fn mark_as_back(designer: Staff<Text>, request: Request, id: Str) -> Response {
+  update(designer, request, id, Changes { has_left: false }) catch failure {
+    refuse(request, failure, :nothing)
+  }
+}
+
+fn update(designer: Staff<Text>, request: Request, id: Str, changes: Changes) -> Response {
+  database.write(request, designer, (state, tx) => {
+    _ = colleagues.apply_changes(edit state, edit tx, designer, id, changes)
+    http.redirect("/colleagues")
+  })
+}
+
 fn read_department(typed: Str) -> Department {
   Department.of(typed) else fail error.bad_request("A department must have 1 to 60 characters.")
 }
 
 // What she typed in a form that was refused.
-type Typed = nothing | invitation(InviteForm)
+type Typed = nothing | invitation(InviteForm) | department(id: Text, text: Text)
 
 // A failure that isn't about the form, such as a full disk, gets the usual page.
 fn refuse(request: Request, failure: error.Error, typed: Typed) -> Response {
-  if failure.status is not 400 | 404 | 409 { fail failure }
-  (accounts, notice) = (database.members(), layout.notice(layout.explain(failure)))
+  reason = match failure.status {
+    400 | 409 => layout.explain(failure)
+    404 => "There's no such colleague."
+    else => fail failure
+  }
+
+  (accounts, notice) = (database.members(), layout.notice(reason))
   database.read(request, state => list_page(state, accounts, notice, typed, failure.status))
 }
 
@@ -81,16 +123,27 @@ fn list_page(state: State, accounts: Members, notice: Html, typed: Typed, status
         <button>Invite</button>
       </form>
       <table>
-        <tr><th>Name<th>Department<th>Status</tr>
-        {listed.map(row)}
+        <tr><th>Name<th>Department<th>Status<th><th></tr>
+        {listed.map(colleague => row(colleague, typed))}
       </table>
       """,
     status,
   )
 }
 
-fn row(colleague: ColleagueView) -> Html {
-  ColleagueView { name, department, has_joined, has_left, .. } = colleague
+fn row(colleague: ColleagueView, typed: Typed) -> Html {
+  ColleagueView { id, name, department, has_joined, has_left } = colleague
   status = if has_left { "left" } else if has_joined { "joined" } else { "invited" }
-  "<tr><td>{name}<td>{department}<td>{status}</tr>"
+  mark = if has_left { "back" } else { "left" }
+  in_field = if typed is :department(moved, text) and moved == id { text } else { department }
+  """
+    <tr>
+      <td>{name}<td>{department}<td>{status}
+      <td><form method="post" action="/colleagues/{id}/department">
+        <input name="department" value="{in_field}" aria-label="Department" required>
+        <button>Change department</button>
+      </form>
+      <td><form method="post" action="/colleagues/{id}/{mark}"><button>Mark as {mark}</button></form>
+    </tr>
+    """
 }

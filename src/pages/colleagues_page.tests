@@ -108,3 +108,80 @@ test "a refused invitation has the API's status, with the reason and what she ty
     expect listed(dee.get("/colleagues"))[0] == "ann sales joined"
   })
 }
+
+fn press_for(edit dee: BrowserClient, name: Str, button: Str) -> Reply {
+  send(edit dee, fill(dee.get("/colleagues"), button, row: name))
+}
+
+test "someone who is marked as left can't log in until they're marked as back" {
+  with_server(() => {
+    _ = set_up_team()
+    var dee = browser_of("dee")
+    _ = join_by_link("dan", send_invitation(edit dee, "dan", " SALES "))
+    (dan, login) = (log_in("dan"), `{"name":"dan","password":"dan password"}`)
+    before = dee.get("/colleagues")
+
+    // A double click mustn't undo it.
+    for _ in 0..2 {
+      page = send(edit dee, fill(before, "Mark as left", row: "dan"))
+      expect listed(page)[3] == "dan sales left" and listed(page)[..3] == listed(before)[..3]
+    }
+
+    expect anonymous().post("/api/login", login).status() == 403
+    expect dan.get("/api/rounds").status() == 401
+    expect listed(press_for(edit dee, "dan", "Mark as back")) == listed(before)
+    expect anonymous().post("/api/login", login).status() == 200
+  })
+}
+
+test "someone who never joined can be marked as left, and is invited when they're back" {
+  with_server(() => {
+    var dee = browser_of("dee")
+    invitation = send_invitation(edit dee, "dan", "Ops")
+    expect listed(press_for(edit dee, "dan", "Mark as left")) == ["dan ops left"]
+    expect join_by_link("dan", invitation).status() == 403
+    expect send_invitation(edit dee, "dan", "Ops").status() == 409
+    expect listed(press_for(edit dee, "dan", "Mark as back")) == ["dan ops invited"]
+    expect join_by_link("dan", send_invitation(edit dee, "dan", "Ops")).status() == 200
+  })
+}
+
+test "a change of department moves just that colleague, and doesn't bring them back" {
+  with_server(() => {
+    _ = set_up_team()
+    var dee = browser_of("dee")
+    page = press_for(edit dee, "bob", "Mark as left")
+    moved = send(edit dee, fill(page, "Change department", [("department", " OPS ")], "bob"))
+    expect dee.path == "/colleagues"
+    expect listed(moved) == ["ann sales joined", "bob ops left", "cat engineering joined"]
+  })
+}
+
+test "a refused department stays in that colleague's field alone" {
+  typed: Text = each("", " \u{200b}", `"<i>`.repeat(16))
+  with_server(() => {
+    _ = set_up_team()
+    var dee = browser_of("dee")
+    (before, button) = (dee.get("/colleagues"), "Change department")
+    form = fill(before, button, [("department", typed[..])], "bob")
+    page = send(edit dee, form)
+    expect page.status() == 400
+      and notices_on(page) == ["A department must have 1 to 60 characters."]
+    expect fill(page, button, row: "bob") == form and listed(page) == listed(before)
+    expect fill(page, button, row: "cat") == fill(before, button, row: "cat")
+  })
+}
+
+test "the forms can't change the designer, or someone who isn't there" {
+  with_server(() => {
+    login = anonymous().post("/api/login", `{"name":"dee","password":"dee password"}`)
+    var dee = browser_of("dee")
+    for id in [login.text_at("id"), "nobody"] {
+      for action in ["department", "left", "back"] {
+        page = dee.post("/colleagues/{id}/{action}", "department=ops")
+        expect page.status() == 404 and lines(page)[0] == "Colleagues"
+        expect notices_on(page) == ["There's no such colleague."]
+      }
+    }
+  })
+}

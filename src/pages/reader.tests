@@ -75,10 +75,13 @@ pub fn press(edit browser: BrowserClient, page: Reply, button: Str, typed: [Str]
 pub data FilledForm { action: Text, body: Text }
 
 // The first form that has this button, with `typed` in place of what the fields of those names
-// hold.
-pub fn fill(page: Reply, button: Str, typed: [(Str, Str)] = []) -> FilledForm {
+// hold. `row` has it start looking at the table cell with those words.
+pub fn fill(page: Reply, button: Str, typed: [(Str, Str)] = [], row: Str? = none) -> FilledForm {
+  shown = elements(page)
+  first = shown.find_where(it => row is none or (it.tag.name == "td" and it.label == row))
+    else panic("the page has no such row")
   var action = "", fields = List<Text>()
-  for Labeled { tag, label } in elements(page) {
+  for Labeled { tag, label } in shown[first..] {
     match tag.name[..] {
       "form" => {
         expect tag.get("method") == "post"

@@ -11,6 +11,9 @@
   button { padding: .55rem 1.2rem; font: inherit; color: white; background: #2f4fb5; border: 0; border-radius: .4rem; cursor: pointer; }
   table { width: 100%; margin: 1rem 0; border-collapse: collapse; background: white; }
   th, td { padding: .55rem .7rem; text-align: left; border-bottom: 1px solid #e6e5e0; }
+  td form { display: flex; gap: .4rem; }
+  td input { min-width: 6rem; }
+  td button { white-space: nowrap; }
   th, .note { color: #666b75; font-size: .875rem; }
   .notice { padding: .55rem .7rem; background: #fdf3d1; border-radius: .4rem; }
   meter { width: 6rem; margin-right: .4rem; }
