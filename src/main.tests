@@ -503,7 +503,8 @@ fn set_up_company(name: Str) -> Customer {
   )
   code = invite(dee, "{name}2").text_at("code")
   _ = anonymous().post("/join", "code={code}&password={name}+password", :form)
-  _ = dee.post("/new-round", "visit={name}&title={name}&share=1&sketches={two_sketches}", :form)
+  form = "visit={name}&title={name}&share=1&sketches={two_sketches}"
+  expect dee.post("/new-round", form, :form).status() == 303
   designer_routes = [
     "/api/colleagues/*",
     "POST /api/rounds",
@@ -574,6 +575,10 @@ test "someone who hasn't finished can't tell which sketch is ahead" {
     ann_id = dee.get("/api/colleagues").text_at("colleagues.0.id")
     for outsider in [bo, anonymous()] {
       _ = outsider.patch("/api/colleagues/{ann_id}", `{"department":"it"}`)
+      for action in ["department", "left", "back"] {
+        _ = outsider.post("/colleagues/{ann_id}/{action}", "department=it", :form)
+      }
+
       _ = outsider.post("/new-round", "title=Logo&sketches={two_sketches}", :form)
       _ = outsider.post("{round}/close", "")
       _ = outsider.post("{round.trim_prefix("/api")}/close", "", :form)
