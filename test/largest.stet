@@ -6,6 +6,7 @@ import settings
 import web
 
 data Posted is Json { id: Text }
+data Rounds is Json { rounds: List<Posted> }
 data Invited is Json { code: Text }
 data NewSketch is Json { title: Text, link: Text }
 data Sketch { id: Int }
@@ -53,6 +54,25 @@ fn all_comments(designer: web.Client, id: Str) -> List<Comment> {
   }
 }
 
+fn post_form(client: web.Client, path: Url, form: Str) -> web.Response {
+  client.request(path, web.Request {
+    method: "POST",
+    body: :bytes("application/x-www-form-urlencoded", form),
+    max_redirects: 2,
+  })
+}
+
+// Posts the longest form that's allowed, and returns how many rounds there then are.
+fn post_longest_form(designer: web.Client) -> Int {
+  lines = List.filled_by(50, at => {
+    "{"🎨".repeat(at)}{"🦊".repeat(200 - at)} https://example.com/{"🎨".repeat(at)}{"🦊".repeat(495 - at)}"
+  })
+
+  (title, sketches) = ("🎨".repeat(200).percent_encode(), lines.join("\r\n").percent_encode())
+  _ = post_form(designer, "/new-round", "visit=1&title={title}&share=1225&sketches={sketches}")
+  designer.get_json<Rounds>("/api/rounds").rounds.size
+}
+
 fn main() {
   var server = start()
   guest = web.Client { site: web.site(server_url()) }
@@ -80,17 +100,15 @@ fn main() {
     progress = ann.post_json<Progress>("/api/rounds/{id}/choices", answer.finish())
 
     form = "left={left.id}&right={right.id}&winner={loser}&comment={comment.percent_encode()}"
-    page = ann.request("/rounds/{id}/choices", web.Request {
-      method: "POST",
-      body: :bytes("application/x-www-form-urlencoded", form),
-      max_redirects: 2,
-    })
-
+    page = post_form(ann, "/rounds/{id}/choices", form)
     if not page.body.contains("Your first answer stands.") { panic("a repeat wasn't explained") }
   }
 
+  if post_longest_form(dee) != 2 { panic("the form posted no round") }
   _ = exec.stop(server, :kill, 0s)
   server = start()
+  if post_longest_form(dee) != 2 { panic("the form posted a second round") }
+
   expected = List.filled_by(50, at => Standing {
     sketch: Sketch { id: at },
     rank: at + 1,
@@ -108,5 +126,8 @@ fn main() {
 
   _ = dee.get("/api/rounds/{id}/report")
   _ = dee.get("/rounds/{id}/ranking?limit=200")
+  closed = post_form(dee, "/rounds/{id}/close", "").body
+  if not closed.contains("This round is closed.") { panic("the round didn't close") }
+  if not closed.contains("<td>sales<td>1<td>0<td>1") { panic("the turnout is wrong") }
   if exec.stop(server, :term, 10s) is not :exited(0) { panic("the server didn't stop cleanly") }
 }
