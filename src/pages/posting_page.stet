@@ -30,7 +30,11 @@ fn RoundForm.hash(self) -> FormHash {
 }
 
 fn show(_: Staff<Text>) -> Response {
-  form_page(RoundForm { visit: "{uuid.v4(Random.bytes(16))}" }, [], 200)
+  form = RoundForm { visit: "{uuid.v4(Random.bytes(16))}" }
+
+  // Under the usual no-store, going back would fetch a new `visit` and put what she had typed
+  // beside it, so sending that unchanged would post a second round.
+  form_page(form, [], 200).header("cache-control", "private, no-cache")
 }
 
 fn post(designer: Staff<Text>, request: Request, form: RoundForm) -> Response {

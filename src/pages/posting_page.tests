@@ -127,6 +127,12 @@ test "a form posts one round, in a race or after a restart, unless it's changed 
   })
 }
 
+test "a browser may keep the form to go back to, but has to fetch one that's opened afresh" {
+  with_server(() => {
+    expect log_in("dee").get("/new-round").header("cache-control") == "private, no-cache"
+  })
+}
+
 test "a form still leads to its round a year after that was closed" {
   with_server(() => {
     dee = log_in("dee")
