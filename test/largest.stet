@@ -18,6 +18,7 @@ data Comment { text: Text }
 data Comments is Json { comments: List<Comment>, next: Text? }
 
 const password = "a long password"
+const form_type = "application/x-www-form-urlencoded"
 
 fn start() -> exec.Child {
   program = settings.program("PROGRAM") else panic("PROGRAM isn't set")
@@ -57,7 +58,7 @@ fn all_comments(designer: web.Client, id: Str) -> List<Comment> {
 fn post_form(client: web.Client, path: Url, form: Str) -> web.Response {
   client.request(path, web.Request {
     method: "POST",
-    body: :bytes("application/x-www-form-urlencoded", form),
+    body: :bytes(form_type, form),
     max_redirects: 2,
   })
 }
@@ -71,6 +72,15 @@ fn post_longest_form(designer: web.Client) -> Int {
   (title, sketches) = ("🎨".repeat(200).percent_encode(), lines.join("\r\n").percent_encode())
   _ = post_form(designer, "/new-round", "visit=1&title={title}&share=1225&sketches={sketches}")
   designer.get_json<Rounds>("/api/rounds").rounds.size
+}
+
+fn check_most_bad_lines(designer: web.Client) {
+  form = "title=Logo&sketches={"a\n".repeat(524_000)}"
+  request = web.Request { method: "POST", body: :bytes(form_type, form), max_body: 100 << 20 }
+  :response(page) = designer.send("/new-round", request) else panic("the form got no reply")
+  if page.status != 400 or not page.body.contains("Line 524000: ") {
+    panic("a bad line wasn't explained")
+  }
 }
 
 fn main() {
@@ -104,6 +114,7 @@ fn main() {
     if not page.body.contains("Your first answer stands.") { panic("a repeat wasn't explained") }
   }
 
+  check_most_bad_lines(dee)
   if post_longest_form(dee) != 2 { panic("the form posted no round") }
   _ = exec.stop(server, :kill, 0s)
   server = start()

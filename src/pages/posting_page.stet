@@ -11,10 +11,10 @@ import /src/state { database, FormHash }
 
 pub fn add_routes(edit router: http.Router<Text>) {
   router.read("GET /new-round", show)
-  router.with(
-    http.Options { max_body: rounds.max_posted_bytes },
-    group => group.write("POST /new-round", post),
-  )
+
+  // A body of this size may have half a million bad lines, and each gets a reason.
+  limits = http.Options { max_body: rounds.max_posted_bytes, cpu: 5s }
+  router.with(limits, group => group.write("POST /new-round", post))
 }
 
 // `visit` is new each time that the page is opened, so that she can post the same round twice.
