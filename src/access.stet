@@ -131,6 +131,11 @@ pub fn State.turnout_of(
   round_id: Str,
   present: [Text],
 ) -> List<DepartmentTurnout> {
+  claim succeeds == @rounds.has(round_id)
+  claim if succeeds {
+    result.sum(row => row.finished + row.partway) == @choosers(round_id).size
+  }
+
   share = error.found(@rounds.get(round_id)).share
   participants = @choosers(round_id).map(user_id => @participant(round_id, user_id, share))
   turnout.by_department(participants, present)

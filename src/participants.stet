@@ -3,12 +3,37 @@ part of state
 
 // The member ids of those who have made a choice in this round.
 fn State.choosers(self, round_id: Str) -> List<Text> {
+  claim result.all_distinct(user_id => user_id)
+  claim every key: ChoiceKey {
+    if key.0 == round_id and @choices.has(key) { result.has(key.1) }
+  }
+
+  claim every user_id in result {
+    any key: ChoiceKey { key.0 == round_id and key.1 == user_id and @choices.has(key) }
+  }
+
   var found = Set<Text>()
-  for row in @choices.all().under(round_id) { found.add(row.key().1) }
+  for row in @choices.all().under(round_id) {
+    invariant every key: ChoiceKey {
+      if key.0 == round_id and @choices.has(key) { _rest.rows_left().has(key) or found.has(key.1) }
+    }
+
+    invariant every user_id in found {
+      any key: ChoiceKey { key.0 == round_id and key.1 == user_id and @choices.has(key) }
+    }
+
+    found.add(row.key().1)
+  }
+
   found.keys()
 }
 
 fn State.participant(self, round_id: Str, user_id: Str, share: Int) -> Participant {
+  claim result.has_finished == (@choices.count_under((round_id, user_id)) >= share)
+  claim any key: ChoiceKey {
+    key.0 == round_id and key.1 == user_id and @choices.row(key)?.department == result.department
+  }
+
   made = @choices.all().under((round_id, user_id)).values()
   turnout.participant(made.map(choice => choice.department), share)
 }
