@@ -101,6 +101,7 @@ type Typed = nothing | invitation(InviteForm) | department(id: Text, text: Text)
 fn refuse(request: Request, failure: error.Error, typed: Typed) -> Response {
   reason = match failure.status {
     400 | 409 => layout.explain(failure)
+    404 if typed is :department(_, text) => "There's no such colleague to move to {text}."
     404 => "There's no such colleague."
     else => fail failure
   }

@@ -177,10 +177,10 @@ test "the forms can't change the designer, or someone who isn't there" {
     login = anonymous().post("/api/login", `{"name":"dee","password":"dee password"}`)
     var dee = browser_of("dee")
     for id in [login.text_at("id"), "nobody"] {
-      for action in ["department", "left", "back"] {
+      for (action, ending) in [("department", " to move to ops"), ("left", ""), ("back", "")] {
         page = dee.post("/colleagues/{id}/{action}", "department=ops")
         expect page.status() == 404 and lines(page)[0] == "Colleagues"
-        expect notices_on(page) == ["There's no such colleague."]
+        expect notices_on(page) == ["There's no such colleague{ending}."]
       }
     }
   })
