@@ -7,7 +7,17 @@ An HTTP service for a designer who gets a thumbs-up on everything. She posts a r
     stet build
     DESIGNER_NAME=dee DESIGNER_PASSWORD='a long password' tmp/main
 
-It listens on `HOST` and `PORT` (127.0.0.1 and 8080), and keeps its data in the folder `DATA` (data/). The designer's account is made on the first start. She logs in, invites a colleague and posts a round:
+It listens on `HOST` and `PORT` (127.0.0.1 and 8080), and keeps its data in the folder `DATA` (data/). The designer's account is made on the first start. She logs in at `http://127.0.0.1:8080/`, and her list of rounds leads to the rest:
+
+- **Colleagues** (/colleagues) is where she invites someone, changes a department, or marks someone as left or back. Inviting Ann shows a join link, just once. Ann opens it, chooses a password, logs in and makes her choices.
+- **New round** (/new-round) takes a title, a share and a sketch on each line, as in `Red fox https://example.com/fox`. Sending the same form again posts nothing more.
+- **A round's ranked page** has its turnout, which is how many in each department have finished or are partway. "Close round" asks her to confirm first.
+
+If Ann sends a pair's form again, as by a double click, she carries on, and is told that her first answer stands. If the round closes before she has finished, its page says how many pairs she answered, and she never sees its ranking.
+
+## The API
+
+The designer can do the same with curl:
 
     curl -c tmp/dee 127.0.0.1:8080/api/login --json '{"name": "dee", "password": "a long password"}'
     curl -b tmp/dee 127.0.0.1:8080/api/colleagues --json '{"name": "ann", "department": "Sales"}'
@@ -16,11 +26,7 @@ It listens on `HOST` and `PORT` (127.0.0.1 and 8080), and keeps its data in the 
       {"title": "Owl", "link": "https://example.com/owl"},
       {"title": "Wave", "link": "https://example.com/wave"}]}'
 
-The invitation's reply has a `code`. Ann opens `http://127.0.0.1:8080/join?code=CODE`, chooses a password, logs in as ann and makes her choices. The designer logs in at `http://127.0.0.1:8080/`, and opens the round to see its ranked page.
-
-If Ann sends a pair's form again, as by a double click, she carries on, and is told that her first answer stands. If the round closes before she has finished, its page says how many pairs she answered, and she never sees its ranking.
-
-## The API
+The invitation's reply has a `code`, and Ann joins at `http://127.0.0.1:8080/join?code=CODE`.
 
 Bodies are JSON, a session is a cookie, and a refusal is `{"error", "message"}`. A sketch's id is its position in its round, from 0. A list marked * takes `limit` and `from`, which is the last page's `next`.
 
@@ -39,6 +45,7 @@ Bodies are JSON, a session is a cookie, and a refusal is `{"error", "message"}`.
 | `POST /rounds/:id/choices` | colleagues | Takes `winner`, `loser` and an optional `comment`. Returns the next `pair`, which is null at the end. A repeat gets 409, unless it repeats an `idempotency-key` |
 | `GET /rounds/:id/ranking` | designer, and those who have finished | Ranked `groups`, the `unranked` sketches that are in no choice, and the pairs that are `not_yet_comparable` |
 | `GET /rounds/:id/report` | designer | `circles` and `disagreements` |
+| `GET /rounds/:id/turnout` | designer | `departments`, each with its `department`, how many have `finished` or are `partway` there, and the `people` who are in it now |
 | `GET /rounds/:id/comments` * | designer | Newest first, with departments and no names |
 
 A sketch of strength s is expected to beat one of strength t with a chance of s / (s + t), which the ranking calls `chance_to_beat`. Beside it, `chance_stronger` estimates how likely it is to be truly the better of the two.
@@ -47,10 +54,11 @@ A sketch of strength s is expected to beat one of strength t with a chance of s 
 
 - **Give a large round a larger `share`.** The default is 10 pairs, which is thin for 50 sketches: with 20 people who all agree, some sketches still rank below one that they beat.
 - **The pairs can give away the order.** Close calls are neighbors in the ranking, so once the order is clear, a newcomer's first pairs can spell it out, all but which end is the top.
-- **The designer can sometimes work out who.** She sees departments and no names. But a department of one tells her who, and she can move someone into one. She can also tell when a choice or a comment came. The choosing page warns someone who is alone in their department as it's shown, and of nothing else.
+- **The designer can sometimes work out who.** She sees departments and no names. But a department of one tells her who, and she can move someone into one. She can also tell when a choice or a comment came. And if someone she has moved goes on answering, turnout can show that they had begun in their old department. The choosing page warns someone who is alone in their department as it's shown, and of nothing else.
 - **Circles are the group's.** One person's own circle isn't looked for. One through far-apart sketches can be missed, since they're seldom paired.
 - **A forgotten password can't be replaced.** Inviting the person under a new name makes them a new colleague, who may get pairs that they've seen.
 - **An abandoned pair keeps counting as waiting,** even if its colleague has left, so others are asked about it a little less for the rest of the round.
+- **A join link has the address at which the designer reached the site.** So she should invite from one that her colleagues can reach too, and not from 127.0.0.1.
 - **A link with a non-ASCII host is refused.** Use its xn-- form, such as `https://xn--bcher-kva.example` for `https://bücher.example`.
 
 ## What's proved and what's tested
@@ -68,15 +76,19 @@ The proofs take the library's store and sign-in on trust, and say nothing of a c
 | A page says what really happened | The function that looks up my earlier answer gives just my stored choice for that pair and round. The one that says I missed a round does so just when it no longer waits for me and its ranking isn't open to me | Which page each form and address leads to, with its words and status. That a repeated form stores nothing, even in a race. Who is warned that they're alone in a department |
 | Only invited people see the sketches | Every route needs a signed-in member, but for joining, logging in and the health check. For every route, only the designer changes the stored rounds and colleagues | Invitations, shutting out someone who has left, and which routes are for the designer alone |
 | Departments disagree | Given the departments' counts, a pair is reported just if one department has a majority for each sketch. Each side names just the departments that prefer it, with their votes | That each is reported once and the sharpest first, and the JSON and the page |
+| Turnout counts everyone once | A round's `finished` and `partway` add up to the number of people with a stored choice in it, and someone is finished just if they've made their share. Given the departments of someone's choices, they count in the commonest, or the first by name on a tie. Given who counts where, each row has just its department's numbers, none is all zeros, and they're in order of name | That the commonest is taken over just that person's stored choices. Who has joined and hasn't left. The JSON and the page |
+| Turnout doesn't say who answered | The function that makes the rows is given no names. A department's `finished` and `partway` are the same if two of those it's given change places, whoever is in the department now | That the server gives the same turnout when two people swap their answers, and after one is moved or leaves |
+| A form posts one round | The function that posts a form adds just its round the first time, and after that changes nothing and gives the same round. For every route, a form's round is never forgotten or replaced | That a form is known again just when it's unchanged, through races, crashes and disk faults. That the page may be kept for the Back button, though no browser has tried it |
 
 The proof about an unfinished share leaves out which pair a colleague is offered next. That's meant to depend on what others chose, and it can give away the order of the ranking, though not which end is the top.
 
 These are only tested:
 - The strengths, the ranks and the chances. That a group is in order of its ranks is proved.
 - Which pair is most worth asking about, and that the server picks it from the recorded choices.
+- How /new-round reads and refuses its lines, what /colleagues shows and does, and that only confirming closes a round.
 - The circles, and how the page words them and the comments.
 - That a colleague can't tell what another wrote, and that the designer can't tell who in a department chose or wrote something. That leaves out a department of one, and what she knows of when people answered.
 
-src/results.tests compares the server with a plain list of choices, on generated actions. src/pages/visits.tests does that for the pages, and src/pages/anonymity.tests checks the warning against a list of who works where. The tests in src/pages/ read the pages' HTML and press their buttons, but no test draws them in a browser. Nor does one check that the data's files are private to their owner.
+src/results.tests compares the server with a plain list of choices, on generated actions. src/turnout.tests does that for turnout, src/pages/visits.tests for the choosing pages, and src/pages/anonymity.tests checks the warning against a list of who works where. The tests in src/pages/ read the pages' HTML and press their buttons, but no test draws them in a browser. Nor does one check that the data's files are private to their owner.
 
 Start reading at src/state.stet, which has the data and its rules, and src/pairing.stet, which picks the pairs.
