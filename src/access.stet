@@ -9,7 +9,7 @@ import ./turnout { DepartmentTurnout, Participant }
 pub fn State.own_offer(self, caller: SignedIn<Text>, round_id: Str) -> Offer? {
   claim result == @offers.row((round_id, caller.id))
 
-  @offers.get((round_id, caller.id))
+  @waiting_offer(round_id, try @rounds.get(round_id), caller.id)
 }
 
 // The caller's choice between these two sketches, which may be given in either order.
@@ -29,6 +29,10 @@ pub fn State.own_choice_count(self, caller: SignedIn<Text>, round_id: Str) -> In
   @choices.count_under((round_id, caller.id))
 }
 
+pub fn State.own_share(self, caller: SignedIn<Text>, round_id: Str, round: Round) -> Int {
+  @share_of(round_id, round, caller.id)
+}
+
 // Whether this round still needs choices from the caller.
 pub fn State.awaits(self, caller: SignedIn<Text>, round_id: Str, round: Round) -> Bool {
   // In an open round, a colleague is never left with neither a pair to ask for nor the ranking.
@@ -37,11 +41,11 @@ pub fn State.awaits(self, caller: SignedIn<Text>, round_id: Str, round: Round) -
       == (round.is_open and @colleagues.has(caller.id) and not @may_see_ranking(caller, round_id))
   }
 
-  round.is_open and @colleagues.has(caller.id) and @own_choice_count(caller, round_id) < round.share
+  round.is_open and @colleagues.has(caller.id) and not @is_share_done(round_id, round, caller.id)
 }
 
 pub fn State.has_finished(self, caller: SignedIn<Text>, round_id: Str) -> Bool {
-  @rounds.get(round_id) is some(round) and @own_choice_count(caller, round_id) >= round.share
+  @rounds.get(round_id) is some(round) and @is_share_done(round_id, round, caller.id)
 }
 
 // Whether this round closed before the caller had finished their share.
@@ -65,7 +69,7 @@ pub fn State.tally_for(self, caller: SignedIn<Text>, round_id: Str) -> Tally {
   claim if succeeds { @has_counts(round_id, result) }
 
   round = error.found(@rounds.get(round_id))
-  if caller.role < designer_role and @own_choice_count(caller, round_id) < round.share {
+  if caller.role < designer_role and not @is_share_done(round_id, round, caller.id) {
     fail error.forbidden(
       "the ranking is for those who have finished their share",
       code: "share_unfinished",
@@ -136,8 +140,8 @@ pub fn State.turnout_of(
     result.sum(row => row.finished + row.partway) == @choosers(round_id).size
   }
 
-  share = error.found(@rounds.get(round_id)).share
-  participants = @choosers(round_id).map(user_id => @participant(round_id, user_id, share))
+  round = error.found(@rounds.get(round_id))
+  participants = @choosers(round_id).map(user_id => @participant(round_id, round, user_id))
   turnout.by_department(participants, present)
 }
 

@@ -23,7 +23,7 @@ spec fn shows(view: PairView, offer: Offer, round: Round) -> Bool {
     and max(view.left.id, view.right.id) == offer.pair.high
 }
 
-// Where one colleague has got to in one round.
+// Where one colleague has got to in one round. `share` is their own.
 pub data Progress { round: Text, title: Text, share: Int, answered: Int, pair: PairView? }
 pub Progress is Json { writes_null = true }
 
@@ -57,7 +57,13 @@ pub fn progress(state: State, caller: SignedIn<Text>, id: Str) -> Progress {
   })
 
   answered = state.own_choice_count(caller, id)
-  Progress { round: id, title: round.title, share: round.share, answered, pair }
+  Progress {
+    round: id,
+    title: round.title,
+    share: state.own_share(caller, id, round),
+    answered,
+    pair,
+  }
 }
 
 data Feed { rounds: List<Progress>, next: Text? }

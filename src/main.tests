@@ -7,7 +7,7 @@ import server/scenarios {
 import server/two_worlds
 import ./scenes {
   answer_pairs, choose, invite, join, log_in, new_colleague, offered, post_round, round_json,
-  with_server,
+  with_server, withdraw,
 }
 
 with scenarios
@@ -505,10 +505,12 @@ fn set_up_company(name: Str) -> Customer {
   _ = anonymous().post("/join", "code={code}&password={name}+password", :form)
   form = "visit={name}&title={name}&share=1&sketches={two_sketches}"
   expect dee.post("/new-round", form, :form).status() == 303
+  expect withdraw(dee, post_round(dee, 5, title: name), 0).status() == 200
   designer_routes = [
     "/api/colleagues/*",
     "POST /api/rounds",
     "POST /api/rounds/:id/close",
+    "POST /api/rounds/:id/sketches/:sketch/withdraw",
     "GET /api/rounds/:id/report",
     "GET /api/rounds/:id/comments",
     "GET /api/rounds/:id/turnout",
@@ -591,6 +593,7 @@ test "someone who hasn't finished can't tell which sketch is ahead" {
 fn try_forms(outsider: TestClient, round: Str) {
   _ = outsider.post("/join", "code=guess&password=a+long+password", :form)
   _ = outsider.post("{round.trim_prefix("/api")}/choices", "left=0&right=1&winner=0", :form)
+  _ = withdraw(outsider, round, 0)
   _ = outsider.post("/new-round", "title=Logo&sketches={two_sketches}", :form)
 }
 

@@ -3,13 +3,13 @@ import ./bradley_terry { Fit, Uncertainty }
 import ./groups { group_labels }
 import ./tally { all_pairs, Pair, Tally }
 
-// Returns the most useful pair that this colleague hasn't `answered`. Pairs that can't be compared
+// Returns the most useful pair that isn't `ruled_out`. Pairs that can't be compared
 // yet come first, and then the close calls. `waiting` has the pairs that others are looking at.
-pub fn next_pair(tally: Tally, answered: Set<Pair>, waiting: [Pair]) -> Pair? {
-  claim if result is some(pair) { pair.high < tally.size and not answered.has(pair) }
+pub fn next_pair(tally: Tally, ruled_out: Set<Pair>, waiting: [Pair]) -> Pair? {
+  claim if result is some(pair) { pair.high < tally.size and not ruled_out.has(pair) }
   claim if result is none {
     every pair: Pair {
-      if pair.high < tally.size { answered.has(pair) }
+      if pair.high < tally.size { ruled_out.has(pair) }
     }
   }
 
@@ -21,7 +21,7 @@ pub fn next_pair(tally: Tally, answered: Set<Pair>, waiting: [Pair]) -> Pair? {
   labels = group_labels(tally)
 
   all_pairs(tally.size)
-    .filter(pair => not answered.has(pair))
+    .filter(pair => not ruled_out.has(pair))
     .max_by(
       pair => (labels[pair.low] != labels[pair.high], value_of_asking(fit, uncertainty, pair))
     )

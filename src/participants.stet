@@ -28,12 +28,15 @@ fn State.choosers(self, round_id: Str) -> List<Text> {
   found.keys()
 }
 
-fn State.participant(self, round_id: Str, user_id: Str, share: Int) -> Participant {
-  claim result.has_finished == (@choices.count_under((round_id, user_id)) >= share)
+fn State.participant(self, round_id: Str, round: Round, user_id: Str) -> Participant {
+  claim result.has_finished == @is_share_done(round_id, round, user_id)
   claim any key: ChoiceKey {
     key.0 == round_id and key.1 == user_id and @choices.row(key)?.department == result.department
   }
 
   made = @choices.all().under((round_id, user_id)).values()
-  turnout.participant(made.map(choice => choice.department), share)
+  turnout.participant(
+    made.map(choice => choice.department),
+    @is_share_done(round_id, round, user_id),
+  )
 }

@@ -9,6 +9,7 @@ data Visible {
   offer: Offer?,
   choice: Choice?,
   answered: Int,
+  share: Int,
   is_awaited: Bool,
   has_finished: Bool,
   has_missed: Bool,
@@ -26,6 +27,7 @@ fn visible_to(
     offer: state.own_offer(caller, round_id),
     choice: state.own_choice(caller, round_id, pair.0, pair.1),
     answered: state.own_choice_count(caller, round_id),
+    share: state.own_share(caller, round_id, round),
     is_awaited: state.awaits(caller, round_id, round),
     has_finished: state.has_finished(caller, round_id),
     has_missed: state.has_missed(caller, round_id),

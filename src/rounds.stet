@@ -18,6 +18,7 @@ pub fn add_routes(edit router: http.Router<Text>) {
   router.read("GET /api/rounds", list)
   router.read("GET /api/rounds/:id", show)
   router.write("POST /api/rounds/:id/close", close)
+  router.write("POST /api/rounds/:id/sketches/:sketch/withdraw", withdraw)
 }
 
 pub data SketchView { id: Int, title: Text, link: Text }
@@ -39,11 +40,19 @@ data RoundView is Json {
   share: Int,
   is_open: Bool,
   sketches: List<SketchView>,
+  withdrawn: List<Int>,
 }
 
 fn round_view(id: Str, round: Round) -> RoundView {
   views = List.filled_by(round.sketches.size, sketch => sketch_view(round, sketch))
-  RoundView { id, title: round.title, share: round.share, is_open: round.is_open, sketches: views }
+  RoundView {
+    id,
+    title: round.title,
+    share: round.share,
+    is_open: round.is_open,
+    sketches: views,
+    withdrawn: round.withdrawn.sorted(),
+  }
 }
 
 // What may be posted. The stored types allow more, since older rounds have to stay readable.
@@ -105,4 +114,10 @@ pub fn close_round(edit state: State, id: Str) -> Round {
   round = Round { ..error.found(state.rounds.get(id)), is_open: false }
   state.rounds.put(id, round)
   round
+}
+
+fn withdraw(designer: Staff<Text>, request: Request, id: Str, sketch: Int) -> Response {
+  database.write(request, designer, (state, _) => {
+    http.json_of(200, round_view(id, state.withdraw(id, sketch)))
+  })
 }

@@ -81,10 +81,17 @@ pub fn post_round(
   "/api/rounds/{reply.text_at("id")}"
 }
 
-// Posts Fox, Owl and Wave, with a share of 3, and returns the round's path in the API.
-pub fn post_logo(designer: TestClient) -> Text {
-  body = round_json(3).replace("Logo 0", "Fox").replace("Logo 1", "Owl").replace("Logo 2", "Wave")
+pub const logo_titles: List<Text> = ["Fox", "Owl", "Wave", "Hare", "Moon", "Leaf"]
+
+// Posts the first of `logo_titles`, with a share of 3, and returns the round's path in the API.
+pub fn post_logo(designer: TestClient, sketch_count: Size = 3) -> Text {
+  var body = round_json(sketch_count, 3)
+  for id, title in logo_titles { body = body.replace("Logo {id}", title) }
   "/api/rounds/{designer.post("/api/rounds", body).text_at("id")}"
+}
+
+pub fn withdraw(designer: TestClient, round: Str, sketch: Int) -> Reply {
+  designer.post("{round}/sketches/{sketch}/withdraw", "")
 }
 
 // Returns the ids of the pair that the colleague is offered, with the lower first.

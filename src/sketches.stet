@@ -24,9 +24,19 @@ pub Sketch is Json
 
 pub type Sketches = List<Sketch> where 2 <= it.size <= max_sketches, "must have 2 to 50 sketches"
 
-// `share` is the number of pairs that each colleague is asked about.
-pub data Round { title: Title, sketches: Sketches, share: Int, is_open: Bool = true }
-  where 1 <= share <= pair_count(sketches.size)
+// `share` is the number of pairs that each colleague is asked about, unless withdrawals leave
+// fewer.
+pub data Round {
+  title: Title,
+  sketches: Sketches,
+  share: Int,
+  is_open: Bool = true,
+  withdrawn: List<Int> = [],  // the sketches' ids, in the order that they were withdrawn
+} where 1 <= share <= pair_count(sketches.size)
+
+pub fn Round.has_withdrawn_either(self, one: Int, other: Int) -> Bool {
+  @withdrawn.has(one) or @withdrawn.has(other)
+}
 
 pub type SketchCount = Int where 0 <= it <= max_sketches
 

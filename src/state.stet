@@ -1,5 +1,5 @@
 // The stored data, and the rules that every change has to follow.
-part access, department_counts, participants, posting, privacy, voting
+part access, department_counts, participants, posting, privacy, shares, voting, withdrawing
 
 import error
 import server/saved_state { Tx }
@@ -11,8 +11,14 @@ pub const designer_role = 1
 
 pub data Colleague { department: Text }
 
-// A pair that a colleague has been asked about. It stays theirs until they answer.
+// A pair that a colleague has been asked about. It stays theirs until they answer, or it's dropped.
 pub data Offer { pair: Pair, is_swapped: Bool }
+
+// A dropped offer stays in its table until its colleague asks for another pair, so whatever reads
+// an offer has to ask this.
+fn Offer.is_dropped(self, round: Round) -> Bool {
+  round.has_withdrawn_either(@pair.low, @pair.high)
+}
 
 pub type CommentText = Text where it.char_count() <= 2_000, "must have at most 2,000 characters"
 
@@ -62,10 +68,14 @@ pub State is saved_state.Stored {
     // Choices refer to sketches by position, so an edit would change what people had said.
     rounds_fixed = rounds.all_changes(before.rounds, (_, old_round, new_round) => {
       posted = old_round else return true
-      new_round == posted or new_round == Round { ..posted, is_open: false }
+      edited = new_round else return false
+      if not posted.is_open { return edited == posted }
+      edited == Round { ..posted, is_open: edited.is_open, withdrawn: edited.withdrawn }
+        and posted.withdrawn.all(sketch => edited.withdrawn.has(sketch))
     })
 
-    kept_rounds_fixed = tx.keeps_rule("a posted round can only be closed", rounds_fixed)
+    kept_rounds_fixed =
+      tx.keeps_rule("a posted round can only have sketches withdrawn, and be closed", rounds_fixed)
     proved require kept_rounds_fixed
 
     posts_once = posted_forms.all_changes(before.posted_forms, (_, earlier, added) => {
@@ -83,15 +93,17 @@ pub State is saved_state.Stored {
       tx.keeps_rule("colleagues take part for themselves, in open rounds", own_offers)
     proved require kept_own_offers
 
-    // An offer ends only with its answer, and a pair that has an answer is never offered.
+    // An offer ends only with its answer, or once it can never be made again. A pair that has an
+    // answer is never offered.
     asked_once = offers.all_changes(before.offers, ((round_id, user_id), ended, begun) => {
-      match (ended?.pair, begun?.pair) {
-        (none, some(pair)) => not choices.has((round_id, user_id, pair.low, pair.high))
-        (some(pair), none) => choices.has((round_id, user_id, pair.low, pair.high))
-        (some(pair), some(next)) => choices.has((round_id, user_id, pair.low, pair.high))
-          and not choices.has((round_id, user_id, next.low, next.high))
-        (none, none) => true
+      if begun?.pair is some(next) and choices.has((round_id, user_id, next.low, next.high)) {
+        return false
       }
+
+      pair = ended?.pair else return true
+      choices.has((round_id, user_id, pair.low, pair.high))
+        or (rounds.get(round_id) is some(round)
+          and (round.withdrawn.has(pair.low) or round.withdrawn.has(pair.high)))
     })
 
     kept_asked_once = tx.keeps_rule("nobody is asked about the same pair twice", asked_once)
@@ -160,5 +172,23 @@ pub State is saved_state.Stored {
 
     kept_with_choice = tx.keeps_rule("a comment is saved with its writer's new choice", with_choice)
     proved require kept_with_choice
+
+    offers_still_in = offers.all_changes(before.offers, ((round_id, _), _, begun) => {
+      pair = begun?.pair else return true
+      round = rounds.get(round_id) else return false
+      not round.withdrawn.has(pair.low) and not round.withdrawn.has(pair.high)
+    })
+
+    kept_offers_still_in = tx.keeps_rule("no new offer has a withdrawn sketch", offers_still_in)
+    proved require kept_offers_still_in
+
+    choices_still_in = choices.all_changes(before.choices, ((round_id, _, _, _), _, added) => {
+      choice = added else return true
+      round = rounds.get(round_id) else return false
+      not round.withdrawn.has(choice.winner) and not round.withdrawn.has(choice.loser)
+    })
+
+    kept_choices_still_in = tx.keeps_rule("no new choice has a withdrawn sketch", choices_still_in)
+    proved require kept_choices_still_in
   }
 }

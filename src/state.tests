@@ -30,7 +30,10 @@ fn sample_state() -> State {
 
 // Returns the rule that refuses this edit of the sample state, if any does. Dee is the designer.
 fn broken_rule(user_id: Str, make_edit: fn(edit State)) -> Text? {
-  before = sample_state()
+  broken_rule_from(sample_state(), user_id, make_edit)
+}
+
+fn broken_rule_from(before: State, user_id: Str, make_edit: fn(edit State)) -> Text? {
   role = if user_id == "dee" { designer_role } else { 0 }
   var after = copy before, tx = saved_state.fake_tx(user_id, Moment.epoch(), role)
   make_edit(edit after)
@@ -46,8 +49,8 @@ test "only the designer manages rounds and colleagues" {
     == rule
 }
 
-test "a posted round can only be closed" {
-  rule = "a posted round can only be closed"
+test "a posted round can only have sketches withdrawn, and be closed" {
+  rule = "a posted round can only have sketches withdrawn, and be closed"
   var retitled = sample_round()
   retitled.sketches[0].title = "B"
   expect broken_rule("dee", state => state.rounds.put("r", retitled)) == rule
@@ -183,4 +186,39 @@ test "a comment is saved with its writer's new choice" {
 
   forged = Comment { choice: earlier, text: "Clearer" }
   expect broken_rule("dee", state => state.comments.put(("r", "c"), forged)) == rule
+}
+
+// ## Once a sketch is withdrawn
+
+fn state_without(sketch: Int) -> State {
+  var state = sample_state()
+  state.rounds.put("r", Round { ..sample_round(), withdrawn: [sketch] })
+  state
+}
+
+test "only the designer withdraws a sketch, from an open round, and for good" {
+  rule = "a posted round can only have sketches withdrawn, and be closed"
+  smaller = Round { ..sample_round(), withdrawn: [1] }
+  expect broken_rule("dee", state => state.rounds.put("r", smaller)) is none
+  expect broken_rule("ann", state => state.rounds.put("r", smaller))
+    == "only the designer manages rounds and colleagues"
+  expect broken_rule_from(state_without(0), "dee", state => state.rounds.put("r", smaller)) == rule
+
+  closed = Round { ..smaller, is_open: false }
+  expect broken_rule("dee", state => state.rounds.put("closed", closed)) == rule
+}
+
+test "an unanswered offer can be replaced just if it has a withdrawn sketch" {
+  expect broken_rule_from(state_without(0), "ann", state => state.put_offer("ann", 1, 2)) is none
+  expect broken_rule_from(state_without(1), "ann", state => state.offers.remove(("r", "ann")))
+    == "nobody is asked about the same pair twice"
+}
+
+test "no new offer or choice has a withdrawn sketch" {
+  before = state_without(each(0, 2))
+  expect broken_rule_from(before, "bo", state => state.put_offer("bo", 0, 2))
+    == "no new offer has a withdrawn sketch"
+  expect broken_rule_from(before, "ann", state => state.answer_as_ann())
+    == "no new choice has a withdrawn sketch"
+  expect broken_rule_from(state_without(1), "ann", state => state.answer_as_ann()) is none
 }

@@ -6,8 +6,8 @@ pub data Participant { department: Text, has_finished: Bool }
 pub data DepartmentTurnout { department: Text, finished: Int, partway: Int, people: Int }
 
 // `chosen_in` has the department in which they made each of their choices.
-pub fn participant(chosen_in: [Text], share: Int) -> Participant {
-  claim result.has_finished == (chosen_in.size >= share)
+pub fn participant(chosen_in: [Text], has_finished: Bool) -> Participant {
+  claim result.has_finished == has_finished
   claim chosen_in.has(result.department)
   claim every other in chosen_in {
     here = chosen_in.count(it => it == result.department)
@@ -18,7 +18,7 @@ pub fn participant(chosen_in: [Text], share: Int) -> Participant {
   names = Set.of(chosen_in).keys()
   department = names.min_by(name => (-chosen_in.count(it => it == name), name[..]))
     else panic("a participant has made a choice")
-  Participant { department, has_finished: chosen_in.size >= share }
+  Participant { department, has_finished }
 }
 
 // `present` has the department of each colleague who has joined and hasn't left.

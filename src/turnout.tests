@@ -6,9 +6,9 @@ import ./scenes {
 }
 
 test "someone counts where they chose most, or in the first by name on a tie" {
-  expect participant(["support", "sales", "support"], 3).department == "support"
-  expect participant(["support", "sales"], 3).department == "sales"
-  expect participant(["sales", "ops", "it", "ops", "sales"], 9).department == "ops"
+  expect participant(["support", "sales", "support"], true).department == "support"
+  expect participant(["support", "sales"], false).department == "sales"
+  expect participant(["sales", "ops", "it", "ops", "sales"], false).department == "ops"
 }
 
 test "turnout counts answers where they were made, and people where they are now" with scenarios {

@@ -16,17 +16,22 @@ pub fn State.offer_pair(edit self, tx: Tx, round_id: Str) {
   claim identical(self, State { ..old self, offers: @offers })
 
   round = @round_to_vote_in(tx.user_id, round_id)
-  ballot = (round_id, tx.user_id)
-  if @offers.has(ballot) or @choices.count_under(ballot) >= round.share { return }
+  if @waiting_offer(round_id, round, tx.user_id) is not none { return }
+  if @is_share_done(round_id, round, tx.user_id) { return }
 
-  answered = all_pairs(round.sketches.size)
-    .filter(pair => @choices.has((round_id, tx.user_id, pair.low, pair.high)))
-  waiting = @offers.all().under(round_id).values().map(offer => offer.pair)
-  pair = pairing.next_pair(@tally(round_id, round), Set.of(answered), waiting)
+  ruled_out = all_pairs(round.sketches.size)
+    .filter(pair => not @is_left_for(round_id, round, tx.user_id, pair))
+  waiting = @offers.all().under(round_id).values().filter(offer => not offer.is_dropped(round))
+  pair = pairing.next_pair(@tally(round_id, round), Set.of(ruled_out), waiting.map(it => it.pair))
     else panic("a share is at most the number of pairs, so an unfinished one has a pair left")
 
   // People tend to favor one side, so that's left to chance.
-  @offers.insert(ballot, Offer { pair, is_swapped: Random.below(2) == 1 })
+  @offers.put((round_id, tx.user_id), Offer { pair, is_swapped: Random.below(2) == 1 })
+}
+
+fn State.waiting_offer(self, round_id: Str, round: Round, user_id: Str) -> Offer? {
+  offer = try @offers.get((round_id, user_id))
+  if offer.is_dropped(round) { none } else { offer }
 }
 
 fn State.round_to_vote_in(self, user_id: Str, round_id: Str) -> Round {
@@ -35,10 +40,7 @@ fn State.round_to_vote_in(self, user_id: Str, round_id: Str) -> Round {
   }
 
   round = error.found(@rounds.get(round_id))
-  if not round.is_open {
-    fail error.conflict("this round is closed", code: "round_closed")
-  }
-
+  if not round.is_open { fail round_closed() }
   round
 }
 
@@ -96,9 +98,9 @@ pub fn State.record_choice(
     }
   }
 
-  _ = @round_to_vote_in(tx.user_id, round_id)
+  round = @round_to_vote_in(tx.user_id, round_id)
   ballot = (round_id, tx.user_id)
-  offer = @offers.get(ballot) else fail not_offered()
+  offer = @waiting_offer(round_id, round, tx.user_id) else fail not_offered()
   Pair { low, high } = offer.pair
   if min(winner, loser) != low or max(winner, loser) != high { fail not_offered() }
 
@@ -111,6 +113,8 @@ pub fn State.record_choice(
     @comments.insert((round_id, tx.new_id()), Comment { choice, text: comment })
   }
 }
+
+fn round_closed() -> error.Error { error.conflict("this round is closed", code: "round_closed") }
 
 fn not_offered() -> error.Error {
   error.conflict("that isn't the pair that you're being asked about", code: "not_offered")

@@ -66,13 +66,13 @@ fn show_round(caller: SignedIn<Text>, request: Request, id: Str, repeat: Repeat)
 
     progress = feed.progress(state, caller, id)
     pair = progress.pair else return layout.respond(round.title, """
-      <p>You'll be asked about {round.share.with_noun("pair", "pairs")}, and then you'll see the ranking.</p>
+      <p>You'll be asked about {progress.share.with_noun("pair", "pairs")}, and then you'll see the ranking.</p>
       <form method="post" action="/rounds/{id}/pair"><button>Start</button></form>
       """)
 
     layout.respond(round.title, """
       {notices.first_answer(state, caller, id, round, repeat)}
-      <p>Pair {progress.answered + 1} of {round.share}. Open both, and choose the one that works better.</p>
+      <p>Pair {progress.answered + 1} of {progress.share}. Open both, and choose the one that works better.</p>
       {pair_form(id, pair, notices.what_designer_sees(state, accounts, caller))}
       """)
   })
