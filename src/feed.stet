@@ -66,6 +66,15 @@ pub fn progress(state: State, caller: SignedIn<Text>, id: Str) -> Progress {
   }
 }
 
+// Whether this pair of the round's sketches lost one to a withdrawal before the caller answered it.
+pub fn is_dropped(state: State, caller: SignedIn<Text>, id: Str, one: Int, other: Int) -> Bool {
+  round = state.rounds.get(id) else return false
+  state.colleagues.has(caller.id)
+    and 0 <= min(one, other) < max(one, other) < round.sketches.size
+    and round.has_withdrawn_either(one, other)
+    and state.own_choice(caller, id, one, other) is none
+}
+
 data Feed { rounds: List<Progress>, next: Text? }
 Feed is Json { writes_null = true }
 

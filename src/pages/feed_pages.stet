@@ -5,8 +5,8 @@ import server/http { MaybeStaff, Request, Response, SignedIn }
 import server/rules
 import server/verbs { Verbs }
 import ./layout
-import ./notices { Repeat }
-import /src/feed { PairView }
+import ./notices { Unsaved }
+import /src/feed { PairView, Progress }
 import /src/rounds { Paging }
 import /src/state { CommentText, database }
 
@@ -56,7 +56,7 @@ fn home(viewer: MaybeStaff<Text>, request: Request, paging: Paging) -> Response 
   )
 }
 
-fn show_round(caller: SignedIn<Text>, request: Request, id: Str, repeat: Repeat) -> Response {
+fn show_round(caller: SignedIn<Text>, request: Request, id: Str, unsaved: Unsaved) -> Response {
   accounts = database.members()
   database.read(request, state => {
     round = error.found(state.rounds.get(id))
@@ -65,17 +65,26 @@ fn show_round(caller: SignedIn<Text>, request: Request, id: Str, repeat: Repeat)
     }
 
     progress = feed.progress(state, caller, id)
+    notice = notices.why_unsaved(state, caller, id, round, unsaved)
     pair = progress.pair else return layout.respond(round.title, """
-      <p>You'll be asked about {progress.share.with_noun("pair", "pairs")}, and then you'll see the ranking.</p>
+      {notice}
+      <p>{what_is_left(progress)}, and then you'll see the ranking.</p>
       <form method="post" action="/rounds/{id}/pair"><button>Start</button></form>
       """)
 
     layout.respond(round.title, """
-      {notices.first_answer(state, caller, id, round, repeat)}
+      {notice}
       <p>Pair {progress.answered + 1} of {progress.share}. Open both, and choose the one that works better.</p>
       {pair_form(id, pair, notices.what_designer_sees(state, accounts, caller))}
       """)
   })
+}
+
+// Someone whose pair was dropped comes back to the Start button partway through.
+fn what_is_left(progress: Progress) -> Html {
+  Progress { share, answered, .. } = progress
+  if answered == 0 { return "You'll be asked about {share.with_noun("pair")}" }
+  "You've answered {answered.with_commas()} of {share.with_noun("pair")}. You'll be asked about the rest"
 }
 
 fn pair_form(id: Str, pair: PairView, what_designer_sees: Html) -> Html {
@@ -119,6 +128,10 @@ fn choose(caller: SignedIn<Text>, request: Request, id: Str, form: PairForm) -> 
   database.write(request, rules.caller(caller).ignore_idempotency_key(), (state, tx) => {
     if state.own_choice(caller, id, form.left, form.right) is not none {
       return http.redirect("/rounds/{id}?repeated={form.left}&repeated={form.right}")
+    }
+
+    if feed.is_dropped(state, caller, id, form.left, form.right) {
+      return http.redirect("/rounds/{id}?dropped={form.left}&dropped={form.right}")
     }
 
     if state.has_missed(caller, id) {

@@ -1,7 +1,7 @@
 import json
 import tasks
 import server/scenarios { BrowserClient, Reply, TestClient }
-import ./reader { attributes, buttons, labels, lines, links, press }
+import ./reader { attributes, buttons, labels, lines, links, notices_on, press }
 import /src/results { RankingView }
 import /src/scenes {
   browser_of, log_in, new_colleague, post_logo, post_round, round_json, set_up_team, with_server,
@@ -328,6 +328,90 @@ test "the designer is never told that she missed a round" {
       reply = logo.dee.post("{logo.path}/{action}", "left=0&right=1&winner=0", :form)
       expect reply.status() == 403 and reply.contains("only colleagues choose")
     }
+  })
+}
+
+// ## A dropped pair
+
+const not_saved = "A sketch in that pair was withdrawn, so your answer wasn't saved."
+
+fn Logo.withdraw(self, title: Str) {
+  sketch = scenes.logo_titles.find(title) else panic("there's no such sketch")
+  expect scenes.withdraw(@dee, "/api{@path}", sketch).status() == 200
+}
+
+test "a dropped pair's form stores nothing, and the page that follows says why" {
+  comment = "bolder".repeat(each(1, 400))  // The longer is too long for an answer.
+  with_server(() => {
+    dee = set_up_team()
+    logo = Logo { dee, path: post_logo(dee, 6).trim_prefix("/api") }
+    var ann = browser_of("ann")
+    page = logo.answer(edit ann, 0)
+    (left, right) = titles_on(page)
+    logo.withdraw(left)
+    opened = ann.get(logo.path)
+    expect buttons(opened) == ["Start"] and notices_on(opened).is_empty()
+
+    stored = scenarios.stored_rows()
+    told = press(edit ann, page, "Choose {right}", [comment])
+    expect told.status() == 200 and notices_on(told) == [not_saved]
+    expect lines(told).filter(line => line != not_saved) == lines(opened)
+    expect scenarios.stored_rows() == stored
+
+    next = press(edit ann, told, "Start")
+    expect next.contains("Pair 1 of 3") and not next.contains(left) and notices_on(next).is_empty()
+    again = press(edit ann, page, "Choose {left}", [comment])
+    expect notices_on(again) == [not_saved] and buttons(again) == buttons(next)
+    expect logo.scores().is_empty() and logo.comment_count() == 0
+  })
+}
+
+test "a first answer stands, and isn't called unsaved, once its sketch is withdrawn" {
+  with_server(() => {
+    logo = set_up_logo()
+    var ann = browser_of("ann")
+    first = logo.answer(edit ann, 0)
+    (a, b) = titles_on(first)
+    second = press(edit ann, first, "Choose {a}")
+    logo.withdraw(if second.contains(a) { a } else { b })
+    expect lines(press(edit ann, first, "Choose {b}")) == [
+      "Logo",
+      first_answer_stands(a, b),
+      "You've answered 1 of 2 pairs. You'll be asked about the rest, and then you'll see the ranking. Start",
+    ]
+    expect notices_on(ann.get("{logo.path}?dropped=0&dropped=1")).is_empty()
+  })
+}
+
+test "a dropped pair's form leads to the ranking if no pair is left, or to the closed page" {
+  with_server(() => {
+    logo = set_up_logo()
+    var ann = browser_of("ann"), bob = browser_of("bob")
+    (her_page, his_page) = (logo.answer(edit ann, 1), logo.answer(edit bob, 0))
+    logo.withdraw("Wave")
+    ranked = press(edit ann, her_page, "Choose Wave")
+    expect notices_on(ranked) == [not_saved] and ranked.contains("<th>Strength")
+
+    logo.close()
+    closed = press(edit bob, his_page, "Choose Wave")
+    expect closed.status() == 403 and notices_on(closed) == [not_saved]
+    expect closed.contains("You answered 0 of 1 pair,")
+    expect press(edit ann, her_page, "Choose Wave").body == ranked.body
+  })
+}
+
+test "a made-up address or form isn't called dropped unless its pair has a withdrawn sketch" {
+  with_server(() => {
+    logo = set_up_logo()
+    (ann, path) = (log_in("ann"), logo.path)
+    logo.withdraw("Fox")
+    for (left, right) in [(1, 2), (0, 0), (0, 3), (-1, 0)] {
+      expect ann.get("{path}?dropped={left}&dropped={right}").body == ann.get(path).body
+      form = "left={left}&right={right}&winner={left}"
+      expect ann.post("{path}/choices", form, :form).status() == 409
+    }
+
+    expect logo.dee.post("{path}/choices", "left=0&right=1&winner=0", :form).status() == 403
   })
 }
 

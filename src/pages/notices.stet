@@ -8,20 +8,23 @@ import /src/feed { Progress }
 import /src/sketches { Round }
 import /src/state { State }
 
-// The two sketches of a form that was sent again. Anyone can make up an address, so it doesn't say
-// which was chosen.
-pub data Repeat { repeated: List<Int> = [] }
-pub Repeat is http.Query
+// The two sketches of a form that stored nothing, under the reason why. Anyone can make up an
+// address, so it doesn't say which was chosen, and the reason is checked before it's shown.
+pub data Unsaved { repeated: List<Int> = [], dropped: List<Int> = [] }
+pub Unsaved is http.Query
 
-// This is empty unless the caller has a stored choice for that pair.
-pub fn first_answer(
+pub fn why_unsaved(
   state: State,
   caller: SignedIn<Text>,
   id: Str,
   round: Round,
-  repeat: Repeat,
+  unsaved: Unsaved,
 ) -> Html {
-  [one, other] = repeat.repeated else return ""
+  if unsaved.dropped is [left, right] and feed.is_dropped(state, caller, id, left, right) {
+    return "<p class='notice'>A sketch in that pair was withdrawn, so your answer wasn't saved.</p>"
+  }
+
+  [one, other] = unsaved.repeated else return ""
   choice = state.own_choice(caller, id, one, other) else return ""
   (winner, loser) = (round.sketches[choice.winner].title, round.sketches[choice.loser].title)
   "<p class='notice'>You had already chosen {winner} over {loser}. Your first answer stands.</p>"

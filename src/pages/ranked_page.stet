@@ -6,7 +6,7 @@ import server/http { MaybeStaff, Request, Response }
 import server/store
 import server/verbs { Verbs }
 import ./layout { sketch_link }
-import ./notices { Repeat }
+import ./notices { Unsaved }
 import ./turnout_table
 import /src/circles { Majority }
 import /src/disagreements { Disagreement, Side }
@@ -23,12 +23,12 @@ fn show(
   request: Request,
   id: Str,
   paging: Paging,
-  repeat: Repeat,
+  unsaved: Unsaved,
 ) -> Response {
   accounts = database.members()
   database.read(request, state => {
     round = error.found(state.rounds.get(id))
-    notice = notices.first_answer(state, viewer.caller, id, round, repeat)
+    notice = notices.why_unsaved(state, viewer.caller, id, round, unsaved)
     if state.has_missed(viewer.caller, id) {
       return notices.closed_page(feed.progress(state, viewer.caller, id), 403, notice)
     }
