@@ -21,6 +21,7 @@ import ./pages/feed_pages
 import ./pages/layout
 import ./pages/posting_page
 import ./pages/ranked_page
+import ./pages/withdrawing_page
 import ./results
 import ./rounds
 import ./state { database, designer_role }
@@ -46,6 +47,7 @@ fn add_routes(edit router: http.Router<Text>) {
   ranked_page.add_routes(edit router)
   posting_page.add_routes(edit router)
   closing_page.add_routes(edit router)
+  withdrawing_page.add_routes(edit router)
   colleagues_page.add_routes(edit router)
   router.health("/healthz", () => true)
 }

@@ -505,7 +505,9 @@ fn set_up_company(name: Str) -> Customer {
   _ = anonymous().post("/join", "code={code}&password={name}+password", :form)
   form = "visit={name}&title={name}&share=1&sketches={two_sketches}"
   expect dee.post("/new-round", form, :form).status() == 303
-  expect withdraw(dee, post_round(dee, 5, title: name), 0).status() == 200
+  reduced = post_round(dee, 5, title: name)
+  expect withdraw(dee, reduced, 0).status() == 200
+  expect withdraw(dee, reduced.trim_prefix("/api"), 1).status() == 303
   designer_routes = [
     "/api/colleagues/*",
     "POST /api/rounds",
@@ -515,6 +517,7 @@ fn set_up_company(name: Str) -> Customer {
     "GET /api/rounds/:id/comments",
     "GET /api/rounds/:id/turnout",
     "/rounds/:id/close",
+    "/rounds/:id/sketches/:sketch/withdraw",
     "/new-round",
     "/colleagues/*",
   ]
@@ -582,6 +585,7 @@ test "someone who hasn't finished can't tell which sketch is ahead" {
       }
 
       _ = outsider.post("/new-round", "title=Logo&sketches={two_sketches}", :form)
+      for path in [round, round.trim_prefix("/api")] { _ = withdraw(outsider, path, 0) }
       _ = outsider.post("{round}/close", "")
       _ = outsider.post("{round.trim_prefix("/api")}/close", "", :form)
       _ = outsider.post("/join", "code=guess&password=a+long+password", :form)
@@ -593,7 +597,7 @@ test "someone who hasn't finished can't tell which sketch is ahead" {
 fn try_forms(outsider: TestClient, round: Str) {
   _ = outsider.post("/join", "code=guess&password=a+long+password", :form)
   _ = outsider.post("{round.trim_prefix("/api")}/choices", "left=0&right=1&winner=0", :form)
-  _ = withdraw(outsider, round, 0)
+  for path in [round, round.trim_prefix("/api")] { _ = withdraw(outsider, path, 0) }
   _ = outsider.post("/new-round", "title=Logo&sketches={two_sketches}", :form)
 }
 

@@ -42,7 +42,7 @@ test "every link that's accepted leads from the page to where the designer said"
       reply = post_with_link(dee, link)
       if reply.status() == 400 { continue }
       page = dee.get("/rounds/{reply.text_at("id")}/ranking")
-      expect links(page).last() == ("Logo 1", link.trim().replace(" ", "%20"))
+      expect links(page).last_items(2)[0] == ("Logo 1", link.trim().replace(" ", "%20"))
     }
   })
 }

@@ -18,7 +18,9 @@ fn set_up_studio() -> Studio {
   Studio { dee, bob, path: round.trim_prefix("/api") }
 }
 
-fn Studio.pages(self) -> List<Text> { ["/new-round", "/colleagues", "{@path}/close"] }
+fn Studio.pages(self) -> List<Text> {
+  ["/new-round", "/colleagues", "{@path}/sketches/0/withdraw", "{@path}/close"]
+}
 
 fn Studio.forms(self) -> List<FilledForm> {
   colleagues = @dee.get("/colleagues")
@@ -29,13 +31,14 @@ fn Studio.forms(self) -> List<FilledForm> {
     fill(colleagues, "Change department", [("department", "Ops")], "bob"),
     fill(colleagues, "Mark as left", row: "ann"),
     fill(colleagues, "Mark as back", row: "cat"),
+    fill(@dee.get("{@path}/sketches/0/withdraw"), "Confirm and withdraw"),
     fill(@dee.get("{@path}/close"), "Confirm and close"),
   ]
 }
 
 // All that those forms can change.
 fn Studio.snapshot(self) -> Text {
-  @dee.get("/api/rounds").body + @dee.get("/api/colleagues").body
+  @dee.get("/api/rounds").body + @dee.get("/api{@path}").body + @dee.get("/api/colleagues").body
 }
 
 test "a colleague who has finished sees no turnout, and no link to the designer's pages" {
@@ -43,7 +46,7 @@ test "a colleague who has finished sees no turnout, and no link to the designer'
     Studio { bob, path, .. } = set_up_studio()
     ranked = bob.get("{path}/ranking")
     expect ranked.status() == 200
-    for words in ["Turnout", "engineering", "Close round", "/close"] {
+    for words in ["Turnout", "engineering", "Close round", "/close", "Withdraw", "/withdraw"] {
       expect not ranked.contains(words)
     }
 

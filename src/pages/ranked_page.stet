@@ -12,7 +12,7 @@ import /src/circles { Majority }
 import /src/disagreements { Disagreement, Side }
 import /src/feed
 import /src/results { RankingView, StandingView }
-import /src/rounds { Paging }
+import /src/rounds { Paging, sketch_view }
 import /src/sketches { Round }
 import /src/state { Comment, database }
 
@@ -34,7 +34,8 @@ fn show(
     }
 
     ranking = results.ranking_view(state, viewer.caller, id)
-    var parts: List<Html> = [notice, ranking_section(ranking)]
+    labels = List.filled_by(round.sketches.size, sketch => sketch_label(viewer, id, round, sketch))
+    var parts: List<Html> = [notice, ranking_section(ranking, labels)]
     if viewer.staff is some(designer) {
       parts.insert(0, open_or_closed(id, round))
       parts.push(turnout_table.section(results.turnout_view(state, accounts, designer, id)))
@@ -55,7 +56,15 @@ fn open_or_closed(id: Str, round: Round) -> Html {
   "<p>This round is open. <a href='/rounds/{id}/close'>Close round</a></p>"
 }
 
-fn ranking_section(ranking: RankingView) -> Html {
+fn sketch_label(viewer: MaybeStaff<Text>, id: Str, round: Round, sketch: Int) -> Html {
+  link = sketch_link(sketch_view(round, sketch))
+  if round.withdrawn.has(sketch) { return "{link} <b class='note'>withdrawn</b>" }
+  if viewer.staff is none or not round.is_open { return link }
+  "{link} <a class='note' href='/rounds/{id}/sketches/{sketch}/withdraw'>Withdraw</a>"
+}
+
+// `labels` has what to show for each sketch, by its id.
+fn ranking_section(ranking: RankingView, labels: [Html]) -> Html {
   var parts = List<Html>()
   is_split = ranking.groups.size > 1
   if is_split {
@@ -64,18 +73,19 @@ fn ranking_section(ranking: RankingView) -> Html {
 
   for at, group in ranking.groups {
     if is_split { parts.push("<h2>Group {at + 1}</h2>") }
-    parts.push(group_table(group))
+    parts.push(group_table(group, labels))
   }
 
   if not ranking.unranked.is_empty() {
-    parts.push(list_section("Not yet comparable with any other", ranking.unranked.map(sketch_link)))
+    unranked = ranking.unranked.map(sketch => labels[sketch.id])
+    parts.push(list_section("Not yet comparable with any other", unranked))
   }
 
   "{parts}"
 }
 
-fn group_table(group: [StandingView]) -> Html {
-  rows = List.filled_by(group.size, at => standing_row(group, at))
+fn group_table(group: [StandingView], labels: [Html]) -> Html {
+  rows = List.filled_by(group.size, at => standing_row(group, at, labels[group[at].sketch.id]))
   """
     <table>
       <tr><th>Rank<th>Sketch<th>Strength<th>Wins<th>Losses<th>Truly ahead of the next</tr>
@@ -85,12 +95,12 @@ fn group_table(group: [StandingView]) -> Html {
     """
 }
 
-fn standing_row(group: [StandingView], at: Int) -> Html {
-  StandingView { sketch, rank, strength, wins, losses, against } = group[at]
+fn standing_row(group: [StandingView], at: Int, label: Html) -> Html {
+  StandingView { rank, strength, wins, losses, against, .. } = group[at]
   next = against.first_where(odds => odds.other == group.get(at + 1)?.sketch.id)
   """
     <tr>
-      <td>{rank}<td>{sketch_link(sketch)}
+      <td>{rank}<td>{label}
       <td><meter value="{(strength / group[0].strength).to_fixed(3)}"></meter>{strength_text(strength)}
       <td>{wins}<td>{losses}<td>{next.map(odds => likelihood(odds.chance_stronger)) else ""}
     </tr>

@@ -55,6 +55,9 @@ test "the ranked page has each number under its heading, and each winner before 
     ]
     expect lines(ann.get(ranked_page_of(round))) == ranking
     var for_designer = ranking + report
+    for_designer[2] = "| 1 | Logo 0 Withdraw | 1.51 | 4 | 2 | 67% likely"
+    for_designer[3] = "| 2 | Logo 2 Withdraw | 1.00 | 3 | 3 | 67% likely"
+    for_designer[4] = "| 3 | Logo 1 Withdraw | 0.66 | 2 | 4 |"
     for_designer.insert(1, "This round is open. Close round")
     expect lines(dee.get(ranked_page_of(round))) == for_designer
     expect links(ann.get(ranked_page_of(round)))[1] == ("Logo 0", "https://example.com/0")
@@ -92,7 +95,7 @@ test "when ten people agree about eight sketches, the last still has a strength"
       answer_pairs(new_colleague(dee, "person {person}"), round, 10)
     }
 
-    expect lines(dee.get(ranked_page_of(round)))[10].starts_with("| 8 | Logo 0 | 0.004")
+    expect lines(dee.get(ranked_page_of(round)))[10].starts_with("| 8 | Logo 0 Withdraw | 0.004")
   })
 }
 
@@ -131,7 +134,7 @@ test "each strength on the page is within 5% of the fitted one, however far apar
   })
 
   for at, standing in group {
-    row = standing_row(group, at).into_text()
+    row = standing_row(group, at, "Logo").into_text()
     shown =
       row.cut_text("</meter>").1?.cut('<').0.trim().to_float() else panic("there's no strength")
     expect 0.95 <= shown / standing.strength <= 1.05
