@@ -1,7 +1,7 @@
 // Runs generated actions on the server and on a plain list of choices, and compares what everyone
 // is shown after each. The list is counted here, with none of the server's code.
 import server/scenarios { TestClient, power_loss, start }
-import ./scenes { choose, log_in, new_colleague, offered, post_round, with_server }
+import ./scenes { choose, log_in, new_colleague, offered, post_round, with_server, withdraw }
 
 with scenarios
 
@@ -11,6 +11,7 @@ const share = 3
 type Person = ann | bo | cy
 type Subject = logo | icon
 type Department = it | sales
+type SketchId = Int where 0 <= it < sketch_count
 
 data Turn { person: Person, subject: Subject, prefers_lower: Bool, has_comment: Bool }
 
@@ -19,6 +20,7 @@ type Action =
   | answer(Turn)
   | everyone_answers([Bool; 3])
   | move(Person, Department)
+  | withdraw(Subject, SketchId)
   | close_icon
   | lose_power
 
@@ -33,10 +35,14 @@ type Company {
   departments: List<Department> = [:it, :sales, :sales],
   is_icon_closed: Bool = false,
   made: List<Made> = [],
+  still_in: List<List<Int>> = [[0, 1, 2, 3], [0, 1, 2, 3]],  // by subject
 }
 
 fn Company.has_finished(self, person: Person, subject: Subject) -> Bool {
-  @made.count(it => it.turn.person == person and it.turn.subject == subject) == share
+  own = @made.filter(it => it.turn.person == person and it.turn.subject == subject)
+  still_in = @still_in[Int(subject)]
+  among_those = own.count(it => still_in.has(it.winner) and still_in.has(it.loser))
+  own.size == share or among_those == still_in.size * (still_in.size - 1) / 2
 }
 
 fn Company.answer(edit self, turn: Turn) {
@@ -48,6 +54,7 @@ fn Company.answer(edit self, turn: Turn) {
   }
 
   (low, high) = offered(client, path)
+  expect [low, high].all(sketch => @still_in[Int(subject)].has(sketch))
   own = @made.filter(it => it.turn.person == person and it.turn.subject == subject)
   expect not own.any(it => [it.winner, it.loser].sorted() == [low, high])
 
@@ -69,6 +76,14 @@ fn Company.act(edit self, action: Action) {
           .status()
         == 200
       @departments[Int(person)] = department
+    }
+    :withdraw(subject, sketch) => {
+      edit still_in = @still_in[Int(subject)]
+      is_refused =
+        still_in.has(sketch) and (still_in.size == 2 or (subject == :icon and @is_icon_closed))
+      expect withdraw(@designer, @paths[Int(subject)], sketch).status()
+        == if is_refused { 409 } else { 200 }
+      if not is_refused { still_in.retain(it => it != sketch) }
     }
     :close_icon => {
       expect @designer.post("{@paths[Int(Subject.icon)]}/close", "").status() == 200

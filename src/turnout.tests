@@ -2,7 +2,7 @@ import json
 import server/scenarios { TestClient, anonymous }
 import ./scenes {
   answer_pairs, invite, log_in, offered, post_logo, set_up_team, turnout_rows, update_colleague,
-  with_server,
+  with_server, withdraw,
 }
 
 test "someone counts where they chose most, or in the first by name on a tie" {
@@ -59,7 +59,15 @@ test "the API gives turnout to the designer alone, even once a colleague has fin
 
 type Person = ann | bob | cat
 type Department = engineering | ops | sales  // in order of name
-type Step = answer(Person) | start(Person) | move(Person, Department) | leave_or_return(Person)
+type SketchId = Int where 0 <= it <= 2
+
+type Step =
+  | answer(Person)
+  | start(Person)
+  | move(Person, Department)
+  | leave_or_return(Person)
+  | withdraw(SketchId)
+
 type Steps = List<Step> where it.size <= 16
 
 type Worker {
@@ -67,6 +75,7 @@ type Worker {
   department: Department,
   has_left: Bool = false,
   chosen_in: List<Department> = [],
+  pairs_left: List<(Int, Int)> = [(0, 1), (0, 2), (1, 2)],  // The share is every pair.
 }
 
 fn team() -> List<Worker> {
@@ -80,8 +89,11 @@ fn take_step(edit workers: List<Worker>, dee: TestClient, round: Str, step: Step
   match step {
     :answer(person) => {
       edit worker = workers[Int(person)]
-      if worker.has_left or worker.chosen_in.size == 3 { return }
-      answer_pairs(log_in(worker.name), round, 1)
+      if worker.has_left or worker.pairs_left.is_empty() { return }
+      client = log_in(worker.name)
+      pair = offered(client, round)
+      answer_pairs(client, round, 1)
+      worker.pairs_left.retain(it => it != pair)
       worker.chosen_in.push(worker.department)
     }
     :start(person) => if not workers[Int(person)].has_left {
@@ -90,6 +102,11 @@ fn take_step(edit workers: List<Worker>, dee: TestClient, round: Str, step: Step
     :move(person, department) => {
       workers[Int(person)].department = department
       update_colleague(dee, person.name, json.object().put("department", department.name).finish())
+    }
+    :withdraw(sketch) => if withdraw(dee, round, sketch).status() != 409 {
+      for edit worker in workers {
+        worker.pairs_left.retain(it => it.0 != sketch and it.1 != sketch)
+      }
     }
     :leave_or_return(person) => {
       edit worker = workers[Int(person)]
@@ -111,8 +128,8 @@ fn Worker.counted_in(self) -> Department? {
 
 fn expected_rows(workers: [Worker]) -> List<Text> {
   rows = Department.all.map(department => {
-    finished = workers.count(it => it.counted_in() == department and it.chosen_in.size == 3)
-    partway = workers.count(it => it.counted_in() == department and it.chosen_in.size < 3)
+    finished = workers.count(it => it.counted_in() == department and it.pairs_left.is_empty())
+    partway = workers.count(it => it.counted_in() == department and not it.pairs_left.is_empty())
     people = workers.count(it => it.department == department and not it.has_left)
     "{department.name} {finished} {partway} {people}"
   })

@@ -1,4 +1,5 @@
 // Withdrawing a sketch through the API.
+import tasks
 import server/scenarios { TestClient, anonymous, kill, start }
 import ./scenes {
   answer_pairs, choose, log_in, offered, post_logo, post_round, set_up_team, turnout_rows,
@@ -169,5 +170,49 @@ test "a withdrawal finishes the share of just those whom it leaves no pair" {
     }
 
     expect bob.get("{round.trim_prefix("/api")}/ranking").contains("You answered 1 of 2 pairs")
+  })
+}
+
+// ## Races and faults
+
+test "of withdrawals at the same moment, just those that leave two sketches succeed" {
+  with_server(() => {
+    dee = log_in("dee")
+    round = post_round(dee, 4)
+    statuses = simulate(only: [], () => tasks.map_index(4, i => withdraw(dee, round, i).status()))
+    expect statuses.sorted() == [200, 200, 409, 409]
+    accepted = [0, 1, 2, 3].filter(sketch => statuses[sketch] == 200)
+    expect dee.get(round).json_at("withdrawn") == "[{accepted[0]},{accepted[1]}]"
+  })
+}
+
+test "a choice that races with a withdrawal counts just if it was accepted" {
+  with_server(() => {
+    dee = set_up_team()
+    (ann, bob, round) = (log_in("ann"), log_in("bob"), post_logo(dee))
+    expect offered(ann, round) == (0, 1)
+    statuses = simulate(only: [], () => tasks.map_index(3, i => match i {
+      0 => choose(ann, round, 0, 1, "bolder").status()
+      1 => withdraw(dee, round, 0).status()
+      else => bob.post("{round}/pair", "").status()
+    }))
+
+    expect statuses == [201, 200, 200] or statuses == [409, 200, 200]
+    saved = Int(statuses[0] == 201)
+    expect ann.get("/api/feed").int_at("rounds.0.answered") == saved
+    expect dee.get("{round}/comments").int_at("comments.size") == saved
+    expect offered(ann, round) == (1, 2) and offered(bob, round) == (1, 2)
+  })
+}
+
+test "whatever fails, an accepted withdrawal is kept, and its pairs are dropped with it" {
+  with_server(() => {
+    dee = set_up_team()
+    (ann, round) = (log_in("ann"), post_logo(dee))
+    expect offered(ann, round) == (0, 1)
+    reply = simulate(() => withdraw(dee, round, 0))
+    was_saved = dee.get(round).json_at("withdrawn") == "[0]"
+    if reply.end is :status(200) { expect was_saved }
+    expect choose(ann, round, 0, 1).status() == if was_saved { 409 } else { 201 }
   })
 }

@@ -3,7 +3,7 @@
 import json
 import server/scenarios { BrowserClient, Reply, TestClient }
 import ./reader { buttons, lines }
-import /src/scenes { browser_of, log_in, new_colleague, post_round, with_server }
+import /src/scenes { browser_of, log_in, new_colleague, post_round, with_server, withdraw }
 
 with scenarios
 
@@ -23,12 +23,18 @@ data Form { winner: SketchId, loser: SketchId, is_winner_left: Bool, remark: Rem
 
 // `answer` sends its form for the pair on offer, and `repeat` for one that has been answered. Few
 // forms would get that far by chance.
-type Action = start(Person) | send(Person, Form) | answer(Person, Form) | repeat(Person, Form)
+type Action =
+  | start(Person)
+  | send(Person, Form)
+  | answer(Person, Form)
+  | repeat(Person, Form)
+  | withdraw(SketchId)
 
 type Actions = List<Action> where it.size <= 12
 
 type Visitor {
   browser: BrowserClient,
+  own_share: Int = share,
   waiting: (SketchId, SketchId)? = none,
   chosen: List<(SketchId, SketchId)> = [],  // winner and loser
   is_cut_off: Bool = false,                 // by the round closing before they finished
@@ -40,6 +46,7 @@ type Office {
   visitors: List<Visitor>,
   addresses: Set<Text>,  // wherever anyone's browser has been sent
   accepted: List<Form> = [],
+  withdrawn: SketchId? = none,
 }
 
 fn Form.is_for(self, pair: (SketchId, SketchId)) -> Bool {
@@ -61,11 +68,11 @@ fn first_answer_stands(choice: (SketchId, SketchId)) -> Text {
 }
 
 fn notices(page: Reply) -> List<Text> {
-  lines(page).filter(line => line.contains("already") or line.contains("too late"))
+  lines(page).filter(line => line.contains("already") or line.contains("wasn't saved"))
 }
 
 fn Visitor.expect_closed_page(self, page: Reply, status: Int) {
-  closed = "This round is closed. You answered {@chosen.size} of {share} pairs, and the ranking is only for those who finished."
+  closed = "This round is closed. You answered {@chosen.size} of {@own_share.with_noun("pair")}, and the ranking is only for those who finished."
   expect page.status() == status and buttons(page).is_empty()
   expect lines(page).filter(line => not notices(page).has(line))
     == ["Logo", closed, "See all rounds"]
@@ -74,10 +81,10 @@ fn Visitor.expect_closed_page(self, page: Reply, status: Int) {
 // Expects the page that opening the round should lead to, whatever notices it has.
 fn Visitor.expect_round_page(self, page: Reply) {
   if @is_cut_off { return @expect_closed_page(page, 403) }
-  has_finished = @chosen.size == share
+  has_finished = @chosen.size == @own_share
   expect page.status() == 200 and lines(page)[0] == "Logo"
   expect page.contains("<table>") == has_finished
-  expect page.contains("Pair {@chosen.size + 1} of {share}.") == (@waiting is not none)
+  expect page.contains("Pair {@chosen.size + 1} of {@own_share}.") == (@waiting is not none)
   expected: List<Text> = match @waiting {
     some((left, right)) => ["Choose Logo {left}", "Choose Logo {right}"]
     none => if has_finished { [] } else { ["Start"] }
@@ -89,7 +96,7 @@ fn Visitor.expect_round_page(self, page: Reply) {
 // Which pair comes next is up to the server, so it's read from the page.
 fn Visitor.read_next_pair(edit self, page: Reply) {
   shown = buttons(page).filter_map(it => SketchId.of(try it.trim_prefix("Choose Logo ").to_int()))
-  @waiting = if @chosen.size < share { (shown[0], shown[1]) } else { none }
+  @waiting = if @chosen.size < @own_share { (shown[0], shown[1]) } else { none }
 }
 
 fn Office.start(edit self, person: Person) {
@@ -111,6 +118,11 @@ fn Office.send(edit self, person: Person, form: Form) {
     return
   }
 
+  if (form.winner == @withdrawn) != (form.loser == @withdrawn) {
+    expect notices(page) == ["A sketch in that pair was withdrawn, so your answer wasn't saved."]
+    return visitor.expect_round_page(page)
+  }
+
   if visitor.is_cut_off {
     expect notices(page) == ["Your last choice came too late, and wasn't saved."]
     return visitor.expect_closed_page(page, 409)
@@ -129,15 +141,27 @@ fn Office.send(edit self, person: Person, form: Form) {
   }
 }
 
+fn Office.withdraw(edit self, sketch: SketchId) {
+  if withdraw(@designer, "/api{@path}", sketch).status() == 409 { return }
+  @withdrawn = sketch
+  for edit visitor in @visitors {
+    if visitor.waiting?.0 == sketch or visitor.waiting?.1 == sketch { visitor.waiting = none }
+
+    // One pair is still in, so it takes an earlier choice with that sketch to make up the share.
+    if not visitor.chosen.any(it => it.0 == sketch or it.1 == sketch) { visitor.own_share = 1 }
+  }
+}
+
 fn Office.close(edit self) {
   expect @designer.post("/api{@path}/close", "").status() == 200
-  for edit visitor in @visitors { visitor.is_cut_off = visitor.chosen.size < share }
+  for edit visitor in @visitors { visitor.is_cut_off = visitor.chosen.size < visitor.own_share }
 }
 
 fn Office.act(edit self, action: Action) {
   match action {
     :start(person) => @start(person)
     :send(person, form) => @send(person, form)
+    :withdraw(sketch) => @withdraw(sketch)
     :answer(person, form) => {
       @start(person)
       @send(person, form.aimed_at(@visitors[Int(person)].waiting else return))
@@ -172,7 +196,7 @@ fn Office.expect_every_address_is_truthful(edit self) {
     for address in @addresses {
       page = visitor.browser.get(address)
       expect notices(page).all(line => visitor.chosen.map(first_answer_stands).has(line))
-      expect page.contains("<table>") == (visitor.chosen.size == share)
+      expect page.contains("<table>") == (visitor.chosen.size == visitor.own_share)
       if visitor.is_cut_off { visitor.expect_closed_page(page, 403) }
     }
   }
