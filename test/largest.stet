@@ -83,6 +83,22 @@ fn check_most_bad_lines(designer: web.Client) {
   }
 }
 
+// The designer withdraws each sketch that Ann turns down, until two are left.
+fn check_most_withdrawals(designer: web.Client, ann: web.Client, id: Str) {
+  var withdrawn = Set<Int>()
+  while ann.post_json<Progress>("/api/rounds/{id}/pair", `{}`).pair is some(Offer { left, right }) {
+    if withdrawn.has(left.id) or withdrawn.has(right.id) { panic("a withdrawn sketch was offered") }
+    answer = json.object().put("winner", left.id).put("loser", right.id).finish()
+    _ = ann.post("/api/rounds/{id}/choices", :json(answer))
+    if withdrawn.size == 48 { continue }
+    _ = post_form(designer, "/rounds/{id}/sketches/{right.id}/withdraw", "")
+    withdrawn.add(right.id)
+  }
+
+  page = ann.get("/rounds/{id}/ranking").body.utf8_lossy()
+  if page.count(">withdrawn<") != 48 { panic("the withdrawn sketches aren't marked") }
+}
+
 fn main() {
   var server = start()
   guest = web.Client { site: web.site(server_url()) }
@@ -116,6 +132,7 @@ fn main() {
 
   check_most_bad_lines(dee)
   if post_longest_form(dee) != 2 { panic("the form posted no round") }
+  check_most_withdrawals(dee, ann, dee.get_json<Rounds>("/api/rounds").rounds[0].id)
   _ = exec.stop(server, :kill, 0s)
   server = start()
   if post_longest_form(dee) != 2 { panic("the form posted a second round") }
