@@ -7,7 +7,7 @@ import ./turnout { DepartmentTurnout, Participant }
 
 // The pair that the caller is being asked about.
 pub fn State.own_offer(self, caller: SignedIn<Text>, round_id: Str) -> Offer? {
-  claim result == @offers.row((round_id, caller.id))
+  claim result == @live_offer(round_id, caller.id)
 
   @waiting_offer(round_id, try @rounds.get(round_id), caller.id)
 }
@@ -81,8 +81,7 @@ pub fn State.tally_for(self, caller: SignedIn<Text>, round_id: Str) -> Tally {
 
 pub spec fn State.may_see_ranking(self, caller: SignedIn<Text>, round_id: Str) -> Bool {
   @rounds.row(round_id) is some(posted)
-    and (caller.role >= designer_role
-      or @choices.count_under((round_id, caller.id)) >= posted.share)
+    and (caller.role >= designer_role or @has_done_all_they_can(round_id, posted, caller.id))
 }
 
 spec fn State.has_counts(self, round_id: Str, counted: Tally) -> Bool {

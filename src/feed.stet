@@ -32,8 +32,16 @@ pub fn progress(state: State, caller: SignedIn<Text>, id: Str) -> Progress {
 
   // A colleague is told that they've finished just when the ranking is open to them.
   claim if succeeds and caller.role < designer_role {
-    state.rounds.row(id)?.share == result.share
-      and (result.answered >= result.share) == state.may_see_ranking(caller, id)
+    (result.answered >= result.share) == state.may_see_ranking(caller, id)
+  }
+
+  claim if succeeds and state.rounds.row(id) is some(posted) {
+    result.share == posted.share
+      or (result.share < posted.share and not posted.withdrawn.is_empty())
+  }
+
+  claim if succeeds and state.rounds.row(id) is some(posted) and result.pair is some(shown) {
+    not posted.withdrawn.has(shown.left.id) and not posted.withdrawn.has(shown.right.id)
   }
 
   claim if succeeds and state.rounds.row(id) is some(posted) {

@@ -29,7 +29,7 @@ fn State.choosers(self, round_id: Str) -> List<Text> {
 }
 
 fn State.participant(self, round_id: Str, round: Round, user_id: Str) -> Participant {
-  claim result.has_finished == @is_share_done(round_id, round, user_id)
+  claim result.has_finished == @has_done_all_they_can(round_id, round, user_id)
   claim any key: ChoiceKey {
     key.0 == round_id and key.1 == user_id and @choices.row(key)?.department == result.department
   }

@@ -57,9 +57,16 @@ pub fn hides_what_others_chose(
   // along with the code. An invitation gives role 0.
   round = state.rounds.get(round_id) else return proof_only(true)
   has_finished = state.choices.count_under((round_id, caller.id)) >= round.share
+    or (not round.withdrawn.is_empty() and all_pairs(round.sketches.size).all(it => {
+      round.withdrawn.has(it.low)
+        or round.withdrawn.has(it.high)
+        or state.choices.has((round_id, caller.id, it.low, it.high))
+    }))
+
   if caller.role > 0 or has_finished or key.1 == caller.id { return proof_only(true) }
 
   before = visible_to(state, caller, round_id, round, pair)
+  spec first = state
 
   // allow(lost-edit): this is only another world to compare with.
   state.wins = copy other.wins
@@ -67,5 +74,20 @@ pub fn hides_what_others_chose(
   state.choices.put(key, choice)
   state.offers.put((key.0, key.1), offer)
   after = visible_to(state, caller, round_id, round, pair)
+
+  // The same pairs are left for the caller in both worlds.
+  prove every it: Pair {
+    first.could_answer(round_id, round, caller.id, it)
+      == state.could_answer(round_id, round, caller.id, it)
+  }
+
+  proof count_same(
+    all_pairs(round.sketches.size),
+    it => first.could_answer(round_id, round, caller.id, it),
+    it => state.could_answer(round_id, round, caller.id, it),
+  )
+  prove before.share == after.share
+  prove not first.has_done_all_they_can(round_id, round, caller.id)
+  prove not state.has_done_all_they_can(round_id, round, caller.id)
   proof_only(identical(before, after))
 }

@@ -7,9 +7,9 @@ import ./pairing
 pub fn State.offer_pair(edit self, tx: Tx, round_id: Str) {
   claim succeeds == (@colleagues.has(tx.user_id) and @rounds.row(round_id)?.is_open == true)
   claim if succeeds and @rounds.row(round_id) is some(posted) {
-    @offers.has((round_id, tx.user_id))
-      == (old @offers.has((round_id, tx.user_id))
-        or @choices.count_under((round_id, tx.user_id)) < posted.share)
+    (@live_offer(round_id, tx.user_id) is not none)
+      == ((old self).live_offer(round_id, tx.user_id) is not none
+        or not @has_done_all_they_can(round_id, posted, tx.user_id))
   }
 
   // The rules would let a change answer the colleague's own offer for them.
@@ -27,6 +27,14 @@ pub fn State.offer_pair(edit self, tx: Tx, round_id: Str) {
 
   // People tend to favor one side, so that's left to chance.
   @offers.put((round_id, tx.user_id), Offer { pair, is_swapped: Random.below(2) == 1 })
+}
+
+// The colleague's stored offer, if both of its sketches are still in.
+spec fn State.live_offer(self, round_id: Str, user_id: Str) -> Offer? {
+  offer = try @offers.row((round_id, user_id))
+  round = try @rounds.row(round_id)
+  if round.withdrawn.has(offer.pair.low) or round.withdrawn.has(offer.pair.high) { return none }
+  offer
 }
 
 fn State.waiting_offer(self, round_id: Str, round: Round, user_id: Str) -> Offer? {
@@ -74,7 +82,7 @@ pub fn State.record_choice(
   claim succeeds
     == (old @colleagues.has(tx.user_id)
       and old @rounds.row(round_id)?.is_open == true
-      and old @offers.row((round_id, tx.user_id)) is some(offered)
+      and (old self).live_offer(round_id, tx.user_id) is some(offered)
       and ((offered.pair.low == winner and offered.pair.high == loser)
         or (offered.pair.low == loser and offered.pair.high == winner)))
   claim if succeeds {
