@@ -11,7 +11,9 @@ It listens on `HOST` and `PORT` (127.0.0.1 and 8080), and keeps its data in the 
 
 - **Colleagues** (/colleagues) is where she invites someone, changes a department, or marks someone as left or back. Inviting Ann shows a join link, just once. Ann opens it, chooses a password, logs in and makes her choices.
 - **New round** (/new-round) takes a title, a share and a sketch on each line, as in `Red fox https://example.com/fox`. Sending the same form again posts nothing more.
-- **A round's ranked page** has its turnout, which is how many in each department have finished or are partway. "Close round" asks her to confirm first.
+- **A round's ranked page** has its turnout, which is how many in each department have finished or are partway. "Close round" asks her to confirm first, and so does "Withdraw" beside a sketch.
+
+Nobody is asked about a withdrawn sketch again. It stays on the ranked page, marked "withdrawn", and its choices still count. If it was in Ann's waiting pair, she presses Start for another, and an answer to the old one isn't saved. If too few pairs are left for her share, she finishes by answering those that are.
 
 If Ann sends a pair's form again, as by a double click, she carries on, and is told that her first answer stands. If the round closes before she has finished, its page says how many pairs she answered, and she never sees its ranking.
 
@@ -38,10 +40,11 @@ Bodies are JSON, a session is a cookie, and a refusal is `{"error", "message"}`.
 | `GET /colleagues`, `POST /colleagues` | designer | Lists them, or invites one by `name` and `department` |
 | `PATCH /colleagues/:id` | designer | Sets `department` or `has_left` |
 | `POST /rounds` | designer | Takes `title`, `sketches` and an optional `share`, the number of pairs for each colleague |
-| `GET /rounds` *, `GET /rounds/:id` | members | Lists rounds, newest first, or shows one |
+| `GET /rounds` *, `GET /rounds/:id` | members | Lists rounds, newest first, or shows one, with its `sketches` and the ids of those that are `withdrawn` |
 | `POST /rounds/:id/close` | designer | Stops taking choices |
-| `GET /feed` * | colleagues | The open rounds that they haven't finished, with any `pair` that's waiting |
-| `POST /rounds/:id/pair` | colleagues | Starts their share, or returns the `pair` that's waiting. It's safe to repeat, and ignores an `idempotency-key` |
+| `POST /rounds/:id/sketches/:sketch/withdraw` | designer | Withdraws a sketch for good, and returns the round. A closed round gets 409, and so does leaving fewer than two sketches. A repeat succeeds and changes nothing |
+| `GET /feed` * | colleagues | The open rounds that they haven't finished, with their own `share` and any `pair` that's waiting |
+| `POST /rounds/:id/pair` | colleagues | Starts their share, replaces a dropped pair, or returns the `pair` that's waiting. It's safe to repeat, and ignores an `idempotency-key` |
 | `POST /rounds/:id/choices` | colleagues | Takes `winner`, `loser` and an optional `comment`. Returns the next `pair`, which is null at the end. A repeat gets 409, unless it repeats an `idempotency-key` |
 | `GET /rounds/:id/ranking` | designer, and those who have finished | Ranked `groups`, the `unranked` sketches that are in no choice, and the pairs that are `not_yet_comparable` |
 | `GET /rounds/:id/report` | designer | `circles` and `disagreements` |
@@ -53,6 +56,8 @@ A sketch of strength s is expected to beat one of strength t with a chance of s 
 ## Limits
 
 - **Give a large round a larger `share`.** The default is 10 pairs, which is thin for 50 sketches: with 20 people who all agree, some sketches still rank below one that they beat.
+- **Withdrawing can shorten a share.** Withdraw one of three sketches, and a newcomer sees the ranking after one choice. Someone who had already answered the remaining pair sees it at once, and turnout counts them as finished.
+- **A choice that repeats an `idempotency-key` gets its first reply,** whose `pair` may have been dropped since. An answer to that gets 409, and `POST /rounds/:id/pair` gives the current one.
 - **The pairs can give away the order.** Close calls are neighbors in the ranking, so once the order is clear, a newcomer's first pairs can spell it out, all but which end is the top.
 - **The designer can sometimes work out who.** She sees departments and no names. But a department of one tells her who, and she can move someone into one. She can also tell when a choice or a comment came. And if someone she has moved goes on answering, turnout can show that they had begun in their old department. The choosing page warns someone who is alone in their department as it's shown, and of nothing else.
 - **Circles are the group's.** One person's own circle isn't looked for. One through far-apart sketches can be missed, since they're seldom paired.
@@ -67,12 +72,14 @@ The proofs take the library's store and sign-in on trust, and say nothing of a c
 
 | Rule | Proved | Only tested |
 |-|-|-|
-| Nobody is asked about the same pair twice | For every route: a pair stays on offer until it's answered, and an answered one is never offered again. The function that reports someone's progress shows just their stored offer, with its titles and links | The JSON and the page |
-| The ranking waits for a finished share | The functions that give out a round's counts and its ranking do so to the designer and to those who have finished, and to nobody else. Until then, what the functions in src/access.stet tell a colleague, including a refusal, doesn't depend on the counts, the comments or anyone else's choice | That no route shows them in another way |
+| Nobody is asked about the same pair twice | For every route: a pair stays on offer until it's answered or has a withdrawn sketch, and then it's never offered again. The function that reports someone's progress shows just their stored offer, unless it's dropped, with its titles and links | The JSON and the page |
+| The ranking waits for a finished share | The functions that give out a round's counts and its ranking do so to the designer and to those who have finished, and to nobody else. Finishing is answering the posted share or, once a sketch is withdrawn, every pair of those still in. Until then, what the functions in src/access.stet tell a colleague, including a refusal, doesn't depend on the counts, the comments or anyone else's choice | That no route shows them in another way |
 | Sketches with no chain are not yet comparable | The ranking that's given out has every sketch once, and it's unranked just if it has never been compared. Two sketches are in one group just if a chain joins them, and are otherwise listed as not yet comparable | The JSON and the page |
 | Counts match the choices | For every route, the stored counts follow the stored choices. The wins and losses that a ranking gives each sketch are the sums of those counts. Each department's counts are those of the stored choices that were made in it | The JSON, and which column each number is in on the page |
 | My choice is mine, and is kept | For every route: a choice answers its maker's own offer and has their department, a comment comes with its writer's new choice, and neither is ever changed or removed. The function that records a choice saves it the right way round, with its whole comment unless that's blank. The one that offers a pair changes nothing but offers | That the button which names a sketch chooses it, and that a choice survives crashes, disk faults and races |
-| I can always finish an open round | Asking for a pair is never refused to a colleague and leaves one on offer until their share is done, and an answer to it is accepted. The functions behind the feed say that an open round waits for them just until its ranking is open to them. For every route: nobody is offered more than their share, and a posted round can only be closed | That asking and answering don't panic. That the fit converges and that a pair is left are checked on every call |
+| I can always finish an open round | Asking for a pair is never refused to a colleague and leaves one on offer until their share is done, and an answer to it is accepted unless it has been dropped. The functions behind the feed say that an open round waits for them just until its ranking is open to them. For every route: nobody is offered a pair once they've answered the posted share, and a posted round can only have sketches withdrawn, and be closed | That asking and answering don't panic. That the fit converges and that a pair is left are checked on every call |
+| A withdrawn sketch is out for good | For every route: only the designer withdraws, only from an open round, and it's never undone. No new offer or choice has a withdrawn sketch. The function that reports someone's progress never shows one | The JSON and the pages, and what a dropped pair's form is told. That a dropped pair doesn't count as waiting. Races, crashes and disk faults |
+| Withdrawing changes no result | The function that withdraws adds just that sketch to the round's list, and changes no choice, count, comment or offer. A repeat changes nothing. It refuses just an unknown round or sketch, a closed round, or leaving fewer than two | That the ranking, its strengths, the report and the comments then come out the same |
 | A page says what really happened | The function that looks up my earlier answer gives just my stored choice for that pair and round. The one that says I missed a round does so just when it no longer waits for me and its ranking isn't open to me | Which page each form and address leads to, with its words and status. That a repeated form stores nothing, even in a race. Who is warned that they're alone in a department |
 | Only invited people see the sketches | Every route needs a signed-in member, but for joining, logging in and the health check. For every route, only the designer changes the stored rounds and colleagues | Invitations, shutting out someone who has left, and which routes are for the designer alone |
 | Departments disagree | Given the departments' counts, a pair is reported just if one department has a majority for each sketch. Each side names just the departments that prefer it, with their votes | That each is reported once and the sharpest first, and the JSON and the page |
@@ -85,7 +92,7 @@ The proof about an unfinished share leaves out which pair a colleague is offered
 These are only tested:
 - The strengths, the ranks and the chances. That a group is in order of its ranks is proved.
 - Which pair is most worth asking about, and that the server picks it from the recorded choices.
-- How /new-round reads and refuses its lines, what /colleagues shows and does, and that only confirming closes a round.
+- How /new-round reads and refuses its lines, what /colleagues shows and does, and that only confirming closes a round or withdraws a sketch.
 - The circles, and how the page words them and the comments.
 - That a colleague can't tell what another wrote, and that the designer can't tell who in a department chose or wrote something. That leaves out a department of one, and what she knows of when people answered.
 
