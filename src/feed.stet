@@ -36,8 +36,8 @@ pub fn progress(state: State, caller: SignedIn<Text>, id: Str) -> Progress {
   }
 
   claim if succeeds and state.rounds.row(id) is some(posted) {
-    result.share == posted.share
-      or (result.share < posted.share and not posted.withdrawn.is_empty())
+    result.share == state.own_share(caller, id, posted)
+      and if posted.withdrawn.is_empty() { result.share == posted.share }
   }
 
   claim if succeeds and state.rounds.row(id) is some(posted) and result.pair is some(shown) {
