@@ -58,7 +58,7 @@ A sketch of strength s is expected to beat one of strength t with a chance of s 
 - **Give a large round a larger `share`.** The default is 10 pairs, which is thin for 50 sketches: with 20 people who all agree, some sketches still rank below one that they beat.
 - **Withdrawing can shorten a share.** Withdraw one of three sketches, and a newcomer sees the ranking after one choice. Someone who had already answered the remaining pair sees it at once, and turnout counts them as finished.
 - **A choice that repeats an `idempotency-key` gets its first reply,** whose `pair` may have been dropped since. An answer to that gets 409, and `POST /rounds/:id/pair` gives the current one.
-- **The pairs can give away the order.** Close calls are neighbors in the ranking, so once the order is clear, a newcomer's first pairs can spell it out, all but which end is the top.
+- **The pairs can give away the order.** Close calls are neighbors in the ranking, so once the order is clear, a newcomer's first pairs can spell it out. How the pairs change after their own answers can also show which end is the top.
 - **The designer can sometimes work out who.** She sees departments and no names. But a department of one tells her who, and she can move someone into one. She can also tell when a choice or a comment came. And if someone she has moved goes on answering, turnout can show that they had begun in their old department. The choosing page warns someone who is alone in their department as it's shown, and of nothing else.
 - **Circles are the group's.** One person's own circle isn't looked for. One through far-apart sketches can be missed, since they're seldom paired.
 - **A forgotten password can't be replaced.** Inviting the person under a new name makes them a new colleague, who may get pairs that they've seen.
@@ -68,33 +68,33 @@ A sketch of strength s is expected to beat one of strength t with a chance of s 
 
 ## What's proved and what's tested
 
-The proofs take the library's store and sign-in on trust, and say nothing of a call that panics. "For every route" marks a rule about stored data, which is also checked before each change is saved. The other proofs are about one function each. That the handlers call those with the right arguments, and what the JSON and the pages make of their answers, is only tested.
+"For every route" marks a rule about stored data, which holds whatever request changes it, and is also checked before each change is saved. The other proofs are about one function each. That the routes call those with the right arguments, and what the JSON and the pages make of their answers, is only tested.
+
+The proofs take the library's store and sign-in on trust, and say nothing of a call that panics. Nor do they cover the old reply that a repeated `idempotency-key` gets, which can show a pair that has since been answered or dropped.
 
 | Rule | Proved | Only tested |
 |-|-|-|
-| Nobody is asked about the same pair twice | For every route: a pair stays on offer until it's answered or has a withdrawn sketch, and then it's never offered again. The function that reports someone's progress shows just their stored offer, unless it's dropped, with its titles and links | The JSON and the page |
-| The ranking waits for a finished share | The functions that give out a round's counts and its ranking do so to the designer and to those who have finished, and to nobody else. Finishing is answering the posted share or, once a sketch is withdrawn, every pair of those still in. Until then, what the functions in src/access.stet tell a colleague, including a refusal, doesn't depend on the counts, the comments or anyone else's choice | That no route shows them in another way |
-| Sketches with no chain are not yet comparable | The ranking that's given out has every sketch once, and it's unranked just if it has never been compared. Two sketches are in one group just if a chain joins them, and are otherwise listed as not yet comparable | The JSON and the page |
-| Counts match the choices | For every route, the stored counts follow the stored choices. The wins and losses that a ranking gives each sketch are the sums of those counts. Each department's counts are those of the stored choices that were made in it | The JSON, and which column each number is in on the page |
+| Nobody is asked about the same pair twice | For every route: a pair stays on offer until it's answered or has a withdrawn sketch, and then it's never offered again. The function that reports someone's progress shows just their own waiting pair, with its titles and links | How it's shown |
+| The ranking waits for a finished share | The functions that give out a round's counts and its ranking do so to the designer and to those who have finished, and to nobody else. Finishing is answering the posted share or, once a sketch is withdrawn, every pair of those still in. Until then, what a colleague can read through src/access.stet doesn't depend on what others chose or wrote. That leaves out which pair they're offered, which can give away the ranking (see Limits) | That no route shows the results in another way |
+| Sketches with no chain are not yet comparable | The ranking that's given out has every sketch once, and it's unranked just if it has never been compared. Two sketches are in one group just if a chain joins them, and are otherwise listed as not yet comparable | How it's shown |
+| Counts match the choices | For every route, the stored counts follow the stored choices. The wins and losses that a ranking gives each sketch are the sums of those counts. Each department's counts are those of the stored choices that were made in it | Which column each number is in on the page |
 | My choice is mine, and is kept | For every route: a choice answers its maker's own offer and has their department, a comment comes with its writer's new choice, and neither is ever changed or removed. The function that records a choice saves it the right way round, with its whole comment unless that's blank. The one that offers a pair changes nothing but offers | That the button which names a sketch chooses it, and that a choice survives crashes, disk faults and races |
 | I can always finish an open round | Asking for a pair is never refused to a colleague and leaves one on offer until their share is done, and an answer to it is accepted unless it has been dropped. The functions behind the feed say that an open round waits for them just until its ranking is open to them. For every route: nobody is offered a pair once they've answered the posted share, and a posted round can only have sketches withdrawn, and be closed | That asking and answering don't panic. That the fit converges and that a pair is left are checked on every call |
-| A withdrawn sketch is out for good | For every route: only the designer withdraws, only from an open round, and it's never undone. No new offer or choice has a withdrawn sketch. The function that reports someone's progress never shows one | The JSON and the pages, and what a dropped pair's form is told. That a dropped pair doesn't count as waiting. Races, crashes and disk faults |
-| Withdrawing changes no result | The function that withdraws adds just that sketch to the round's list, and changes no choice, count, comment or offer. A repeat changes nothing. It refuses just an unknown round or sketch, a closed round, or leaving fewer than two | That the ranking, its strengths, the report and the comments then come out the same |
+| A withdrawn sketch is out for good | For every route: only the designer withdraws, only from an open round, and it's never undone. No new offer or choice has a withdrawn sketch. The function that reports someone's progress never shows one | What a dropped pair's form is told. That a dropped pair doesn't count as waiting. Races, crashes and disk faults |
+| Withdrawing changes no win, loss, strength or comment | The function that withdraws adds just that sketch to the round's list, and changes no choice, count, comment or offer. A repeat changes nothing. It refuses just an unknown round or sketch, a closed round, or leaving fewer than two | That the ranking, its strengths, the report and the comments then come out the same. Turnout can change, if a share is shortened |
 | A page says what really happened | The function that looks up my earlier answer gives just my stored choice for that pair and round. The one that says I missed a round does so just when it no longer waits for me and its ranking isn't open to me | Which page each form and address leads to, with its words and status. That a repeated form stores nothing, even in a race. Who is warned that they're alone in a department |
-| Only invited people see the sketches | Every route needs a signed-in member, but for joining, logging in and the health check. For every route, only the designer changes the stored rounds and colleagues | Invitations, shutting out someone who has left, and which routes are for the designer alone |
-| Departments disagree | Given the departments' counts, a pair is reported just if one department has a majority for each sketch. Each side names just the departments that prefer it, with their votes | That each is reported once and the sharpest first, and the JSON and the page |
-| Turnout counts everyone once | A round's `finished` and `partway` add up to the number of people with a stored choice in it, and someone is finished just if they've made their share. Given the departments of someone's choices, they count in the commonest, or the first by name on a tie. Given who counts where, each row has just its department's numbers, none is all zeros, and they're in order of name | That the commonest is taken over just that person's stored choices. Who has joined and hasn't left. The JSON and the page |
-| Turnout doesn't say who answered | The function that makes the rows is given no names. A department's `finished` and `partway` are the same if two of those it's given change places, whoever is in the department now | That the server gives the same turnout when two people swap their answers, and after one is moved or leaves |
+| Only invited people see the sketches | Every route needs a signed-in member, but for joining, logging in and the health check. For every route, only the designer changes a round, adds a colleague or sets a department | Invitations, and shutting out someone who has left. That only the designer marks someone as left or back, or reads the comments, the report and the turnout |
+| Departments disagree | Given the departments' counts, a pair is reported just if one department has a majority for one sketch, and another for the other. Each side names just the departments that prefer it, with their votes | That each is reported once, and the sharpest first |
+| Turnout counts everyone once | A round's `finished` and `partway` add up to the number of people with a stored choice in it. Three steps are proved separately. One calls someone finished just if they've made their share. One picks the commonest of a list of departments, or the first by name on a tie. One gives each department its own numbers, in order of name, with no row of zeros | That the steps are put together so that each person is in the right row and column. Who has joined and hasn't left |
+| Turnout doesn't say who answered | Only that `finished` and `partway` don't depend on the order in which people are counted, or on the list of who is in each department now. The designer can still sometimes work out who (see Limits) | That the turnout is the same when two people in a department swap their answers, even after one is moved or leaves |
 | A form posts one round | The function that posts a form adds just its round the first time, and after that changes nothing and gives the same round. For every route, a form's round is never forgotten or replaced | That a form is known again just when it's unchanged, through races, crashes and disk faults. That the page may be kept for the Back button, though no browser has tried it |
-
-The proof about an unfinished share leaves out which pair a colleague is offered next. That's meant to depend on what others chose, and it can give away the order of the ranking, though not which end is the top.
 
 These are only tested:
 - The strengths, the ranks and the chances. That a group is in order of its ranks is proved.
 - Which pair is most worth asking about, and that the server picks it from the recorded choices.
 - How /new-round reads and refuses its lines, what /colleagues shows and does, and that only confirming closes a round or withdraws a sketch.
 - The circles, and how the page words them and the comments.
-- That a colleague can't tell what another wrote, and that the designer can't tell who in a department chose or wrote something. That leaves out a department of one, and what she knows of when people answered.
+- That a colleague can't tell what another wrote, and that the designer can't tell who in a department chose or wrote something. That leaves out a department of one, what she knows of when people answered, and the server's log, which has the chooser's id for each choice.
 
 src/results.tests compares the server with a plain list of choices, on generated actions. src/turnout.tests does that for turnout, src/pages/visits.tests for the choosing pages, and src/pages/anonymity.tests checks the warning against a list of who works where. The tests in src/pages/ read the pages' HTML and press their buttons, but no test draws them in a browser. Nor does one check that the data's files are private to their owner.
 
