@@ -25,3 +25,33 @@ These could hurt a user, but each follows a rule in NOTES.md, a limit in README.
 9. **Words after a link become part of it.** On /new-round, `Fox https://example.com/1 (the red one)` posts a link that ends in `/1%20(the%20red%20one)`, with no warning. A round can't be edited, so the cure is to withdraw it or post again.
 10. **README.md doesn't say how to let other machines in.** By a name such as sketches.office.example, a page gets 421 until that's in `HOSTS`. The server then won't start until `STET_BEHIND_PROXY` is set. Each refusal names the setting.
 11. **A made-up address can say that an answer was lost.** Once sketch 1 is withdrawn, `/rounds/ID?dropped=1&dropped=2` tells Ann "your answer wasn't saved", though she was never offered that pair.
+
+## 2027-01-08, a second review, at e649764
+
+**One small bug was found, in how departments are spelled.** It loses no choice, and changes no ranking.
+
+### The bug
+**Some departments' names are shown misspelled.**
+- Input: invite one colleague to `Πωλήσεις`, which is Greek for Sales, and another to `Außendienst`.
+- The right answer: `πωλήσεις` and `außendienst`. NOTES.md says that departments "are shown in lower case", and only the first letter of each is a capital.
+- What it did: /colleagues, the choosing page, turnout, the disagreements and the API show `πωλήσεισ` and `aussendienst`. No Greek word ends in σ.
+- A name can also grow past its limit. `Qualitätssicherung für Großkunden, Außendienst, Straßenbau` has 58 characters, and is accepted and shown with 61. Pressing "Change department" without editing it then gets 400, "A department must have 1 to 60 characters."
+
+### What was tried
+This looked where the first review didn't. It was against the built server, but for the 31 days, which were simulated. Still no page was drawn in a browser: there was none on the PATH, and Stet's test tabs refuse this package.
+- **Upgrades.** Data from the build at 0604fe9 kept its sessions, waiting pairs, results and comments, both directly and by way of 8b9d96a. An old invitation worked, and an old form led to its round. Going back to 8b9d96a refuses to start, and harms nothing.
+- **The data's folder.** It works through a link. With each file in turn removed, emptied or changed by a bit, the server gave the same answers or refused to start. When the file couldn't grow, a choice got 507, and all 118 accepted ones were kept. When the folder was swapped for a copy while in use, one more choice was accepted, which the copy lacks, and the next got 503.
+- **Statistics.** In 170 rounds, `chance_stronger`, the length of each shortest circle and every column of the ranked page matched a separate calculation. With known strengths, chances in the 50s, 60s, 70s, 80s and 90s came true 56, 66, 72, 85 and 99 times in 100. A department with the opposite taste gave a disagreement in all 30 tries. A 49-way tie shares rank 1, and the lower id was on the left in 629 of 1,225 pairs.
+- **Long lists.** Paging through 3,201 rounds and 1,225 comments, by the API and by the pages' links, missed and repeated nothing. A feed of 200 large rounds with withdrawals took 26 ms.
+- **Accounts.** Old cookies after logging out, changing a password, leaving and coming back, and 31 days. Four people racing for one code, 40 logins at once, a colleague's name as `DESIGNER_NAME`, and the headers of an https proxy.
+
+### For the owner to decide
+An owner could have wanted each of these. The worst come first, and the numbers go on from the first review's.
+
+12. **"Where departments disagree" fills up by chance.** In 100 rounds of eight sketches, 20 people in four departments all chose by the same odds. Every round reported at least 3 disagreements, and the average was 8 of the 28 pairs. 38 rounds also reported a circle. That follows NOTES.md, and the votes are shown, but neither the page nor README.md warns of it.
+13. **Someone who has finished can read a colleague's choice.** Ann finishes, and reloads the ranked page after Bob answers a pair. One sketch has gained a win and another a loss, which is his choice. She only has to know when he's answering. README.md's limits say this of the designer alone.
+14. **Marking someone as left cancels their invitation for good.** Invite Sam, mark him as left, and then as back. He's listed as invited again, but his new and unused link gets 403, "That invitation has been used or has expired." NOTES.md doesn't give this rule. Inviting him again works.
+15. **A department typed in capitals can become a second one.** Turkish `Satış` and `SATIŞ` get two rows of turnout, and the report has `satış` disagreeing with `satiş`. `Πωλήσεις` and `ΠΩΛΗΣΕΙΣ` are two as well. NOTES.md says that case is ignored, but here that depends on the language.
+16. **Titles and names that look the same get past the checks for repeats.** /new-round accepts "Red fox" twice if one has a doubled space, and "Café" twice if one has a separate accent. /colleagues invites "Ann Lee" with a doubled space when Ann Lee has already joined.
+17. **A pasted list of links can be posted broken,** much as in point 9. `[Fox](https://e.com/1)` becomes the title `[Fox](` and the link `https://e.com/1)`, and `Fox <https://e.com/1>` keeps its brackets too. Two sketches parted by a Unicode line separator (U+2028) become one.
+18. **A form sent after the session has ended doesn't lead to the login.** A choice, or even "Log out", gets 401, with "sign in to do this" and "Go back to try again". And someone who opens a round's link while signed out lands on the list after logging in, and not on that round.
