@@ -1,7 +1,7 @@
 # Notes
 
 ## Open questions for the owner
-- What should happen when withdrawing leaves someone too few pairs for their share? With the default share, any withdrawal from a round of up to five sketches does. The ticket keeps the round's `share` as posted, but rule 6 says that I can always finish, and rule 1 forbids repeats. For now my own share shrinks to what I've answered plus the pairs that are left for me, so I may see the ranking after fewer choices than were posted. The other way is to refuse such a withdrawal.
+None.
 
 ## Rules that must always hold
 1. Nobody is asked about the same pair twice.
@@ -24,7 +24,7 @@
 ## Other rules
 - A round has 2 to 50 sketches. A title has up to 200 characters, a comment 2,000 and a department 60. A title or a department needs one that can be seen. A link is http or https, has up to 2,000 bytes, and is never fetched. One with a user name or a backslash is refused, since a page can't lead to it. So is one with a non-ASCII host, whose xn-- form works.
 - The designer sets each round's share. If she doesn't, it's 10 pairs however large the round is, or every pair if there are fewer.
-- My own share is the round's, or what I've answered plus the pairs that are left for me, if withdrawals make that fewer. My feed, my pages, the ranking and turnout all go by my own share, so a withdrawal can finish it for me. The round's `share` stays as posted.
+- My own share is the round's, or what I've answered plus the pairs that are left for me, if withdrawals make that fewer. My feed, my pages, the ranking and turnout all go by my own share, so a withdrawal can finish it for me. Such a withdrawal isn't refused, and the round's `share` stays as posted.
 - On /new-round, a sketch's link runs from its line's first "http://" or "https://", in any case, and its title is what comes before. Both are trimmed, and a line with nothing to see is ignored. A line is refused if it has exactly the title or the link of an earlier one, even of a bad one. The API allows such repeats.
 - A refused round gets 400, with all that she typed and every reason. Lines are numbered from 1, counting blank ones. A form of over 1 MiB gets 413, as in the API.
 - A form that has posted a round leads to that round for good. Any change to what she typed, even of a space, makes it another form, and so does opening /new-round afresh.
