@@ -20,6 +20,7 @@ None.
 14. Only the designer posts, withdraws, closes, manages colleagues or sees turnout. Opening an address changes nothing, and nor does a form from another site.
 15. Once a sketch is withdrawn, nobody is asked about it, and no new choice has it.
 16. Withdrawing changes no win, loss, strength or comment.
+17. No line of the log says that I was asked about a pair, or that I chose.
 
 ## Other rules
 - A round has 2 to 50 sketches. A title has up to 200 characters, a comment 2,000 and a department 60. A title or a department needs one that can be seen. A link is http or https, has up to 2,000 bytes, and is never fetched. One with a user name or a backslash is refused, since a page can't lead to it. So is one with a non-ASCII host, whose xn-- form works.

@@ -60,6 +60,8 @@ A sketch of strength s is expected to beat one of strength t with a chance of s 
 - **A choice that repeats an `idempotency-key` gets its first reply,** whose `pair` may have been dropped since. An answer to that gets 409, and `POST /rounds/:id/pair` gives the current one.
 - **The pairs can give away the order.** Close calls are neighbors in the ranking, so once the order is clear, a newcomer's first pairs can spell it out. How the pairs change after their own answers can also show which end is the top.
 - **The designer can sometimes work out who.** She sees departments and no names. But a department of one tells her who, and she can move someone into one. She can also tell when a choice or a comment came. And if someone she has moved goes on answering, turnout can show that they had begun in their old department. The choosing page warns someone who is alone in their department as it's shown, and of nothing else.
+- **The log has who logged in, and when.** It names nobody for asking for a pair or sending a choice, and has no line for an ordinary request. It does give someone's id and the time when they join, log in, change their password, or are marked as left or back. So if only one person in a department has logged in, it tells whose the comments are. A request that the server fails at, or finds too large, can be logged with its route and time, but not its sender. Starting the server with `STET_AUDIT=all` logs who sent every request.
+- **The data says who chose and wrote what.** Each choice is saved under its maker's id, so that nobody is asked twice, and its comment is saved along with it. Whoever can read the `DATA` folder or a backup can match them to names. If the designer mustn't be able to, someone else has to run the server.
 - **Circles are the group's.** One person's own circle isn't looked for. One through far-apart sketches can be missed, since they're seldom paired.
 - **A forgotten password can't be replaced.** Inviting the person under a new name makes them a new colleague, who may get pairs that they've seen.
 - **An abandoned pair keeps counting as waiting,** even if its colleague has left, so others are asked about it a little less for the rest of the round.
@@ -94,7 +96,8 @@ These are only tested:
 - Which pair is most worth asking about, and that the server picks it from the recorded choices.
 - How /new-round reads and refuses its lines, what /colleagues shows and does, and that only confirming closes a round or withdraws a sketch.
 - The circles, and how the page words them and the comments.
-- That a colleague can't tell what another wrote, and that the designer can't tell who in a department chose or wrote something. That leaves out a department of one, what she knows of when people answered, and the server's log, which has the chooser's id for each choice.
+- That a colleague can't tell what another wrote, and that the designer can't tell who in a department chose or wrote something. That leaves out a department of one, what she knows of when people answered or logged in, and the data's files (see Limits).
+- That the server prints nobody's name or id for asking or choosing, and still reports a full disk.
 
 src/results.tests compares the server with a plain list of choices, on generated actions. src/turnout.tests does that for turnout, src/pages/visits.tests for the choosing pages, and src/pages/anonymity.tests checks the warning against a list of who works where. The tests in src/pages/ read the pages' HTML and press their buttons, but no test draws them in a browser. Nor does one check that the data's files are private to their owner.
 

@@ -67,7 +67,15 @@ fn main() {
   system.private_file_modes()  // so that this machine's other users can't read what it saves
   host = settings.host("HOST") else "127.0.0.1"
   port = settings.port("PORT") else 8080
-  http_config = http.Config { max_body: 65_536, staff_role: designer_role, logged_params: ["id"] }
+
+  // The designer may read the log, so it leaves out the lines for signed-in writes and, by `quiet`,
+  // for refused requests. Both kinds have the caller's id, which would tell her who chose.
+  http_config = http.Config {
+    max_body: 65_536,
+    staff_role: designer_role,
+    audit_before_write: false,
+    quiet: true,
+  }
 
   // Check the settings first, since opening the data may upgrade it, and that can't be undone.
   http_config.validate(host)
