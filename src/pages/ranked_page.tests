@@ -1,5 +1,5 @@
 // The strengths and chances in these tests were worked out separately, by gradient ascent.
-import server/scenarios { TestClient }
+import server/scenarios { Reply, TestClient }
 import ./reader { attributes, lines, links }
 import /src/scenes { answer_pairs, choose, log_in, new_colleague, offered, post_round, with_server }
 import /src/ranking
@@ -63,6 +63,35 @@ test "the ranked page has each number under its heading, and each winner before 
     expect links(ann.get(ranked_page_of(round)))[1] == ("Logo 0", "https://example.com/0")
     expect attributes(ann.get(ranked_page_of(round)), "meter", "value")
       == ["1.000", "0.660", "0.436"]
+  })
+}
+
+const by_chance =
+  "With few votes, these often arise by chance, even when everyone has the same taste."
+
+// The line above each warning about chance.
+fn warned_headings(page: Reply) -> List<Text> {
+  shown = lines(page)
+  var headings = List<Text>()
+  for at, line in shown {
+    if line == by_chance { headings.push(shown[at - 1]) }
+  }
+
+  headings
+}
+
+test "a circle or a disagreement comes with a warning about chance" {
+  with_server(() => {
+    dee = log_in("dee")
+    round = scenes.post_logo(dee)
+    expect warned_headings(dee.get(ranked_page_of(round))) == []
+    make_choices(new_colleague(dee, "ann", "Sales"), round, [(0, 1), (1, 2), (2, 0)])
+    expect warned_headings(dee.get(ranked_page_of(round))) == ["Circular preferences"]
+    make_choices(new_colleague(dee, "bob", "Legal"), round, [(1, 0), (2, 1), (0, 2)])
+    expect warned_headings(dee.get(ranked_page_of(round))) == ["Where departments disagree"]
+
+    report = dee.get("{round}/report")
+    expect report.int_at("disagreements.size") == 3 and report.int_at("circles.size") == 0
   })
 }
 
