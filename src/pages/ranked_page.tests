@@ -95,6 +95,37 @@ test "a circle or a disagreement comes with a warning about chance" {
   })
 }
 
+// `prefers_lower` is for each of the three pairs.
+data Voter { is_in_sales: Bool, prefers_lower: [Bool; 3] }
+type Voters = List<Voter> where it.size <= 4
+
+test "whatever people choose, just the findings that list something have the warning" (
+  voters: Voters,
+) {
+  set_time_limit(120s)
+  with_server(() => {
+    dee = log_in("dee")
+    round = post_round(dee, 3)
+    for at, voter in voters {
+      colleague =
+        new_colleague(dee, "person {at}", if voter.is_in_sales { "sales" } else { "legal" })
+      var choices = List<(Int, Int)>()
+      for pair, (low, high) in [(0, 1), (0, 2), (1, 2)] {
+        choices.push(if voter.prefers_lower[pair] { (low, high) } else { (high, low) })
+      }
+
+      make_choices(colleague, round, choices, "Bolder")
+      expect warned_headings(colleague.get(ranked_page_of(round))) == []
+    }
+
+    report = dee.get("{round}/report")
+    var expected = List<Text>()
+    if report.int_at("circles.size") > 0 { expected.push("Circular preferences") }
+    if report.int_at("disagreements.size") > 0 { expected.push("Where departments disagree") }
+    expect warned_headings(dee.get(ranked_page_of(round))) == expected
+  })
+}
+
 test "the ranked page keeps apart the sketches that no chain joins" {
   with_server(() => {
     dee = log_in("dee")
