@@ -62,6 +62,7 @@ A sketch of strength s is expected to beat one of strength t with a chance of s 
 - **The designer can sometimes work out who.** She sees departments and no names. But a department of one tells her who, and she can move someone into one. She can also tell when a choice or a comment came. And if someone she has moved goes on answering, turnout can show that they had begun in their old department. The choosing page warns someone who is alone in their department as it's shown, and of nothing else.
 - **The log has who logged in, and when.** It names nobody for asking for a pair or sending a choice, and has no line for an ordinary request. It does give someone's id and the time when they join, log in, change their password, or are marked as left or back. So if only one person in a department has logged in, it tells whose the comments are. A request that the server fails at, or finds too large, can be logged with its route and time, but not its sender. Starting the server with `STET_AUDIT=all` logs who sent every request.
 - **The data says who chose and wrote what.** Each choice is saved under its maker's id, so that nobody is asked twice, and its comment is saved along with it. Whoever can read the `DATA` folder or a backup can match them to names. If the designer mustn't be able to, someone else has to run the server.
+- **With few votes, circles and disagreements often arise by chance,** even when everyone has the same taste. One vote can be a majority, and nothing is left out for being weak. Twenty people in four departments, who all chose among eight sketches by the same odds, got about 8 disagreements a round, and often a circle. The ranked page warns of this above each list that has anything in it, and shows the votes.
 - **Circles are the group's.** One person's own circle isn't looked for. One through far-apart sketches can be missed, since they're seldom paired.
 - **A forgotten password can't be replaced.** Inviting the person under a new name makes them a new colleague, who may get pairs that they've seen.
 - **An abandoned pair keeps counting as waiting,** even if its colleague has left, so others are asked about it a little less for the rest of the round.

@@ -117,6 +117,9 @@ fn likelihood(chance: F64) -> Text {
   if chance > 0.99 { "over 99% likely" } else { "{(chance * 100.0).to_fixed(0)}% likely" }
 }
 
+const chance_warning: Html =
+  "<p>With few votes, these often arise by chance, even when everyone has the same taste.</p>"
+
 fn circles_section(round: Round, found: [List<Majority>]) -> Html {
   var items = List<Html>()
   for circle in found {
@@ -129,7 +132,7 @@ fn circles_section(round: Round, found: [List<Majority>]) -> Html {
     items.push("{links}")
   }
 
-  list_section("Circular preferences", items)
+  list_section("Circular preferences", items, chance_warning)
 }
 
 fn disagreements_section(round: Round, found: [Disagreement]) -> Html {
@@ -138,7 +141,7 @@ fn disagreements_section(round: Round, found: [Disagreement]) -> Html {
     items.push("{describe_side(round, it.first)}, but {describe_side(round, it.second)}.")
   }
 
-  list_section("Where departments disagree", items)
+  list_section("Where departments disagree", items, chance_warning)
 }
 
 fn describe_side(round: Round, side: Side) -> Html {
@@ -162,9 +165,10 @@ fn comments_section(round: Round, page: store.Page<Comment>) -> Html {
 
 fn name_of(round: Round, sketch: Int) -> Html { "<b>{round.sketches[sketch].title}</b>" }
 
-fn list_section(heading: Str, items: [Html]) -> Html {
+// The preface is left out if there are no items.
+fn list_section(heading: Str, items: [Html], preface: Html = "") -> Html {
   if items.is_empty() { return "<h2>{heading}</h2><p class='note'>None so far.</p>" }
   var entries = List<Html>()
   for item in items { entries.push("<li>{item}</li>") }
-  "<h2>{heading}</h2><ul>{entries}</ul>"
+  "<h2>{heading}</h2>{preface}<ul>{entries}</ul>"
 }

@@ -45,8 +45,10 @@ test "the ranked page has each number under its heading, and each winner before 
       "| sales | 2 | 0 | 2",
       "Each person counts where they made most of their choices. People are those who are there now.",
       "Circular preferences",
+      by_chance,
       "Logo 0 beats Logo 1 3–0. Logo 1 beats Logo 2 2–1. Logo 2 beats Logo 0 2–1.",
       "Where departments disagree",
+      by_chance,
       "Logo 0 wins in it (1–0), but Logo 2 wins in sales (2–0).",
       "Logo 1 wins in sales (2–0), but Logo 2 wins in it (1–0).",
       "Comments",
