@@ -66,6 +66,41 @@ test "a refusal explains every bad line, counting the blank ones" {
   })
 }
 
+test "a link with words after it or brackets around it is refused" {
+  with_server(() => {
+    for line in [
+      "Fox https://example.com/1 (the red one)",
+      "[Fox](https://example.com/1)",
+      "Fox <https://example.com/1>",
+      "Fox [https://example.com/1]",
+      "Fox https://example.com/1\u{2028}https://example.com/3",
+    ] {
+      expect notices_on(refused("Logo", "", "{line}\nOwl https://example.com/2"))
+        == ["Line 1: Put its link last, with no spaces in it or brackets around it."]
+    }
+  })
+}
+
+test "a link keeps its own brackets, and the API still takes one with a space" {
+  with_server(() => {
+    var dee = browser_of("dee")
+    (fox, owl) = ("https://example.com/Fox_(red)", "https://example.com/barn%20owl?v[]=2")
+    _ = send(
+      edit dee,
+      type_round(dee.get("/new-round"), "Logo", "", "Fox (red) {fox}\nOwl {owl}  "),
+    )
+    round = dee.get("/api{dee.path.trim_suffix("/ranking")}")
+    for at, (title, link) in [("Fox (red)", fox), ("Owl", owl)] {
+      expect round.text_at("sketches.{at}.title") == title
+      expect round.text_at("sketches.{at}.link") == link
+    }
+
+    spaced = scenes.round_json(2).replace("https://example.com/1", "https://example.com/a b")
+    expect log_in("dee").post("/api/rounds", spaced).text_at("sketches.1.link")
+      == "https://example.com/a b"
+  })
+}
+
 fn longest_lines(count: Size) -> Text {
   typed = List.filled_by(count, id => {
     "{"狐".repeat(id)}{"波".repeat(200 - id)} {"https://example.com/{id}".pad_end(2_000, '/')}"
