@@ -59,6 +59,63 @@ test "a line has the API's limits" {
   }
 }
 
+const put_it_last = "Put its link last, with no spaces in it or brackets around it."
+
+// What a link may really have. Its brackets are only counted, so their order doesn't matter.
+table OwnPart | text: Str {
+  word        | "é"
+  space       | "%20"
+  round       | "(red)"
+  square      | "?v[]=2"
+  reversed    | ")](["
+}
+
+type OwnParts = List<OwnPart> where it.size <= 4
+
+table Wrapping | before: Str | after: Str {
+  round        | "("         | ")"
+  square       | "["         | "]"
+  angle        | "<"         | ">"
+  markdown     | "[a]("      | ")."
+  markup       | "<b>"       | "</b"
+  words        | ""          | " (the red one)"
+  second_link  | ""          | "\thttps://example.com/3"
+}
+
+test "a link is posted just as it is, or not at all if what's around it would get in" (
+  parts: OwnParts,
+  wrapping: Wrapping,
+) {
+  link = "https://example.com/{parts.map(it => it.text).join("")}"
+  expect read_round("Logo", "", "Hare {link} \n{three_lines}").sketches[0].link == link
+  expect reasons_for("Hare {wrapping.before}{link}{wrapping.after}\n{three_lines}")
+    == ["Line 1: {put_it_last}"]
+}
+
+test "a link may have none of Unicode's white space, and may leave a bracket open" {
+  spaces =
+    "\t\u{b}\u{c}\r \u{85}\u{a0}\u{1680}\u{2000}\u{200a}\u{2028}\u{2029}\u{202f}\u{205f}\u{3000}"
+  for space in spaces.chars {
+    expect reasons_for("Hare https://a.example/a{space}b\n{three_lines}")
+      == ["Line 1: {put_it_last}"]
+  }
+
+  expect reasons_for("Hare https://a.example/([\n{three_lines}") == []
+  expect reasons_for("Hare https://a.example/{each("(]", "[)")}\n{three_lines}")
+    == ["Line 1: {put_it_last}"]
+}
+
+test "stray text is the only reason given about its link, and doesn't hide one about the title" {
+  link: Text = each(
+    "https://a.example",
+    "https://",
+    "https://guest@a.example",
+    "https://a.example/".pad_end(2_001, 'a'),
+  )
+  expect reasons_for("Hare {link} a\nHare {link} a")
+    == ["Line 1: {put_it_last}", "Line 2: It has the same title as line 1. {put_it_last}"]
+}
+
 test "only an exact repeat is refused" {
   expect reasons_for("{three_lines}\nfox https://example.com/Fox").is_empty()
   expect reasons_for("{three_lines}\n Fox   https://example.com/owl ")
