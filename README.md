@@ -10,7 +10,7 @@ An HTTP service for a designer who gets a thumbs-up on everything. She posts a r
 It listens on `HOST` and `PORT` (127.0.0.1 and 8080), and keeps its data in the folder `DATA` (data/). The designer's account is made on the first start. She logs in at `http://127.0.0.1:8080/`, and her list of rounds leads to the rest:
 
 - **Colleagues** (/colleagues) is where she invites someone, changes a department, or marks someone as left or back. Inviting Ann shows a join link, just once. Ann opens it, chooses a password, logs in and makes her choices.
-- **New round** (/new-round) takes a title, a share and a sketch on each line, as in `Red fox https://example.com/fox`. Sending the same form again posts nothing more.
+- **New round** (/new-round) takes a title, a share and a sketch on each line, as in `Red fox https://example.com/fox`. The link goes last, with nothing around it: a line is refused if its link has any white space, a `<` or a `>`, more `)` than `(`, or more `]` than `[`. Write a link's own space as `%20`. Sending the same form again posts nothing more.
 - **A round's ranked page** has its turnout, which is how many in each department have finished or are partway. "Close round" asks her to confirm first, and so does "Withdraw" beside a sketch.
 
 Nobody is asked about a withdrawn sketch again. It stays on the ranked page, marked "withdrawn", and its choices still count. If it was in Ann's waiting pair, she presses Start for another, and an answer to the old one isn't saved. If too few pairs are left for her share, she finishes by answering those that are.

@@ -62,6 +62,13 @@ fn link_start(line: Str) -> Int {
   min(lower.find_bytes("http://") else line.size, lower.find_bytes("https://") else line.size)
 }
 
+// A link runs to the end of its line, so it takes in any words or closing bracket after it.
+fn has_stray_text(link: Str) -> Bool {
+  link.chars.any(it => it.is_space() or it is '<' | '>')
+    or link.count(")") > link.count("(")
+    or link.count("]") > link.count("[")
+}
+
 // A bad line's title and link count as taken, so that mending it doesn't bring up a new fault.
 fn line_faults(lines: [Line]) -> List<Text> {
   var reasons = List<Text>(), titles = Map<Text, Int>(), links = Map<Text, Int>()
@@ -79,6 +86,8 @@ fn line_faults(lines: [Line]) -> List<Text> {
 
     if link.is_empty() {
       faults.push("It has no link that starts with http:// or https://.")
+    } else if has_stray_text(link) {
+      faults.push("Put its link last, with no spaces in it or brackets around it.")
     } else if link.size > 2_000 {
       faults.push("Its link has more than 2,000 bytes.")
     } else if NewLink.of(link) is none {

@@ -12,7 +12,7 @@ fn numbered_lines(count: Size) -> Text {
 
 test "a link runs from the first http:// or https://, in any case, and both parts are trimmed" {
   (line, title, link) = each(
-    ("  Red  fox \t https://a.example/red fox  ", "Red  fox", "https://a.example/red fox"),
+    ("  Red  fox \t https://a.example/red%20fox  ", "Red  fox", "https://a.example/red%20fox"),
     ("Hare HtTpS://a.example/?to=http://b", "Hare", "HtTpS://a.example/?to=http://b"),
     ("http fox:HTTP://a.example/?to=https://b", "http fox:", "HTTP://a.example/?to=https://b"),
     ("\u{3000}İ狐\u{3000}https://a.example\u{a0}", "İ狐", "https://a.example"),
