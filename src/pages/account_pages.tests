@@ -1,5 +1,5 @@
-import server/scenarios { anonymous }
-import ./reader { press }
+import server/scenarios { Reply, anonymous }
+import ./reader { lines, links, press }
 import /src/scenes { invite, with_server }
 
 with scenarios
@@ -16,5 +16,36 @@ test "someone joins, logs in and logs out by the pages' own forms" {
     var thief = copy ann
     expect press(edit ann, home, "Log out").contains("<h1>Log in")
     expect ann.get("/").contains("<h1>Log in") and thief.get("/").contains("<h1>Log in")
+  })
+}
+
+fn send_join(code: Str, password: Str) -> Reply {
+  anonymous()
+    .post("/join", "code={code.percent_encode()}&password={password.percent_encode()}", :form)
+}
+
+fn can_log_in(name: Str, password: Str) -> Bool {
+  anonymous().post("/login", "name={name}&password={password.percent_encode()}", :form).status()
+    == 303
+}
+
+fn expect_way_to_log_in(page: Reply) {
+  expect page.status() == 403
+  expect lines(page)[1]
+    == "That invitation has been used or has expired. "
+      + "If you've already chosen a password, log in. Otherwise ask the designer for another."
+  expect links(page).has(("Log in", "/login"))
+  expect not page.contains("try again") and not page.contains("set-cookie")
+}
+
+test "someone who sends the join form twice is told to log in, with their first password" {
+  with_server(() => {
+    code = invite(scenes.log_in("dee"), "cat").text_at("code")
+    expect send_join(code, "first password").header("location") == "/login"
+    again = send_join(code, "second password")
+    expect_way_to_log_in(again)
+    expect can_log_in("cat", "first password") and not can_log_in("cat", "second password")
+    expect send_join("made-up", "second password").body == again.body
+    expect links(anonymous().get("/join?code={code}")).has(("Already joined? Log in.", "/login"))
   })
 }
