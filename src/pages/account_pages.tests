@@ -1,4 +1,5 @@
-import server/scenarios { Reply, anonymous }
+import tasks
+import server/scenarios { Reply, anonymous, day, kill, move_clock, start }
 import ./reader { lines, links, press }
 import /src/scenes { invite, with_server }
 
@@ -47,5 +48,63 @@ test "someone who sends the join form twice is told to log in, with their first 
     expect can_log_in("cat", "first password") and not can_log_in("cat", "second password")
     expect send_join("made-up", "second password").body == again.body
     expect links(anonymous().get("/join?code={code}")).has(("Already joined? Log in.", "/login"))
+  })
+}
+
+type Ending =
+  | used
+  | used_by_api
+  | used_before_restart
+  | replaced
+  | expired
+  | has_left
+  | mistyped(Char)
+
+test "any code that doesn't work leads to logging in, and sets no password" (
+  ending: Ending,
+  typed: Text,
+) {
+  set_time_limit(120s)
+  with_server(() => {
+    dee = scenes.log_in("dee")
+    invitation = invite(dee, "cat")
+    var code = invitation.text_at("code")
+    match ending {
+      :used => expect send_join(code, "cat password").status() == 303
+      :used_by_api => expect scenes.join("cat", invitation).status() == 204
+      :used_before_restart => {
+        expect send_join(code, "cat password").status() == 303
+        kill()
+        start([])
+      }
+      :replaced => expect invite(dee, "cat").status() == 201
+      :expired => move_clock(day * 8)
+      :has_left => scenes.update_colleague(dee, "cat", `{"has_left":true}`)
+      :mistyped(extra) => code.push_char(extra)
+    }
+
+    expect_way_to_log_in(send_join(code, "other{typed}"))
+    expect not can_log_in("cat", "other{typed}")
+    expect can_log_in("cat", "cat password")
+      == (ending is :used | :used_by_api | :used_before_restart)
+  })
+}
+
+test "a code that's empty or has a NUL gets the same page" {
+  with_server(() => {
+    for code in ["", "a\u{0}"] { expect_way_to_log_in(send_join(code, "cat password")) }
+  })
+}
+
+test "of two join forms at once, one sets the password and the other leads to logging in" {
+  with_server(() => {
+    code = invite(scenes.log_in("dee"), "cat").text_at("code")
+    replies =
+      simulate(only: [], () => tasks.map_index(2, at => send_join(code, "cat password {at}")))
+    expect replies.count(reply => reply.status() == 303) == 1
+    for at, reply in replies {
+      expect can_log_in("cat", "cat password {at}") == (reply.status() == 303)
+      if reply.status() != 303 { expect_way_to_log_in(reply) }
+    }
   })
 }
