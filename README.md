@@ -98,6 +98,7 @@ These are only tested:
 - How /new-round reads and refuses its lines, what /colleagues shows and does, and that only confirming closes a round or withdraws a sketch.
 - The circles, and how the page words them and the comments.
 - That a colleague can't tell what another wrote, and that the designer can't tell who in a department chose or wrote something. That leaves out a department of one, what she knows of when people answered or logged in, and the data's files (see Limits).
+- That a used invitation sets no password and signs nobody in, even in a race.
 - That the server prints nobody's name or id for asking or choosing, and still reports a full disk.
 
 src/results.tests compares the server with a plain list of choices, on generated actions. src/turnout.tests does that for turnout, src/pages/visits.tests for the choosing pages, and src/pages/anonymity.tests checks the warning against a list of who works where. The tests in src/pages/ read the pages' HTML and press their buttons, but no test draws them in a browser. Nor does one check that the data's files are private to their owner.

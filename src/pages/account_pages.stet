@@ -1,4 +1,5 @@
 // The forms for joining, and for logging in and out.
+import error
 import server/account
 import server/http { Anyone, NoLimit, Request, Response, SignedIn }
 import server/members
@@ -28,13 +29,35 @@ fn join_form(_: Anyone, invitation: Invitation) -> Response {
         <label>Choose a password <input name="password" type="password" minlength="8" required></label>
         <button>Join</button>
       </form>
+      <p><a href="/login">Already joined? Log in.</a></p>
       """,
   )
 }
 
 fn join(_: Anyone<NoLimit>, request: Request) -> Response {
-  (code, password) = (account.text_in(request, "code"), account.password_in(request))
-  password_reset.finish(request, code, password, database, (_, _) => http.redirect("/login"))
+  code = account.text_in(request, "code") catch error.Error { status: 400, .. } {
+    return bad_code_page()
+  }
+
+  password = account.password_in(request)
+  password_reset.finish(request, code, password, database, (_, _) => {
+    http.redirect("/login")
+  }) catch failure {
+    if failure.code != "bad_code" { fail failure }
+    bad_code_page()
+  }
+}
+
+// After a double click on Join, this is all that's seen by someone who has just joined.
+fn bad_code_page() -> Response {
+  layout.respond(
+    "Join",
+    """
+      <p>That invitation has been used or has expired. If you've already chosen a password, log in. Otherwise ask the designer for another.</p>
+      <p><a href="/login">Log in</a></p>
+      """,
+    403,
+  )
 }
 
 fn login_form(_: Anyone) -> Response {

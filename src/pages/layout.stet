@@ -37,7 +37,6 @@ pub fn explain(failure: error.Error) -> Text {
   match (failure.status, failure.code[..]) {
     (401, "bad_password") => "The name or the password is wrong."
     (400, "bad_password") => "Choose a password of at least 8 characters that isn't a common one."
-    (_, "bad_code") => "That invitation has been used or has expired. Ask the designer for another."
     (_, "shut_out") => "The designer has closed this account."
     (_, "taken") => "That name is already taken."
     (_, "bad_name") =>
