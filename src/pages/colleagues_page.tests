@@ -1,4 +1,4 @@
-import server/scenarios { BrowserClient, Reply, anonymous, count_writes_containing }
+import server/scenarios { BrowserClient, Reply, anonymous, count_writes_containing, kill, start }
 import ./reader { fill, FilledForm, follow, lines, links, notices_on, press, send }
 import /src/scenes { browser_of, log_in, set_up_team, with_server }
 
@@ -154,6 +154,53 @@ test "a change of department moves just that colleague, and doesn't bring them b
     moved = send(edit dee, fill(page, "Change department", [("department", " OPS ")], "bob"))
     expect dee.path == "/colleagues"
     expect listed(moved) == ["ann sales joined", "bob ops left", "cat engineering joined"]
+  })
+}
+
+test "a department is spelled as it was first typed, everywhere and after a restart" {
+  with_server(() => {
+    api = log_in("dee")
+    for (name, typed) in [("ann", "Außendienst"), ("bob", "AUSSENDIENST"), ("cat", "Πωλήσεις")] {
+      _ = scenes.new_colleague(api, name, typed)
+    }
+
+    (round, unanswered) = (scenes.post_round(api, 2), scenes.post_round(api, 2))
+    for winner, name in ["ann", "bob"] {
+      _ = scenes.offered(log_in(name), round)
+      expect scenes.choose(log_in(name), round, winner, 1 - winner).status() == 201
+    }
+
+    for _ in 0..2 {
+      for at, (name, shown) in [
+        ("ann", "außendienst"),
+        ("bob", "außendienst"),
+        ("cat", "πωλήσεις"),
+      ] {
+        expect listed(api.get("/colleagues"))[at] == "{name} {shown} joined"
+        expect api.get("/api/colleagues").text_at("colleagues.{at}.department") == shown
+        var browser = browser_of(name)
+        page = browser.post("{unanswered.trim_prefix("/api")}/pair", "")
+        expect page.contains("your department, {shown},")
+        expect page.contains("You're the only one") == (name == "cat")
+      }
+
+      expect api.get("{round}/report").json_at("disagreements") == "[]"
+      expect scenes.turnout_rows(api, round) == ["außendienst 2 0 2", "πωλήσεις 0 0 1"]
+      kill()
+      start([])
+    }
+  })
+}
+
+test "a long name doesn't grow, and its unedited form changes nothing" {
+  with_server(() => {
+    var dee = browser_of("dee")
+    page =
+      send_invitation(edit dee, "ann", "Qualitätssicherung für Großkunden, Außendienst, Straßenbau")
+    expect listed(page)
+      == ["ann qualitätssicherung für großkunden, außendienst, straßenbau invited"]
+    expect listed(press_for(edit dee, "ann", "Change department")) == listed(page)
+    expect dee.path == "/colleagues"
   })
 }
 
