@@ -6,7 +6,7 @@ import ./pages/reader
 import ./results { TurnoutView }
 import ./sketches { Sketch }
 
-const designer_settings: List<Text> = ["DESIGNER_NAME=dee", "DESIGNER_PASSWORD=dee password"]
+pub const designer_settings: List<Text> = ["DESIGNER_NAME=dee", "DESIGNER_PASSWORD=dee password"]
 
 pub fn with_server(scene: fn()) { scenarios.run(main.main, settings: designer_settings, scene) }
 
