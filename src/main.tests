@@ -404,7 +404,7 @@ test "a colleague joins, logs in and chooses in a browser" {
     var ann = anonymous().with_cookies()
     expect ann.get(page).contains("<h1>Log in")
     expect ann.get("/join?code={code}").contains(code)
-    expect ann.post("/join", "code=guess&password=ann+password").contains("Ask the designer")
+    expect ann.post("/join", "code=guess&password=ann+password").contains("ask the designer")
     expect ann.post("/join", "code={code}&password=short").contains("at least 8 characters")
     expect ann.post("/join", "code={code}&password=ann+password").contains("<h1>Log in")
     expect ann.post("/login", "name=ann&password=wrong+password").contains("password is wrong")
