@@ -22,6 +22,7 @@ None.
 16. Withdrawing changes no win, loss, strength or comment.
 17. No line of the log says that I was asked about a pair, or that I chose.
 18. A used invitation never changes a password or signs anyone in.
+19. However its name is typed, one department has one row of turnout, and never disagrees with itself.
 
 ## Other rules
 - A round has 2 to 50 sketches. A title has up to 200 characters, a comment 2,000 and a department 60. A title or a department needs one that can be seen. A link is http or https, has up to 2,000 bytes, and is never fetched. One with a user name or a backslash is refused, since a page can't lead to it. So is one with a non-ASCII host, whose xn-- form works.
@@ -44,7 +45,9 @@ None.
 - The fit pulls strengths slightly toward 1, so an unbeaten sketch has a finite one. Strengths mean nothing across groups. Equal sketches share a rank, as in 1, 1, 3.
 - A circle is the group's, and not one person's. It's made of strict majorities in direct comparisons. The report has a shortest circle through each sketch that's on one.
 - Departments disagree on a pair when one has a strict majority for each sketch, however few chose. The votes are shown, and the pairs whose weaker side has the largest lead come first.
-- Department names ignore case, extra spaces and invisible characters, and are shown in lower case. A choice counts for the department that its maker was in at the time, and still counts after they've left.
+- Department names ignore case, extra spaces, invisible characters and whether an accent is typed separately. A name that matches the department of any colleague, even one who has left or is the one being moved, or of any stored choice, takes that spelling. Any other is shown as typed, in lower case, without those spaces and characters. A saved spelling never changes.
+- A department that's typed just as it's shown is accepted whatever its length, for any colleague. Sending someone's own back changes nothing. Any other text has the limit of 60 characters, as typed.
+- A choice counts for the department that its maker was in at the time, and still counts after they've left.
 - Turnout counts someone as finished once they've answered their share, and as partway once they've answered any of it. They count in the department where they made most of their choices in that round, or the first by name on a tie, even after moving or leaving. Turnout needn't hide someone who is moved and goes on answering, so rule 12 is about answers that the two gave while in one department. `people` is those in the department now who have joined and haven't left. Rows are in order of name, by Unicode code point, and one of three zeros is left out.
 - The choosing page names my department. It warns that the designer can tell it's me if no other colleague who has joined, and hasn't left, is in it when the page is shown.
 - An invitation works once, for a week, and for whoever holds its code. Inviting the same name again before they've joined replaces it. The join form gives one 403 page for every code that doesn't work, which says to log in if I've already chosen a password, and doesn't suggest trying again. Both it and the join page link to /login.

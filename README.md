@@ -64,6 +64,8 @@ A sketch of strength s is expected to beat one of strength t with a chance of s 
 - **The data says who chose and wrote what.** Each choice is saved under its maker's id, so that nobody is asked twice, and its comment is saved along with it. Whoever can read the `DATA` folder or a backup can match them to names. If the designer mustn't be able to, someone else has to run the server.
 - **With few votes, circles and disagreements often arise by chance,** even when everyone has the same taste. One vote can be a majority, and nothing is left out for being weak. Twenty people in four departments, who all chose among eight sketches by the same odds, got about 8 disagreements a round, and often a circle. The ranked page warns of this above each list that has anything in it, and shows the votes.
 - **Circles are the group's.** One person's own circle isn't looked for. One through far-apart sketches can be missed, since they're seldom paired.
+- **`Satış` and `SATIŞ` are two departments.** Case is ignored by Unicode's usual rules, which pair I with i and not with the Turkish ı. Accents count too, so `Πωλήσεις` and `ΠΩΛΗΣΕΙΣ` are also two.
+- **A department keeps its first spelling,** in lower case, for as long as any colleague or stored choice has it. So once there's an `aussendienst`, typing `Außendienst` gives that too.
 - **A forgotten password can't be replaced.** Inviting the person under a new name makes them a new colleague, who may get pairs that they've seen.
 - **An abandoned pair keeps counting as waiting,** even if its colleague has left, so others are asked about it a little less for the rest of the round.
 - **A join link has the address at which the designer reached the site.** So she should invite from one that her colleagues can reach too, and not from 127.0.0.1.

@@ -18,12 +18,17 @@ pub fn add_routes(edit router: http.Router<Text>) {
   router.write("PATCH /api/colleagues/:id", update)
 }
 
-pub type Department = Text
-  where not as_read(it).is_empty() and it.char_count() <= 60, "must have 1 to 60 characters"
-
 // "Sales" and "sales " have to be one department, or it could disagree with itself.
-fn colleague_in(department: Department) -> Colleague {
-  Colleague { department: unicode.name_key(as_read(department)) }
+fn colleague_in(state: State, designer: Staff<Text>, typed: Str) -> Colleague {
+  lower = unicode.lower(as_read(typed))
+  in_use = state.spelling_of(designer, lower)
+
+  // A department can be shown longer than it was typed, and she has to be able to send it back.
+  is_valid = in_use == typed or (not lower.is_empty() and typed.char_count() <= 60)
+  department = if is_valid { in_use else lower } else { none }
+  Colleague {
+    department: error.check_field("department", department, "must have 1 to 60 characters"),
+  }
 }
 
 // Whether no other colleague who has joined, and hasn't left, is in this department.
@@ -81,7 +86,7 @@ pub fn everyone(state: State, accounts: Members) -> List<ColleagueView> {
     .filter_map(member => colleague_view(member, try state.colleagues.get(member.id)))
 }
 
-pub data Invitation is Json { name: Text, department: Department }
+pub data Invitation is Json { name: Text, department: Text }
 
 fn invite(designer: Staff<Text>, request: Request, invitation: Invitation) -> Response {
   database.write(request, designer, (state, tx) => {
@@ -99,7 +104,7 @@ pub fn add_invited(
   invitation: Invitation,
   code: NewToken,
 ) -> ColleagueView {
-  colleague = colleague_in(invitation.department)
+  colleague = colleague_in(state, designer, invitation.department)
   permission = members.as_staff(designer)
   member = password_reset.invite_by_hand(edit tx, invitation.name, code, permission, database)
   state.colleagues.put(member.id, colleague)
@@ -107,7 +112,7 @@ pub fn add_invited(
   colleague_view(member, colleague)
 }
 
-pub data Changes is Json { department: Department? = none, has_left: Bool? = none }
+pub data Changes is Json { department: Text? = none, has_left: Bool? = none }
 
 fn update(designer: Staff<Text>, request: Request, id: Str, changes: Changes) -> Response {
   database.write(request, designer, (state, tx) => {
@@ -122,8 +127,9 @@ pub fn apply_changes(
   id: Str,
   changes: Changes,
 ) -> ColleagueView {
+  moved = changes.department.map(typed => colleague_in(state, designer, typed))
   current = error.found(state.colleagues.get(id))
-  colleague = changes.department.map(colleague_in) else current
+  colleague = moved else current
   state.colleagues.put(id, colleague)
   match changes.has_left {
     some(true) => members.disable(edit tx, id, members.as_staff(designer), database)

@@ -1,8 +1,6 @@
 // Has the designer type departments in many ways, and compares how they're shown with a plain
 // model.
-import cores
 import json
-import settings
 import server/auth
 import server/http { Request, Response, Staff }
 import server/members

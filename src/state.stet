@@ -1,5 +1,13 @@
 // The stored data, and the rules that every change has to follow.
-part access, department_counts, participants, posting, privacy, shares, voting, withdrawing
+part access
+part department_counts
+part participants
+part posting
+part privacy
+part shares
+part spellings
+part voting
+part withdrawing
 
 import error
 import server/saved_state { Tx }
@@ -31,12 +39,15 @@ pub data Comment { choice: Choice, text: CommentText }
 pub type FormHash = [u8; 32]
 
 pub type State {
-  pub colleagues: store.Table<Text, Colleague> = store.Table(),  // by member id
+  // By member id.
+  pub colleagues: store.Table<Text, Colleague, store.InMemory, ColleagueIndexes> = store.Table(),
+
   pub rounds: store.Table<Text, Round> = store.Table(),
   offers: store.Table<(Text, Text), Offer> = store.Table(),  // by round and colleague
 
   // By round, colleague, and the pair's lower and higher sketch.
-  choices: store.Table<(Text, Text, Int, Int), Choice> = store.Table(),
+  choices: store.Table<(Text, Text, Int, Int), Choice, store.InMemory, ChoiceIndexes> =
+    store.Table(),
 
   // By round, winner and loser. With these counts, picking a pair needn't read every choice.
   wins: store.Table<(Text, Int, Int), Size> = store.Table(),

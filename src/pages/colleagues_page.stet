@@ -8,7 +8,7 @@ import server/http { Request, Response, Staff }
 import server/members { Members }
 import server/verbs { Verbs }
 import ./layout
-import /src/colleagues { Changes, ColleagueView, Department, Invitation }
+import /src/colleagues { Changes, ColleagueView, Invitation }
 import /src/state { database, State }
 
 pub fn add_routes(edit router: http.Router<Text>) {
@@ -29,7 +29,7 @@ data InviteForm is http.Form { name: Text = "", department: Text = "" }
 fn invite(designer: Staff<Text>, request: Request, form: InviteForm) -> Response {
   site = site_address(request)
   database.write(request, designer, (state, tx) => {
-    invitation = Invitation { name: form.name, department: read_department(form.department) }
+    invitation = Invitation { name: form.name, department: form.department }
     code = auth.new_token()
     invited = colleagues.add_invited(edit state, edit tx, designer, invitation, code)
 
@@ -64,9 +64,7 @@ fn change_department(
   id: Str,
   form: DepartmentForm,
 ) -> Response {
-  update(designer, request, id, Changes {
-    department: read_department(form.department),
-  }) catch failure {
+  update(designer, request, id, Changes { department: form.department }) catch failure {
     refuse(request, failure, :department(id, form.department))
   }
 }
@@ -90,16 +88,13 @@ fn update(designer: Staff<Text>, request: Request, id: Str, changes: Changes) ->
   })
 }
 
-fn read_department(typed: Str) -> Department {
-  Department.of(typed) else fail error.bad_request("A department must have 1 to 60 characters.")
-}
-
 // What she typed in a form that was refused.
 type Typed = nothing | invitation(InviteForm) | department(id: Text, text: Text)
 
 // A failure that isn't about the form, such as a full disk, gets the usual page.
 fn refuse(request: Request, failure: error.Error, typed: Typed) -> Response {
   reason = match failure.status {
+    400 if error.field_of(failure) == "department" => "A department must have 1 to 60 characters."
     400 | 409 => layout.explain(failure)
     404 if typed is :department(_, text) => "There's no such colleague to move to {text}."
     404 => "There's no such colleague."

@@ -97,6 +97,7 @@ test "a refused invitation has the API's status, with the reason and what she ty
       (`"><i> `, `"<i>`, 400, "That isn't a valid name."),
       ("dan", " ", 400, "A department must have 1 to 60 characters."),
       ("dan", "é".repeat(61), 400, "A department must have 1 to 60 characters."),
+      ("ann", "a".repeat(65_000), 400, "A department must have 1 to 60 characters."),
     ] {
       form = type_invitation(before, name, department)
       page = send(edit dee, form)

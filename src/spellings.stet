@@ -1,0 +1,29 @@
+// Finds how a department is already spelled. Names are one department if they have the same
+// `name_key`. Each is stored in just one spelling, so the rest of the code compares them with `==`.
+part of state
+
+import unicode
+
+pub data ColleagueIndexes { department: store.Index<Text> }
+
+pub ColleagueIndexes is store.Indexes<Text, Colleague> {
+  fn add_keys(edit self, _id: Text, colleague: Colleague) {
+    @department.add(unicode.name_key(colleague.department))
+  }
+}
+
+data ChoiceIndexes { department: store.Index<Text> }
+
+ChoiceIndexes is store.Indexes<ChoiceKey, Choice> {
+  fn add_keys(edit self, _key: ChoiceKey, choice: Choice) {
+    @department.add(unicode.name_key(choice.department))
+  }
+}
+
+// How this department is spelled, if any colleague or stored choice is in it.
+pub fn State.spelling_of(self, _designer: Staff<Text>, name: Str) -> Text? {
+  key = unicode.name_key(name)
+  for row in @colleagues.all_with_key(it => it.department, key) { return row.value().department }
+  for row in @choices.all_with_key(it => it.department, key) { return row.value().department }
+  none
+}
