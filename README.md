@@ -92,17 +92,18 @@ The proofs take the library's store and sign-in on trust, and say nothing of a c
 | Departments disagree | Given the departments' counts, a pair is reported just if one department has a majority for one sketch, and another for the other. Each side names just the departments that prefer it, with their votes | That each is reported once, and the sharpest first |
 | Turnout counts everyone once | A round's `finished` and `partway` add up to the number of people with a stored choice in it. Three steps are proved separately. One calls someone finished just if they've made their share. One picks the commonest of a list of departments, or the first by name on a tie. One gives each department its own numbers, in order of name, with no row of zeros | That the steps are put together so that each person is in the right row and column. Who has joined and hasn't left |
 | Turnout doesn't say who answered | Only that `finished` and `partway` don't depend on the order in which people are counted, or on the list of who is in each department now. The designer can still sometimes work out who (see Limits) | That the turnout is the same when two people in a department swap their answers, even after one is moved or leaves |
+| A department has one spelling | For every route: nobody is put in a department under another spelling than the one that's found for it, and a choice has its maker's. One is found just if a colleague or a stored choice has a name that the library matches with it, and it's that name | Which names match, and how a new one is spelled. That a department then has one row of turnout, and doesn't disagree with itself. That it can be sent back as it's shown |
 | A form posts one round | The function that posts a form adds just its round the first time, and after that changes nothing and gives the same round. For every route, a form's round is never forgotten or replaced | That a form is known again just when it's unchanged, through races, crashes and disk faults. That the page may be kept for the Back button, though no browser has tried it |
 
 These are only tested:
 - The strengths, the ranks and the chances. That a group is in order of its ranks is proved.
 - Which pair is most worth asking about, and that the server picks it from the recorded choices.
 - How /new-round reads and refuses its lines, what /colleagues shows and does, and that only confirming closes a round or withdraws a sketch.
-- The circles, and how the page words them and the comments.
+- The circles, the warning about chance, and how the page words the circles and the comments.
 - That a colleague can't tell what another wrote, and that the designer can't tell who in a department chose or wrote something. That leaves out a department of one, what she knows of when people answered or logged in, and the data's files (see Limits).
 - That a used invitation sets no password and signs nobody in, even in a race.
 - That the server prints nobody's name or id for asking or choosing, and still reports a full disk.
 
-src/results.tests compares the server with a plain list of choices, on generated actions. src/turnout.tests does that for turnout, src/pages/visits.tests for the choosing pages, and src/pages/anonymity.tests checks the warning against a list of who works where. The tests in src/pages/ read the pages' HTML and press their buttons, but no test draws them in a browser. Nor does one check that the data's files are private to their owner.
+src/results.tests compares the server with a plain list of choices, on generated actions. src/turnout.tests does that for turnout, src/department_names.tests for spellings, src/pages/visits.tests for the choosing pages, and src/pages/anonymity.tests checks the warning against a list of who works where. The tests in src/pages/ read the pages' HTML and press their buttons, but no test draws them in a browser. Nor does one check that the data's files are private to their owner.
 
 Start reading at src/state.stet, which has the data and its rules, and src/pairing.stet, which picks the pairs.

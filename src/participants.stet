@@ -35,6 +35,10 @@ fn State.participant(self, round_id: Str, round: Round, user_id: Str) -> Partici
   }
 
   made = @choices.all().under((round_id, user_id)).values()
+  prove every choice in made {
+    any key: ChoiceKey { key.0 == round_id and key.1 == user_id and @choices.row(key) == choice }
+  }
+
   turnout.participant(
     made.map(choice => choice.department),
     @is_share_done(round_id, round, user_id),

@@ -22,8 +22,21 @@ ChoiceIndexes is store.Indexes<ChoiceKey, Choice> {
 
 // How this department is spelled, if any colleague or stored choice is in it.
 pub fn State.spelling_of(self, _designer: Staff<Text>, name: Str) -> Text? {
-  key = unicode.name_key(name)
+  @spelling_under(unicode.name_key(name))
+}
+
+fn State.spelling_under(self, key: Str) -> Text? {
+  claim if result is some(found) { @has_department(found) and unicode.name_key(found) == key }
+  claim every stored: Text {
+    if @has_department(stored) and unicode.name_key(stored) == key { result is not none }
+  }
+
   for row in @colleagues.all_with_key(it => it.department, key) { return row.value().department }
   for row in @choices.all_with_key(it => it.department, key) { return row.value().department }
   none
+}
+
+spec fn State.has_department(self, spelling: Str) -> Bool {
+  (any id: Text { @colleagues.row(id)?.department == spelling })
+    or (any key: ChoiceKey { @choices.row(key)?.department == spelling })
 }

@@ -201,5 +201,17 @@ pub State is saved_state.Stored {
 
     kept_choices_still_in = tx.keeps_rule("no new choice has a withdrawn sketch", choices_still_in)
     proved require kept_choices_still_in
+
+    same_spelling = colleagues.all_new_values(
+      before.colleagues,
+      it => it.department,
+      department => {
+        (before.spelling_under(unicode.name_key(department)) else department) == department
+      },
+    )
+
+    kept_same_spelling =
+      tx.keeps_rule("a department keeps the spelling that's in use", same_spelling)
+    proved require kept_same_spelling
   }
 }

@@ -222,3 +222,24 @@ test "no new offer or choice has a withdrawn sketch" {
     == "no new choice has a withdrawn sketch"
   expect broken_rule_from(state_without(1), "ann", state => state.answer_as_ann()) is none
 }
+
+test "a department keeps the spelling that's in use" {
+  // Only choices are left in sales.
+  var before = sample_state()
+  for name in ["ann", "bo"] {
+    before.colleagues.put(name, Colleague { department: "straße" })
+  }
+
+  id: Text = each("ann", "cy")
+  for department in ["strasse", "Sales"] {
+    expect broken_rule_from(before, "dee", state => state.colleagues.put(id, Colleague {
+      department,
+    })) == "a department keeps the spelling that's in use"
+  }
+
+  for department in ["straße", "sales", "it"] {
+    expect broken_rule_from(before, "dee", state => state.colleagues.put(id, Colleague {
+      department,
+    })) is none
+  }
+}
