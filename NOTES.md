@@ -28,7 +28,7 @@ None.
 - A round has 2 to 50 sketches. A title has up to 200 characters, a comment 2,000 and a department 60. A title or a department needs one that can be seen. A link is http or https, has up to 2,000 bytes, and is never fetched. One with a user name or a backslash is refused, since a page can't lead to it. So is one with a non-ASCII host, whose xn-- form works.
 - The designer sets each round's share. If she doesn't, it's 10 pairs however large the round is, or every pair if there are fewer.
 - My own share is the round's, or what I've answered plus the pairs that are left for me, if withdrawals make that fewer. My feed, my pages, the ranking and turnout all go by my own share, so a withdrawal can finish it for me. Such a withdrawal isn't refused, and the round's `share` stays as posted.
-- On /new-round, a sketch's link runs from its line's first "http://" or "https://", in any case, and its title is what comes before. Both are trimmed, and a line with nothing to see is ignored. A line is refused if it has exactly the title or the link of an earlier one, even of a bad one. White space or a stray bracket in a link is the only reason given about that link. The API allows such repeats and such links.
+- On /new-round, a sketch's link runs from its line's first "http://" or "https://", in any case, and its title is what comes before. Both are trimmed, and a line with nothing to see is ignored. A line is refused if it has exactly the title or the link of an earlier one, even of a bad one. If a link has white space or a stray bracket, that's the only reason given about it. The API allows such repeats and such links.
 - A refused round gets 400, with all that she typed and every reason. Lines are numbered from 1, counting blank ones. A form of over 1 MiB gets 413, as in the API.
 - A form that has posted a round leads to that round for good. Any change to what she typed, even of a space, makes it another form, and so does opening /new-round afresh.
 - "Close round" leads to a page with the turnout and a warning, and only confirming there closes the round. Once it's closed, that page leads to the ranked page. Only the designer's list and ranked page mark a round "closed".

@@ -36,7 +36,9 @@ fn State.participant(self, round_id: Str, round: Round, user_id: Str) -> Partici
 
   made = @choices.all().under((round_id, user_id)).values()
   prove every choice in made {
-    any key: ChoiceKey { key.0 == round_id and key.1 == user_id and @choices.row(key) == choice }
+    any key: ChoiceKey {
+      key.0 == round_id and key.1 == user_id and @choices.row(key) == choice
+    }
   }
 
   turnout.participant(

@@ -20,11 +20,6 @@ ChoiceIndexes is store.Indexes<ChoiceKey, Choice> {
   }
 }
 
-// How this department is spelled, if any colleague or stored choice is in it.
-pub fn State.spelling_of(self, _designer: Staff<Text>, name: Str) -> Text? {
-  @spelling_under(unicode.name_key(name))
-}
-
 fn State.spelling_under(self, key: Str) -> Text? {
   claim if result is some(found) { @has_department(found) and unicode.name_key(found) == key }
   claim every stored: Text {
