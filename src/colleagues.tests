@@ -14,7 +14,7 @@ test "a department that was typed with a doubled space doesn't disagree with its
       expect choose(colleague, round, winner, 1 - winner).status() == 201
     }
 
-    expect dee.get("{round}/report").json_at("disagreements") == "[]"
+    expect dee.get("{round.api}/report").json_at("disagreements") == "[]"
   })
 }
 

@@ -91,7 +91,7 @@ fn compare_with_model(invited_to: [Name; 3], steps: [Step]) {
 
     // Whichever spelling is shown, a department has one row, and is on at most one side.
     expect rows.size == Set.of(model.in_use().map(it => it.department)).size
-    report = dee.get("{round}/report")
+    report = dee.get("{round.api}/report")
     on_a_side = Name.all.filter(it => report.contains(it.lower)).map(it => it.department)
     expect Set.of(on_a_side).size == on_a_side.size
   })

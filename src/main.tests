@@ -6,8 +6,8 @@ import server/scenarios {
 }
 import server/two_worlds
 import ./scenes {
-  answer_pairs, choose, invite, join, log_in, new_colleague, offered, post_round, round_json,
-  with_server, withdraw,
+  answer_pairs, choose, invite, join, log_in, new_colleague, offered, post_round, PostedRound,
+  round_json, with_server, withdraw, withdraw_by_form,
 }
 
 with scenarios
@@ -151,26 +151,27 @@ test "a colleague keeps their pair, even through a crash, and the next person ge
   with_server(() => {
     dee = log_in("dee")
     (ann, bo, round) = (new_colleague(dee, "ann"), new_colleague(dee, "bo"), post_round(dee, 4))
-    first = ann.post("{round}/pair", "")
+    first = ann.post("{round.api}/pair", "")
     expect offered(bo, round) != offered(ann, round)
     kill()
     start([])
-    expect ann.post("{round}/pair", "").body == first.body
-    expect dee.post("{round}/pair", "").text_at("error") == "not_a_colleague"
+    expect ann.post("{round.api}/pair", "").body == first.body
+    expect dee.post("{round.api}/pair", "").text_at("error") == "not_a_colleague"
     expect ann.post("/api/rounds/nothing/pair", "").status() == 404
   })
 }
 
 test "asking again for a pair stores nothing more, even under new idempotency keys" {
-  (prefix, status) = each(("/api", 200), ("", 303))
+  by_api = each(true, false)
   with_server(() => {
     dee = log_in("dee")
     (ann, round) = (new_colleague(dee, "ann"), post_round(dee, 2))
+    (path, status) = if by_api { (round.api, 200) } else { (round.page, 303) }
     _ = offered(ann, round)
     row_count = scenarios.stored_rows().size
     for attempt in 0..10 {
       with_key = ann.with_header("idempotency-key", "attempt-{attempt}")
-      expect with_key.post(round.replace("/api", prefix) + "/pair", "").status() == status
+      expect with_key.post("{path}/pair", "").status() == status
     }
 
     expect scenarios.stored_rows().size == row_count
@@ -201,7 +202,7 @@ test "people who come one after another join up the sketches in the fewest choic
     dee = log_in("dee")
     round = post_round(dee, 5, 1)
     for name in ["ann", "bo", "cy", "di"] { answer_pairs(new_colleague(dee, name), round, 1) }
-    expect dee.get("{round}/ranking").json_at("not_yet_comparable") == "[]"
+    expect dee.get("{round.api}/ranking").json_at("not_yet_comparable") == "[]"
   })
 }
 
@@ -210,7 +211,7 @@ test "either sketch may be on the left" {
     dee = log_in("dee")
     ann = new_colleague(dee, "ann")
     on_left =
-      List.filled_by(30, _ => ann.post("{post_round(dee, 2)}/pair", "").int_at("pair.left.id"))
+      List.filled_by(30, _ => ann.post("{post_round(dee, 2).api}/pair", "").int_at("pair.left.id"))
     expect on_left.has(0) and on_left.has(1)
   })
 }
@@ -229,7 +230,7 @@ test "a colleague is asked about exactly their share, and about no pair twice" {
       expect (reply.json_at("pair") == "null") == (answered == share)
     }
 
-    expect ann.post("{round}/pair", "").json_at("pair") == "null"
+    expect ann.post("{round.api}/pair", "").json_at("pair") == "null"
   })
 }
 
@@ -258,10 +259,10 @@ test "a round leaves the feed when it's finished or closed" {
 
     expect offered(ann, short) == (0, 1) and choose(ann, short, 0, 1).status() == 201
     (low, high) = offered(ann, long)
-    expect ann.get("/api/feed").json_at("rounds") == "[{ann.post("{long}/pair", "").body}]"
+    expect ann.get("/api/feed").json_at("rounds") == "[{ann.post("{long.api}/pair", "").body}]"
 
-    expect ann.post("{long}/close", "").status() == 403
-    expect dee.post("{long}/close", "").json_at("is_open") == "false"
+    expect ann.post("{long.api}/close", "").status() == 403
+    expect dee.post("{long.api}/close", "").json_at("is_open") == "false"
     expect ann.get("/api/feed").int_at("rounds.size") == 0
     expect choose(ann, long, low, high).text_at("error") == "round_closed"
   })
@@ -288,12 +289,12 @@ test "a colleague sees the ranking only after finishing their share of that roun
     (ann, bo) = (new_colleague(dee, "ann"), new_colleague(dee, "bo"))
     (round, other) = (post_round(dee, 3), post_round(dee, 3))
     for _ in 0..3 {
-      expect ann.get("{round}/ranking").text_at("error") == "share_unfinished"
+      expect ann.get("{round.api}/ranking").text_at("error") == "share_unfinished"
       answer_pairs(ann, round, 1)
     }
 
-    ranking = ann.get("{round}/ranking")
-    expect ranking.body == dee.get("{round}/ranking").body
+    ranking = ann.get("{round.api}/ranking")
+    expect ranking.body == dee.get("{round.api}/ranking").body
     for place in 0..3 {
       expect ranking.text_at("groups.0.{place}.sketch.title") == "Logo {2 - place}"
       expect ranking.int_at("groups.0.{place}.rank") == place + 1
@@ -301,10 +302,10 @@ test "a colleague sees the ranking only after finishing their share of that roun
       expect ranking.int_at("groups.0.{place}.losses") == place
     }
 
-    expect ann.get("{other}/ranking").status() == 403
-    _ = dee.post("{round}/close", "")
-    expect bo.get("{round}/ranking").status() == 403
-    expect ann.get("{round}/ranking").status() == 200
+    expect ann.get("{other.api}/ranking").status() == 403
+    _ = dee.post("{round.api}/close", "")
+    expect bo.get("{round.api}/ranking").status() == 403
+    expect ann.get("{round.api}/ranking").status() == 200
   })
 }
 
@@ -312,20 +313,20 @@ test "sketches are not yet comparable until a chain of choices joins them" {
   with_server(() => {
     dee = log_in("dee")
     (ann, bo, round) = (new_colleague(dee, "ann"), new_colleague(dee, "bo"), post_round(dee, 4))
-    empty = dee.get("{round}/ranking")
+    empty = dee.get("{round.api}/ranking")
     expect empty.int_at("groups.size") == 0 and empty.int_at("unranked.size") == 4
     expect empty.int_at("not_yet_comparable.size") == 6
 
     expect offered(ann, round) == (0, 1) and offered(bo, round) == (2, 3)
     for colleague in [ann, bo] { answer_pairs(colleague, round, 1) }
-    apart = dee.get("{round}/ranking")
+    apart = dee.get("{round.api}/ranking")
     expect apart.int_at("groups.size") == 2 and apart.int_at("unranked.size") == 0
     expect apart.json_at("not_yet_comparable") == "[[0,2],[1,2],[0,3],[1,3]]"
-    page = dee.get("{round.trim_prefix("/api")}/ranking").body
+    page = dee.get("{round.page}/ranking").body
     expect page.count("<th>Rank") == 2 and page.contains("not yet comparable")
 
     answer_pairs(bo, round, 1)
-    joined = dee.get("{round}/ranking")
+    joined = dee.get("{round.api}/ranking")
     expect joined.int_at("groups.0.size") == 4 and joined.int_at("not_yet_comparable.size") == 0
   })
 }
@@ -345,10 +346,10 @@ test "only the designer sees circular preferences" {
       }
     }
 
-    report = dee.get("{round}/report")
+    report = dee.get("{round.api}/report")
     expect report.int_at("circles.size") == 1
     expect report.json_at("circles.0.2") == `{"winner":2,"loser":0,"votes_for":1,"votes_against":0}`
-    expect ann.get("{round}/report").status() == 403
+    expect ann.get("{round.api}/report").status() == 403
   })
 }
 
@@ -365,7 +366,7 @@ test "departments disagree by where their people worked when they chose" {
     cy = dee.get("/api/colleagues").text_at("colleagues.2.id")
     expect dee.patch("/api/colleagues/{cy}", `{"department":"sales","has_left":true}`).status()
       == 200
-    report = dee.get("{round}/report")
+    report = dee.get("{round.api}/report")
     expect report.int_at("disagreements.size") == 1
     expect report.json_at("disagreements.0.first")
       == `{"sketch":0,"preferred_by":[{"department":"sales","votes_for":2,"votes_against":0}]}`
@@ -382,15 +383,15 @@ test "only the designer reads comments, and nothing in them says who wrote one" 
       colleague = new_colleague(dee, name)
       _ = offered(colleague, round)
       expect choose(colleague, round, 1, 0, comment).status() == 201
-      expect colleague.get("{round}/comments").status() == 403
+      expect colleague.get("{round.api}/comments").status() == 403
     }
 
-    first = dee.get("{round}/comments?limit=1")
+    first = dee.get("{round.api}/comments?limit=1")
     expect first.json_at("comments")
       == `[{"winner":1,"loser":0,"department":"sales","text":"Clearer"}]`
-    rest = dee.get("{round}/comments?from={first.text_at("next")}")
+    rest = dee.get("{round.api}/comments?from={first.text_at("next")}")
     expect rest.int_at("comments.size") == 1 and rest.text_at("comments.0.text") == "Bolder"
-    expect dee.get("{post_round(dee, 2)}/comments").int_at("comments.size") == 0
+    expect dee.get("{post_round(dee, 2).api}/comments").int_at("comments.size") == 0
   })
 }
 
@@ -400,9 +401,8 @@ test "a colleague joins, logs in and chooses in a browser" {
   with_server(() => {
     dee = log_in("dee")
     (code, round) = (invite(dee, "ann").text_at("code"), post_round(dee, 2))
-    page = round.trim_prefix("/api")
     var ann = anonymous().with_cookies()
-    expect ann.get(page).contains("<h1>Log in")
+    expect ann.get(round.page).contains("<h1>Log in")
     expect ann.get("/join?code={code}").contains(code)
     expect ann.post("/join", "code=guess&password=ann+password").contains("ask the designer")
     expect ann.post("/join", "code={code}&password=short").contains("at least 8 characters")
@@ -410,12 +410,12 @@ test "a colleague joins, logs in and chooses in a browser" {
     expect ann.post("/login", "name=ann&password=wrong+password").contains("password is wrong")
     expect ann.post("/login", "name=ann&password=ann+password").contains("waiting for your")
 
-    expect ann.get(page).contains("asked about 1 pair,")
-    expect ann.post("{page}/pair", "").contains("Pair 1 of 1")
+    expect ann.get(round.page).contains("asked about 1 pair,")
+    expect ann.post("{round.page}/pair", "").contains("Pair 1 of 1")
     answer = "left=0&right=1&winner=1&comment=Bolder"
-    expect ann.post_cross_site("{page}/choices", answer).status() == 403
-    expect ann.post("{page}/choices", answer).contains("<th>Strength")
-    expect dee.get("{round}/comments").json_at("comments")
+    expect ann.post_cross_site("{round.page}/choices", answer).status() == 403
+    expect ann.post("{round.page}/choices", answer).contains("<th>Strength")
+    expect dee.get("{round.api}/comments").json_at("comments")
       == `[{"winner":1,"loser":0,"department":"sales","text":"Bolder"}]`
 
     _ = ann.post("/logout", "")
@@ -428,7 +428,7 @@ test "the ranked page waits for a finished share, and only the designer's has th
     dee = log_in("dee")
     (ann, bo) = (new_colleague(dee, "ann"), new_colleague(dee, "bo", "<i>it"))
     round = post_round(dee, 2, title: "<i>Logo")
-    page = "{round.trim_prefix("/api")}/ranking"
+    page = "{round.page}/ranking"
     expect dee.get(page).contains("Not yet comparable") and not dee.get(page).contains("<th>Rank")
     for winner, colleague in [ann, bo] {
       _ = offered(colleague, round)
@@ -452,12 +452,12 @@ test "when everyone asks and answers twice at once, each has one pair and one ch
     dee = log_in("dee")
     (people, round) = ([new_colleague(dee, "ann"), new_colleague(dee, "bo")], post_round(dee, 2))
     statuses = simulate(only: [], () => tasks.map_index(4, i => {
-      expect people[i / 2].post("{round}/pair", "").status() == 200
+      expect people[i / 2].post("{round.api}/pair", "").status() == 200
       choose(people[i / 2], round, i % 2, 1 - i % 2).status()
     }))
 
     expect statuses[..2].sorted() == [201, 409] and statuses[2..].sorted() == [201, 409]
-    ranking = dee.get("{round}/ranking")
+    ranking = dee.get("{round.api}/ranking")
     top = ranking.int_at("groups.0.0.sketch.id")
     wins = [statuses[top], statuses[2 + top]].count(status => status == 201)
     expect ranking.int_at("groups.0.0.wins") == wins
@@ -478,8 +478,8 @@ test "whatever fails, an accepted choice is kept, and a retry isn't counted twic
       expect choose(people[i], round, 1, 0, "Bolder").status() == if was_saved { 409 } else { 201 }
     }
 
-    expect dee.get("{round}/ranking").int_at("groups.0.0.wins") == 2
-    expect dee.get("{round}/comments").int_at("comments.size") == 2
+    expect dee.get("{round.api}/ranking").int_at("groups.0.0.wins") == 2
+    expect dee.get("{round.api}/comments").int_at("comments.size") == 2
   })
 }
 
@@ -496,18 +496,14 @@ fn set_up_company(name: Str) -> Customer {
   _ = offered(colleague, finished)
   _ = choose(colleague, finished, 0, 1, "{name} likes it")
   (low, high) = offered(colleague, begun)
-  _ = colleague.post(
-    "{begun.trim_prefix("/api")}/choices",
-    "left={low}&right={high}&winner={low}",
-    :form,
-  )
+  _ = colleague.post("{begun.page}/choices", "left={low}&right={high}&winner={low}", :form)
   code = invite(dee, "{name}2").text_at("code")
   _ = anonymous().post("/join", "code={code}&password={name}+password", :form)
   form = "visit={name}&title={name}&share=1&sketches={two_sketches}"
   expect dee.post("/new-round", form, :form).status() == 303
   reduced = post_round(dee, 5, title: name)
   expect withdraw(dee, reduced, 0).status() == 200
-  expect withdraw(dee, reduced.trim_prefix("/api"), 1).status() == 303
+  expect withdraw_by_form(dee, reduced, 1).status() == 303
   designer_routes = [
     "/api/colleagues/*",
     "POST /api/rounds",
@@ -546,13 +542,18 @@ test "a round's address shows nothing to a stranger, or to someone who has left"
     login = `{"name":"ann","password":"ann password"}`
     expect anonymous().post("/api/login", login).text_at("error") == "shut_out"
 
-    page = round.trim_prefix("/api")
     for outsider in [anonymous(), ann] {
-      for path in [round, "{round}/ranking", "{round}/report", "{round}/comments", "/api/feed"] {
+      for path in [
+        round.api,
+        "{round.api}/ranking",
+        "{round.api}/report",
+        "{round.api}/comments",
+        "/api/feed",
+      ] {
         expect outsider.get(path).status() == 401
       }
 
-      for path in ["/", page, "{page}/ranking"] {
+      for path in ["/", round.page, "{round.page}/ranking"] {
         expect outsider.get(path).header("location") == "/login"
       }
     }
@@ -585,19 +586,21 @@ test "someone who hasn't finished can't tell which sketch is ahead" {
       }
 
       _ = outsider.post("/new-round", "title=Logo&sketches={two_sketches}", :form)
-      for path in [round, round.trim_prefix("/api")] { _ = withdraw(outsider, path, 0) }
-      _ = outsider.post("{round}/close", "")
-      _ = outsider.post("{round.trim_prefix("/api")}/close", "", :form)
+      _ = withdraw(outsider, round, 0)
+      _ = withdraw_by_form(outsider, round, 0)
+      _ = outsider.post("{round.api}/close", "")
+      _ = outsider.post("{round.page}/close", "", :form)
       _ = outsider.post("/join", "code=guess&password=a+long+password", :form)
     }
   }, except: finishing)
 }
 
 // `two_worlds` tries every other write by itself, but finds no arguments for these.
-fn try_forms(outsider: TestClient, round: Str) {
+fn try_forms(outsider: TestClient, round: PostedRound) {
   _ = outsider.post("/join", "code=guess&password=a+long+password", :form)
-  _ = outsider.post("{round.trim_prefix("/api")}/choices", "left=0&right=1&winner=0", :form)
-  for path in [round, round.trim_prefix("/api")] { _ = withdraw(outsider, path, 0) }
+  _ = outsider.post("{round.page}/choices", "left=0&right=1&winner=0", :form)
+  _ = withdraw(outsider, round, 0)
+  _ = withdraw_by_form(outsider, round, 0)
   _ = outsider.post("/new-round", "title=Logo&sketches={two_sketches}", :form)
 }
 
@@ -630,7 +633,7 @@ test "the designer can't tell who in a department chose or wrote something" {
       () => choose(ann, round, 0, 1, "Bolder"),
       () => choose(bo, round, 0, 1, "Bolder"),
     )
-    worlds.also_get(["{round}/comments?limit=1", "{round.trim_prefix("/api")}/ranking?limit=1"])
+    worlds.also_get(["{round.api}/comments?limit=1", "{round.page}/ranking?limit=1"])
     try_forms(dee, round)
   })
 }

@@ -1,7 +1,9 @@
 // Runs generated actions on the server and on a plain list of choices, and compares what everyone
 // is shown after each. The list is counted here, with none of the server's code.
 import server/scenarios { TestClient, power_loss, start }
-import ./scenes { choose, log_in, new_colleague, offered, post_round, with_server, withdraw }
+import ./scenes {
+  choose, log_in, new_colleague, offered, post_round, PostedRound, with_server, withdraw,
+}
 
 with scenarios
 
@@ -31,7 +33,7 @@ data Made { turn: Turn, winner: Int, loser: Int, department: Department, comment
 type Company {
   designer: TestClient,
   people: List<TestClient>,
-  paths: List<Text>,
+  rounds: List<PostedRound>,
   departments: List<Department> = [:it, :sales, :sales],
   is_icon_closed: Bool = false,
   made: List<Made> = [],
@@ -47,20 +49,20 @@ fn Company.has_finished(self, person: Person, subject: Subject) -> Bool {
 
 fn Company.answer(edit self, turn: Turn) {
   Turn { person, subject, prefers_lower, has_comment } = turn
-  (client, path) = (copy @people[Int(person)], copy @paths[Int(subject)])
+  (client, round) = (copy @people[Int(person)], copy @rounds[Int(subject)])
   if (subject == :icon and @is_icon_closed) or @has_finished(person, subject) {
-    expect choose(client, path, 0, 1).status() == 409
+    expect choose(client, round, 0, 1).status() == 409
     return
   }
 
-  (low, high) = offered(client, path)
+  (low, high) = offered(client, round)
   expect [low, high].all(sketch => @still_in[Int(subject)].has(sketch))
   own = @made.filter(it => it.turn.person == person and it.turn.subject == subject)
   expect not own.any(it => [it.winner, it.loser].sorted() == [low, high])
 
   (winner, loser) = if prefers_lower { (low, high) } else { (high, low) }
   comment: Text = if has_comment { " Reason {@made.size}\n" } else { "" }
-  expect choose(client, path, winner, loser, comment).int_at("answered") == own.size + 1
+  expect choose(client, round, winner, loser, comment).int_at("answered") == own.size + 1
   @made.push(Made { turn, winner, loser, department: @departments[Int(person)], comment })
 }
 
@@ -81,12 +83,12 @@ fn Company.act(edit self, action: Action) {
       edit still_in = @still_in[Int(subject)]
       is_refused =
         still_in.has(sketch) and (still_in.size == 2 or (subject == :icon and @is_icon_closed))
-      expect withdraw(@designer, @paths[Int(subject)], sketch).status()
+      expect withdraw(@designer, @rounds[Int(subject)], sketch).status()
         == if is_refused { 409 } else { 200 }
       if not is_refused { still_in.retain(it => it != sketch) }
     }
     :close_icon => {
-      expect @designer.post("{@paths[Int(Subject.icon)]}/close", "").status() == 200
+      expect @designer.post("{@rounds[Int(Subject.icon)].api}/close", "").status() == 200
       @is_icon_closed = true
     }
     :lose_power => {
@@ -151,10 +153,13 @@ fn expect_disagreements(found: [Disagreement], made: [Made]) {
 }
 
 fn Company.expect_results(self, subject: Subject) {
-  (path, made) = (@paths[Int(subject)], @made.filter(it => it.turn.subject == subject))
-  ranking = @designer.get("{path}/ranking").body
+  (round, made) = (@rounds[Int(subject)], @made.filter(it => it.turn.subject == subject))
+  ranking = @designer.get("{round.api}/ranking").body
   expect_ranking(json.decode<RankingView>(ranking), made)
-  expect_disagreements(json.decode<Report>(@designer.get("{path}/report").body).disagreements, made)
+  expect_disagreements(
+    json.decode<Report>(@designer.get("{round.api}/report").body).disagreements,
+    made,
+  )
 
   comments = made.filter(it => it.turn.has_comment).reversed().map(it => {
     CommentView {
@@ -165,10 +170,10 @@ fn Company.expect_results(self, subject: Subject) {
     }
   })
 
-  expect json.decode<CommentList>(@designer.get("{path}/comments").body).comments == comments
+  expect json.decode<CommentList>(@designer.get("{round.api}/comments").body).comments == comments
 
   for person in Person.all {
-    seen = @people[Int(person)].get("{path}/ranking")
+    seen = @people[Int(person)].get("{round.api}/ranking")
     if @has_finished(person, subject) {
       expect seen.body == ranking
     } else {
@@ -184,7 +189,7 @@ test "what everyone is shown agrees with a plain list of the choices" (actions: 
     var company = Company {
       designer: dee,
       people: [new_colleague(dee, "ann", "it"), new_colleague(dee, "bo"), new_colleague(dee, "cy")],
-      paths: Subject.all.map(_ => post_round(dee, sketch_count, share)),
+      rounds: Subject.all.map(_ => post_round(dee, sketch_count, share)),
     }
 
     for action in actions {

@@ -70,50 +70,61 @@ pub fn round_json(sketch_count: Size, share: Int? = none, title: Str = "Logo") -
   if share is some(size) { body.put("share", size).finish() } else { body.finish() }
 }
 
-// Returns the round's path in the API.
+// A round's path in the API, and the path of its page.
+pub data PostedRound { api: Text, page: Text }
+
+pub fn PostedRound.new(id: Str) -> PostedRound {
+  PostedRound { api: "/api/rounds/{id}", page: "/rounds/{id}" }
+}
+
+pub const no_such_round = PostedRound("nothing")
+
 pub fn post_round(
   designer: TestClient,
   sketch_count: Size,
   share: Int? = none,
   title: Str = "Logo",
-) -> Text {
-  reply = designer.post("/api/rounds", round_json(sketch_count, share, title))
-  "/api/rounds/{reply.text_at("id")}"
+) -> PostedRound {
+  PostedRound(designer.post("/api/rounds", round_json(sketch_count, share, title)).text_at("id"))
 }
 
 pub const logo_titles: List<Text> = ["Fox", "Owl", "Wave", "Hare", "Moon", "Leaf"]
 
-// Posts the first of `logo_titles`, with a share of 3, and returns the round's path in the API.
-pub fn post_logo(designer: TestClient, sketch_count: Size = 3) -> Text {
+// Posts the first of `logo_titles`, with a share of 3.
+pub fn post_logo(designer: TestClient, sketch_count: Size = 3) -> PostedRound {
   var body = round_json(sketch_count, 3)
   for id, title in logo_titles { body = body.replace("Logo {id}", title) }
-  "/api/rounds/{designer.post("/api/rounds", body).text_at("id")}"
+  PostedRound(designer.post("/api/rounds", body).text_at("id"))
 }
 
-pub fn withdraw(designer: TestClient, round: Str, sketch: Int) -> Reply {
-  designer.post("{round}/sketches/{sketch}/withdraw", "")
+pub fn withdraw(designer: TestClient, round: PostedRound, sketch: Int) -> Reply {
+  designer.post("{round.api}/sketches/{sketch}/withdraw", "")
+}
+
+pub fn withdraw_by_form(designer: TestClient, round: PostedRound, sketch: Int) -> Reply {
+  designer.post("{round.page}/sketches/{sketch}/withdraw", "", :form)
 }
 
 // Returns the ids of the pair that the colleague is offered, with the lower first.
-pub fn offered(colleague: TestClient, round: Str) -> (Int, Int) {
-  reply = colleague.post("{round}/pair", "")
+pub fn offered(colleague: TestClient, round: PostedRound) -> (Int, Int) {
+  reply = colleague.post("{round.api}/pair", "")
   (left, right) = (reply.int_at("pair.left.id"), reply.int_at("pair.right.id"))
   (min(left, right), max(left, right))
 }
 
 pub fn choose(
   colleague: TestClient,
-  round: Str,
+  round: PostedRound,
   winner: Int,
   loser: Int,
   comment: Str = "",
 ) -> Reply {
   body = json.object().put("winner", winner).put("loser", loser).put("comment", comment)
-  colleague.post("{round}/choices", body.finish())
+  colleague.post("{round.api}/choices", body.finish())
 }
 
 // Answers that many pairs, as someone who always prefers the later sketch.
-pub fn answer_pairs(colleague: TestClient, round: Str, count: Int) {
+pub fn answer_pairs(colleague: TestClient, round: PostedRound, count: Int) {
   for _ in 0..count {
     (low, high) = offered(colleague, round)
     expect choose(colleague, round, high, low).status() == 201
@@ -121,9 +132,9 @@ pub fn answer_pairs(colleague: TestClient, round: Str, count: Int) {
 }
 
 // Each row as "department finished partway people". The API and the ranked page have to agree.
-pub fn turnout_rows(designer: TestClient, round: Str) -> List<Text> {
-  view = json.decode<TurnoutView>(designer.get("{round}/turnout").body)
+pub fn turnout_rows(designer: TestClient, round: PostedRound) -> List<Text> {
+  view = json.decode<TurnoutView>(designer.get("{round.api}/turnout").body)
   rows = view.departments.map(it => "{it.department} {it.finished} {it.partway} {it.people}")
-  expect reader.turnout_on(designer.get("{round.trim_prefix("/api")}/ranking")) == rows
+  expect reader.turnout_on(designer.get("{round.page}/ranking")) == rows
   rows
 }

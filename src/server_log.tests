@@ -5,7 +5,8 @@ import server/scenarios {
 }
 import ./pages/reader { attributes, press }
 import ./scenes {
-  browser_of, choose, colleague_id, log_in, new_colleague, offered, post_round, with_server,
+  browser_of, choose, colleague_id, log_in, new_colleague, no_such_round, offered, post_round,
+  PostedRound, with_server,
 }
 
 with scenarios
@@ -32,23 +33,23 @@ test "the log doesn't say who wrote a comment" {
     (_, bob) = (new_colleague(dee, "ann", "Sales"), new_colleague(dee, "bob", "Sales"))
     var ann = browser_of("ann")
     round = post_round(dee, 3)
-    (since, path) = (checkpoint(), round.trim_prefix("/api"))
+    since = checkpoint()
 
-    form = choosing_form(press(edit ann, ann.get(path), "Start"), "too loud")
-    next_form = choosing_form(ann.post("{path}/choices", form), "")
-    expect ann.post("{path}/choices", form).contains("Your first answer stands.")
+    form = choosing_form(press(edit ann, ann.get(round.page), "Start"), "too loud")
+    next_form = choosing_form(ann.post("{round.page}/choices", form), "")
+    expect ann.post("{round.page}/choices", form).contains("Your first answer stands.")
     (low, high) = offered(bob, round)
     for status in [201, 409] {
       expect choose(bob, round, low, high, "dull").status() == status
     }
 
     next_pair = offered(bob, round)
-    expect dee.post("{round}/close", "").status() == 200
-    expect ann.post("{path}/choices", next_form).status() == 409
+    expect dee.post("{round.api}/close", "").status() == 200
+    expect ann.post("{round.page}/choices", next_form).status() == 409
     expect choose(bob, round, next_pair.0, next_pair.1).status() == 409
 
     for name in ["ann", "bob"] { expect lines_naming(since, dee, name) == [] }
-    comments = dee.get("{round}/comments")
+    comments = dee.get("{round.api}/comments")
     for at, text in ["dull", "too loud"] {
       expect comments.text_at("comments.{at}.text") == text
       expect comments.text_at("comments.{at}.department") == "sales"
@@ -63,7 +64,7 @@ type Situation = usual | withdrawn | closed | no_such_round | has_left | full_di
 data Attempt { action: Action, by_api: Bool, body: Body, sender: Sender }
 type Attempts = List<Attempt> where it.size <= 12
 
-fn Attempt.send(self, colleague: TestClient, round: Str) {
+fn Attempt.send(self, colleague: TestClient, round: PostedRound) {
   client = match @sender {
     :usual => colleague
     :with_key => colleague.with_header("idempotency-key", "once")
@@ -71,7 +72,7 @@ fn Attempt.send(self, colleague: TestClient, round: Str) {
     :other_host => colleague.with_host("other.example")
   }
 
-  path = if @by_api { round } else { round.trim_prefix("/api") }
+  path = if @by_api { round.api } else { round.page }
   body_type: BodyType = if @by_api { :json } else { :form }
   _ = match @action {
     :open_round => client.get(path)
@@ -108,8 +109,8 @@ test "whatever becomes of asking or choosing, nothing that's printed says who it
     match situation {
       :usual => {}
       :withdrawn => expect scenes.withdraw(dee, round, 0).status() == 200
-      :closed => expect dee.post("{round}/close", "").status() == 200
-      :no_such_round => round = "/api/rounds/nothing"
+      :closed => expect dee.post("{round.api}/close", "").status() == 200
+      :no_such_round => round = no_such_round
       :has_left => scenes.update_colleague(dee, "bob", `{"has_left":true}`)
       :full_disk => set_disk_fault(:full, optional: true)
       :broken_disk => set_disk_fault(:error, optional: true)

@@ -1,8 +1,8 @@
 import json
 import server/scenarios { TestClient, anonymous }
 import ./scenes {
-  answer_pairs, invite, log_in, offered, post_logo, set_up_team, turnout_rows, update_colleague,
-  with_server, withdraw,
+  answer_pairs, invite, log_in, offered, post_logo, PostedRound, set_up_team, turnout_rows,
+  update_colleague, with_server, withdraw,
 }
 
 test "someone counts where they chose most, or in the first by name on a tie" {
@@ -20,7 +20,7 @@ test "turnout counts answers where they were made, and people where they are now
     _ = offered(log_in("cat"), round)
     expect invite(dee, "dan", "Ops").status() == 201
     expect turnout_rows(dee, round) == ["engineering 0 1 2", "sales 1 0 1"]
-    expect dee.get("{round}/turnout").json_at("departments.1")
+    expect dee.get("{round.api}/turnout").json_at("departments.1")
       == `{"department":"sales","finished":1,"partway":0,"people":1}`
 
     update_colleague(dee, "ann", `{"has_left":true}`)
@@ -49,8 +49,8 @@ test "the API gives turnout to the designer alone, even once a colleague has fin
     dee = set_up_team()
     (bob, round) = (log_in("bob"), post_logo(dee))
     answer_pairs(bob, round, 3)
-    expect bob.get("{round}/turnout").status() == 403
-    expect anonymous().get("{round}/turnout").status() == 401
+    expect bob.get("{round.api}/turnout").status() == 403
+    expect anonymous().get("{round.api}/turnout").status() == 401
     expect dee.get("/api/rounds/nothing/turnout").status() == 404
   })
 }
@@ -85,7 +85,7 @@ fn team() -> List<Worker> {
   })
 }
 
-fn take_step(edit workers: List<Worker>, dee: TestClient, round: Str, step: Step) {
+fn take_step(edit workers: List<Worker>, dee: TestClient, round: PostedRound, step: Step) {
   match step {
     :answer(person) => {
       edit worker = workers[Int(person)]
@@ -97,7 +97,7 @@ fn take_step(edit workers: List<Worker>, dee: TestClient, round: Str, step: Step
       worker.chosen_in.push(worker.department)
     }
     :start(person) => if not workers[Int(person)].has_left {
-      expect log_in(person.name).post("{round}/pair", "").status() == 200
+      expect log_in(person.name).post("{round.api}/pair", "").status() == 200
     }
     :move(person, department) => {
       workers[Int(person)].department = department

@@ -2,8 +2,8 @@
 import tasks
 import server/scenarios { TestClient, anonymous, kill, start }
 import ./scenes {
-  answer_pairs, choose, log_in, offered, post_logo, post_round, set_up_team, turnout_rows,
-  with_server, withdraw,
+  answer_pairs, choose, log_in, no_such_round, offered, post_logo, post_round, PostedRound,
+  set_up_team, turnout_rows, with_server, withdraw,
 }
 
 with scenarios
@@ -12,7 +12,7 @@ test "withdrawn sketches are listed in order, for good, and nobody is asked abou
   with_server(() => {
     dee = set_up_team()
     (ann, round) = (log_in("ann"), post_logo(dee, 6))
-    posted = dee.get(round)
+    posted = dee.get(round.api)
     expect posted.json_at("withdrawn") == "[]"
     expect withdraw(dee, round, 4).status() == 200
     second = withdraw(dee, round, 1)
@@ -22,7 +22,7 @@ test "withdrawn sketches are listed in order, for good, and nobody is asked abou
     expect again.status() == 200 and again.body == second.body
     kill()
     start([])
-    expect ann.get(round).body == second.body
+    expect ann.get(round.api).body == second.body
 
     for _ in 0..3 {
       (low, high) = offered(ann, round)
@@ -30,7 +30,7 @@ test "withdrawn sketches are listed in order, for good, and nobody is asked abou
       expect choose(ann, round, low, high).status() == 201
     }
 
-    expect ann.get("{round}/ranking").status() == 200
+    expect ann.get("{round.api}/ranking").status() == 200
   })
 }
 
@@ -40,15 +40,15 @@ test "a withdrawal needs the designer, a sketch, an open round and two sketches 
     round = post_logo(dee, 6)
     expect withdraw(log_in("bob"), round, 2).status() == 403
     expect withdraw(anonymous(), round, 2).status() == 401
-    expect withdraw(dee, "/api/rounds/nothing", 0).status() == 404
+    expect withdraw(dee, no_such_round, 0).status() == 404
     for unknown in ["6", "-1", "fox", "99999999999999999999"] {
-      expect dee.post("{round}/sketches/{unknown}/withdraw", "").status() == 404
+      expect dee.post("{round.api}/sketches/{unknown}/withdraw", "").status() == 404
     }
 
     expect withdraw(dee, round, 0).status() == 200
-    expect dee.post("{round}/close", "").json_at("withdrawn") == "[0]"
+    expect dee.post("{round.api}/close", "").json_at("withdrawn") == "[0]"
     expect [1, 0, 6].map(sketch => withdraw(dee, round, sketch).status()) == [409, 200, 404]
-    expect dee.get(round).json_at("withdrawn") == "[0]"
+    expect dee.get(round.api).json_at("withdrawn") == "[0]"
 
     (of_two, of_three) = (post_round(dee, 2), post_round(dee, 3))
     expect [0, 1].map(sketch => withdraw(dee, of_two, sketch).status()) == [409, 409]
@@ -61,18 +61,18 @@ test "a waiting pair with the sketch is dropped, and its colleague goes on with 
   with_server(() => {
     dee = set_up_team()
     (ann, round) = (log_in("ann"), post_logo(dee, 6))
-    sketch = ann.post("{round}/pair", "").int_at("pair.{side}.id")
+    sketch = ann.post("{round.api}/pair", "").int_at("pair.{side}.id")
     (low, high) = offered(ann, round)
     expect withdraw(dee, round, sketch).status() == 200
     expect ann.get("/api/feed").json_at("rounds.0.pair") == "null"
     expect choose(ann, round, low, high, "bolder").status() == 409
 
-    next = ann.post("{round}/pair", "")
+    next = ann.post("{round.api}/pair", "")
     expect next.int_at("answered") == 0 and next.int_at("share") == 3
     expect next.int_at("pair.left.id") != sketch and next.int_at("pair.right.id") != sketch
     expect choose(ann, round, high, low, "bolder").status() == 409
-    expect dee.get("{round}/ranking").json_at("groups") == "[]"
-    expect dee.get("{round}/comments").json_at("comments") == "[]"
+    expect dee.get("{round.api}/ranking").json_at("groups") == "[]"
+    expect dee.get("{round.api}/comments").json_at("comments") == "[]"
   })
 }
 
@@ -80,12 +80,12 @@ test "a waiting pair stays if the sketch isn't in it, or is another round's" {
   with_server(() => {
     dee = set_up_team()
     (ann, round) = (log_in("ann"), post_logo(dee, 6))
-    first = ann.post("{round}/pair", "")
+    first = ann.post("{round.api}/pair", "")
     expect offered(ann, round) == (0, 1)
     expect withdraw(dee, round, 2).status() == 200
     expect withdraw(dee, post_logo(dee, 6), 0).status() == 200
     expect ann.get("/api/feed").json_at("rounds.0") == first.body
-    expect ann.post("{round}/pair", "").body == first.body
+    expect ann.post("{round.api}/pair", "").body == first.body
     expect choose(ann, round, 0, 1).status() == 201
   })
 }
@@ -95,13 +95,13 @@ test "a dropped pair doesn't keep others from the sketch that's still in" {
     dee = set_up_team()
     (bob, round, untouched) = (log_in("bob"), post_logo(dee, 6), post_logo(dee, 6))
     expect offered(log_in("ann"), round) == (0, 1)
-    for path in [round, untouched] { expect withdraw(dee, path, 0).status() == 200 }
+    for posted in [round, untouched] { expect withdraw(dee, posted, 0).status() == 200 }
     expect offered(bob, round) == offered(bob, untouched)
   })
 }
 
-fn results_of(designer: TestClient, round: Str) -> List<Text> {
-  ["ranking", "report", "comments", "turnout"].map(name => designer.get("{round}/{name}").body)
+fn results_of(designer: TestClient, round: PostedRound) -> List<Text> {
+  ["ranking", "report", "comments", "turnout"].map(name => designer.get("{round.api}/{name}").body)
 }
 
 test "withdrawing changes none of the results" {
@@ -127,11 +127,11 @@ test "a choice that has a withdrawn sketch still counts toward its maker's share
     feed = bob.get("/api/feed")
     expect feed.int_at("rounds.0.answered") == 1 and feed.int_at("rounds.0.share") == 3
     for _ in 0..2 {
-      expect bob.get("{round}/ranking").status() == 403
+      expect bob.get("{round.api}/ranking").status() == 403
       answer_pairs(bob, round, 1)
     }
 
-    expect bob.get("{round}/ranking").status() == 200
+    expect bob.get("{round.api}/ranking").status() == 200
   })
 }
 
@@ -141,15 +141,14 @@ test "someone who runs out of pairs has finished, though the round's share stays
   with_server(() => {
     dee = set_up_team()
     (ann, round) = (log_in("ann"), post_logo(dee))
-    page = round.trim_prefix("/api")
     expect withdraw(dee, round, 1).int_at("share") == 3
-    expect ann.get(page).contains("asked about 1 pair,")
-    expect offered(ann, round) == (0, 2) and ann.get(page).contains("Pair 1 of 1.")
-    expect ann.get("{round}/ranking").status() == 403
+    expect ann.get(round.page).contains("asked about 1 pair,")
+    expect offered(ann, round) == (0, 2) and ann.get(round.page).contains("Pair 1 of 1.")
+    expect ann.get("{round.api}/ranking").status() == 403
 
     last = choose(ann, round, 0, 2)
     expect ["answered", "share", "pair"].map(name => last.json_at(name)) == ["1", "1", "null"]
-    expect ann.get("{round}/ranking").status() == 200
+    expect ann.get("{round.api}/ranking").status() == 200
     expect ann.get("/api/feed").json_at("rounds") == "[]"
     expect turnout_rows(dee, round)[1] == "sales 1 0 1"
   })
@@ -164,12 +163,12 @@ test "a withdrawal finishes the share of just those whom it leaves no pair" {
     expect withdraw(dee, round, 2).status() == 200
     expect bob.get("/api/feed").int_at("rounds.0.share") == 2
     for _ in 0..2 {
-      expect [ann, bob].map(it => it.get("{round}/ranking").status()) == [200, 403]
+      expect [ann, bob].map(it => it.get("{round.api}/ranking").status()) == [200, 403]
       expect turnout_rows(dee, round) == ["engineering 0 1 2", "sales 1 0 1"]
-      expect dee.post("{round}/close", "").status() == 200
+      expect dee.post("{round.api}/close", "").status() == 200
     }
 
-    expect bob.get("{round.trim_prefix("/api")}/ranking").contains("You answered 1 of 2 pairs")
+    expect bob.get("{round.page}/ranking").contains("You answered 1 of 2 pairs")
   })
 }
 
@@ -182,7 +181,7 @@ test "of withdrawals at the same moment, just those that leave two sketches succ
     statuses = simulate(only: [], () => tasks.map_index(4, i => withdraw(dee, round, i).status()))
     expect statuses.sorted() == [200, 200, 409, 409]
     accepted = [0, 1, 2, 3].filter(sketch => statuses[sketch] == 200)
-    expect dee.get(round).json_at("withdrawn") == "[{accepted[0]},{accepted[1]}]"
+    expect dee.get(round.api).json_at("withdrawn") == "[{accepted[0]},{accepted[1]}]"
   })
 }
 
@@ -194,13 +193,13 @@ test "a choice that races with a withdrawal counts just if it was accepted" {
     statuses = simulate(only: [], () => tasks.map_index(3, i => match i {
       0 => choose(ann, round, 0, 1, "bolder").status()
       1 => withdraw(dee, round, 0).status()
-      else => bob.post("{round}/pair", "").status()
+      else => bob.post("{round.api}/pair", "").status()
     }))
 
     expect statuses == [201, 200, 200] or statuses == [409, 200, 200]
     saved = Int(statuses[0] == 201)
     expect ann.get("/api/feed").int_at("rounds.0.answered") == saved
-    expect dee.get("{round}/comments").int_at("comments.size") == saved
+    expect dee.get("{round.api}/comments").int_at("comments.size") == saved
     expect offered(ann, round) == (1, 2) and offered(bob, round) == (1, 2)
   })
 }
@@ -211,7 +210,7 @@ test "whatever fails, an accepted withdrawal is kept, and its pairs are dropped 
     (ann, round) = (log_in("ann"), post_logo(dee))
     expect offered(ann, round) == (0, 1)
     reply = simulate(() => withdraw(dee, round, 0))
-    was_saved = dee.get(round).json_at("withdrawn") == "[0]"
+    was_saved = dee.get(round.api).json_at("withdrawn") == "[0]"
     if reply.end is :status(200) { expect was_saved }
     expect choose(ann, round, 0, 1).status() == if was_saved { 409 } else { 201 }
   })

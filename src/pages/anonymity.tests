@@ -3,7 +3,7 @@
 import json
 import server/scenarios { Reply, TestClient }
 import ./reader { labels }
-import /src/scenes { browser_of, invite, join, log_in, post_round, with_server }
+import /src/scenes { browser_of, invite, join, log_in, post_round, PostedRound, with_server }
 
 with scenarios
 
@@ -51,7 +51,7 @@ fn apply(edit workers: List<Worker>, designer: TestClient, change: Change) {
   }
 }
 
-fn expect_promises(workers: [Worker], path: Str) {
+fn expect_promises(workers: [Worker], round: PostedRound) {
   present = workers.filter(it => it.is_present())
   for worker in present {
     department = worker.department.shown
@@ -62,7 +62,7 @@ fn expect_promises(workers: [Worker], path: Str) {
     }
 
     var browser = browser_of(worker.name)
-    expect labels(browser.post("{path}/pair", "")) == [expected]
+    expect labels(browser.post("{round.page}/pair", "")) == [expected]
   }
 }
 
@@ -87,7 +87,7 @@ test "whoever comes, goes or moves, just those who are alone in a department are
     apply(edit workers, dee, :join(:bo))
     for change in changes {
       apply(edit workers, dee, change)
-      expect_promises(workers, round.trim_prefix("/api"))
+      expect_promises(workers, round)
     }
   })
 }

@@ -11,11 +11,11 @@ with scenarios
 test "a round closes only when the designer confirms, and confirming again does no harm" {
   with_server(() => {
     round = post_logo(set_up_team())
-    (ann, path) = (log_in("ann"), round.trim_prefix("/api"))
+    ann = log_in("ann")
     answer_pairs(ann, round, 1)
 
     var dee = browser_of("dee")
-    warning = follow(edit dee, dee.get(path), "Close round")
+    warning = follow(edit dee, dee.get(round.page), "Close round")
     expect lines(warning).any(
       line => line.starts_with(
         "Closing can't be undone. Those who haven't finished will never see the ranking."
@@ -27,13 +27,13 @@ test "a round closes only when the designer confirms, and confirming again does 
 
     for _ in 0..2 {
       ranked = press(edit dee, warning, "Confirm and close")
-      expect ranked.status() == 200 and dee.path == "{path}/ranking"
+      expect ranked.status() == 200 and dee.path == "{round.page}/ranking"
       expect lines(ranked).has("This round is closed.") and not ranked.contains("Close round")
       expect turnout_on(ranked) == turnout_on(warning)
     }
 
-    expect dee.get("{path}/close").status() == 200 and dee.path == "{path}/ranking"
-    expect lines(ann.get("{path}/ranking")).has(
+    expect dee.get("{round.page}/close").status() == 200 and dee.path == "{round.page}/ranking"
+    expect lines(ann.get("{round.page}/ranking")).has(
       "This round is closed. You answered 2 of 3 pairs, and the ranking is only for those who finished."
     )
   })
@@ -43,7 +43,7 @@ test "the designer's list marks just the closed rounds" {
   with_server(() => {
     dee = set_up_team()
     (logo, _) = (post_logo(dee), post_round(dee, 2, title: "Icon"))
-    expect dee.post("{logo.trim_prefix("/api")}/close", "", :form).status() == 303
+    expect dee.post("{logo.page}/close", "", :form).status() == 303
     listed = lines(dee.get("/"))
     expect listed.has("Icon") and listed.any(line => line.starts_with("Logo closed"))
     expect not log_in("ann").get("/").contains("closed")
@@ -65,7 +65,7 @@ test "a choice that races with the close is in the turnout just if it was accept
     _ = offered(ann, round)
     statuses = simulate(only: [], () => tasks.map_index(3, i => {
       if i == 1 { return choose(ann, round, 0, 1).status() }
-      dee.post("{round.trim_prefix("/api")}/close", "", :form).status()
+      dee.post("{round.page}/close", "", :form).status()
     }))
 
     expect statuses == [303, 201, 303] or statuses == [303, 409, 303]

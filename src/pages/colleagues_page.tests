@@ -180,12 +180,12 @@ test "a department is spelled as it was first typed, everywhere and after a rest
         expect listed(api.get("/colleagues"))[at] == "{name} {shown} joined"
         expect api.get("/api/colleagues").text_at("colleagues.{at}.department") == shown
         var browser = browser_of(name)
-        page = browser.post("{unanswered.trim_prefix("/api")}/pair", "")
+        page = browser.post("{unanswered.page}/pair", "")
         expect page.contains("your department, {shown},")
         expect page.contains("You're the only one") == (name == "cat")
       }
 
-      expect api.get("{round}/report").json_at("disagreements") == "[]"
+      expect api.get("{round.api}/report").json_at("disagreements") == "[]"
       expect scenes.turnout_rows(api, round) == ["außendienst 2 0 2", "πωλήσεις 0 0 1"]
       kill()
       start([])

@@ -2,24 +2,25 @@
 import server/scenarios { TestClient, anonymous }
 import ./reader { fill, FilledForm, lines, links }
 import /src/scenes {
-  answer_pairs, browser_of, log_in, post_logo, set_up_team, update_colleague, with_server,
+  answer_pairs, browser_of, log_in, post_logo, PostedRound, set_up_team, update_colleague,
+  with_server,
 }
 
 with scenarios
 
-// Bob has finished the round whose page is `path`, and Cat has left.
-data Studio { dee: TestClient, bob: TestClient, path: Text }
+// Bob has finished the round, and Cat has left.
+data Studio { dee: TestClient, bob: TestClient, round: PostedRound }
 
 fn set_up_studio() -> Studio {
   dee = set_up_team()
   (bob, round) = (log_in("bob"), post_logo(dee))
   answer_pairs(bob, round, 3)
   update_colleague(dee, "cat", `{"has_left":true}`)
-  Studio { dee, bob, path: round.trim_prefix("/api") }
+  Studio { dee, bob, round }
 }
 
 fn Studio.pages(self) -> List<Text> {
-  ["/new-round", "/colleagues", "{@path}/sketches/0/withdraw", "{@path}/close"]
+  ["/new-round", "/colleagues", "{@round.page}/sketches/0/withdraw", "{@round.page}/close"]
 }
 
 fn Studio.forms(self) -> List<FilledForm> {
@@ -31,26 +32,26 @@ fn Studio.forms(self) -> List<FilledForm> {
     fill(colleagues, "Change department", [("department", "Ops")], "bob"),
     fill(colleagues, "Mark as left", row: "ann"),
     fill(colleagues, "Mark as back", row: "cat"),
-    fill(@dee.get("{@path}/sketches/0/withdraw"), "Confirm and withdraw"),
-    fill(@dee.get("{@path}/close"), "Confirm and close"),
+    fill(@dee.get("{@round.page}/sketches/0/withdraw"), "Confirm and withdraw"),
+    fill(@dee.get("{@round.page}/close"), "Confirm and close"),
   ]
 }
 
 // All that those forms can change.
 fn Studio.snapshot(self) -> Text {
-  @dee.get("/api/rounds").body + @dee.get("/api{@path}").body + @dee.get("/api/colleagues").body
+  @dee.get("/api/rounds").body + @dee.get(@round.api).body + @dee.get("/api/colleagues").body
 }
 
 test "a colleague who has finished sees no turnout, and no link to the designer's pages" {
   with_server(() => {
-    Studio { bob, path, .. } = set_up_studio()
-    ranked = bob.get("{path}/ranking")
+    Studio { bob, round, .. } = set_up_studio()
+    ranked = bob.get("{round.page}/ranking")
     expect ranked.status() == 200
     for words in ["Turnout", "engineering", "Close round", "/close", "Withdraw", "/withdraw"] {
       expect not ranked.contains(words)
     }
 
-    expect links(bob.get("/")).map(link => link.1) == ["/", path]
+    expect links(bob.get("/")).map(link => link.1) == ["/", round.page]
   })
 }
 

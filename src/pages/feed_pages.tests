@@ -4,7 +4,8 @@ import server/scenarios { BrowserClient, Reply, TestClient }
 import ./reader { attributes, buttons, labels, lines, links, notices_on, press }
 import /src/results { RankingView }
 import /src/scenes {
-  browser_of, log_in, new_colleague, post_logo, post_round, round_json, set_up_team, with_server,
+  browser_of, log_in, new_colleague, post_logo, post_round, PostedRound, round_json, set_up_team,
+  with_server,
 }
 
 with scenarios
@@ -15,7 +16,7 @@ test "the button that names a sketch chooses it, whichever side it's on" {
     dee = log_in("dee")
     (_, round) = (new_colleague(dee, "ann"), post_round(dee, 6, 15))
     var ann = browser_of("ann"), sides_of_lower = Set<Bool>()
-    var page = press(edit ann, ann.get(round.trim_prefix("/api")), "Start")
+    var page = press(edit ann, ann.get(round.page), "Start")
     for number in 1..=15 {
       expect page.contains("Pair {number} of 15.")
       shown = links(page).filter(link => link.0.starts_with("Logo"))
@@ -25,7 +26,7 @@ test "the button that names a sketch chooses it, whichever side it's on" {
       sides_of_lower.add(ids[0] < ids[1])
 
       next = press(edit ann, page, "Choose Logo {ids[side]}", ["100% & bolder"])
-      saved = dee.get("{round}/comments")
+      saved = dee.get("{round.api}/comments")
       expect saved.json_at("comments.0.winner") == ids[side]
       expect saved.json_at("comments.0.loser") == ids[1 - side]
       expect saved.text_at("comments.0.text") == "100% & bolder"
@@ -33,7 +34,7 @@ test "the button that names a sketch chooses it, whichever side it's on" {
     }
 
     expect sides_of_lower.size == 2
-    expect ann.path == "{round.trim_prefix("/api")}/ranking"
+    expect ann.path == "{round.page}/ranking"
   })
 }
 
@@ -42,7 +43,7 @@ test "a sketch opens in another tab, and its site isn't told where from" {
     dee = log_in("dee")
     (_, round) = (new_colleague(dee, "ann"), post_round(dee, 2))
     var ann = browser_of("ann")
-    page = press(edit ann, ann.get(round.trim_prefix("/api")), "Start")
+    page = press(edit ann, ann.get(round.page), "Start")
     expect attributes(page, "a", "target") == ["_blank", "_blank"]
     expect attributes(page, "a", "rel") == ["noreferrer", "noreferrer"]
   })
@@ -53,14 +54,14 @@ test "the longest comment that the page lets someone type is accepted, line brea
     dee = log_in("dee")
     (_, round) = (new_colleague(dee, "ann"), post_round(dee, 2))
     var ann = browser_of("ann")
-    page = press(edit ann, ann.get(round.trim_prefix("/api")), "Start")
+    page = press(edit ann, ann.get(round.page), "Start")
     expect attributes(page, "textarea", "maxlength") == ["2000"]
 
     longest = "Bold\n".repeat(400)
     too_long = press(edit ann, page, "Choose Logo 0", [longest + "!"])
     expect too_long.status() == 400
     expect press(edit ann, page, "Choose Logo 0", [longest]).status() == 200
-    expect dee.get("{round}/comments").text_at("comments.0.text") == longest
+    expect dee.get("{round.api}/comments").text_at("comments.0.text") == longest
     expect too_long.contains("at most 2,000 characters")
   })
 }
@@ -69,10 +70,9 @@ test "a page that was left open, or a forged form, chooses nothing" {
   with_server(() => {
     dee = log_in("dee")
     (_, round) = (new_colleague(dee, "ann"), post_round(dee, 3))
-    path = round.trim_prefix("/api")
     var ann = browser_of("ann")
-    page = press(edit ann, ann.get(path), "Start")
-    expect ann.post("{path}/choices", "left=1&right=1&winner=0").status() == 400
+    page = press(edit ann, ann.get(round.page), "Start")
+    expect ann.post("{round.page}/choices", "left=1&right=1&winner=0").status() == 400
     expect press(edit ann, page, buttons(page)[0]).status() == 200
     (winner, loser) = titles_on(page)
     for button in buttons(page) {
@@ -80,7 +80,7 @@ test "a page that was left open, or a forged form, chooses nothing" {
       expect again.status() == 200 and lines(again).has(first_answer_stands(winner, loser))
     }
 
-    expect ann.get(path).contains("Pair 2 of 3.")
+    expect ann.get(round.page).contains("Pair 2 of 3.")
   })
 }
 
@@ -91,39 +91,39 @@ test "the home page marks just the rounds that wait for choices" {
     var ann = browser_of("ann")
     expect ann.get("/").contains("Nothing has been posted")
     (older, closed) = (post_round(dee, 2, title: "Icon"), post_round(dee, 2))
-    _ = dee.post("{closed}/close", "")
+    _ = dee.post("{closed.api}/close", "")
 
     first = ann.get("/?limit=1")
-    expect links(first)[1] == ("Logo", closed.trim_prefix("/api")) and not first.contains("waiting")
+    expect links(first)[1] == ("Logo", closed.page) and not first.contains("waiting")
     second = ann.get(links(first)[2].1)
-    expect links(second)[1] == ("Icon", older.trim_prefix("/api")) and second.contains("waiting")
+    expect links(second)[1] == ("Icon", older.page) and second.contains("waiting")
   })
 }
 
 // ## Sending a form again
 
-// The round has Fox, Owl and Wave, and a share of 3. `path` is its page.
-data Logo { dee: TestClient, path: Text }
+// The round has Fox, Owl and Wave, and a share of 3.
+data Logo { dee: TestClient, round: PostedRound }
 
 fn set_up_logo() -> Logo {
   dee = set_up_team()
-  Logo { dee, path: post_logo(dee).trim_prefix("/api") }
+  Logo { dee, round: post_logo(dee) }
 }
 
 // Starts the round, answers that many pairs, and returns the page that follows.
 fn Logo.answer(self, edit browser: BrowserClient, count: Int) -> Reply {
-  var page = press(edit browser, browser.get(@path), "Start")
+  var page = press(edit browser, browser.get(@round.page), "Start")
   for _ in 0..count { page = press(edit browser, page, buttons(page)[0]) }
   page
 }
 
 // The title, wins and losses of each sketch that the designer sees ranked, from the top.
 fn Logo.scores(self) -> List<(Text, Int, Int)> {
-  ranking = json.decode<RankingView>(@dee.get("/api{@path}/ranking").body)
+  ranking = json.decode<RankingView>(@dee.get("{@round.api}/ranking").body)
   ranking.groups.flat_map(group => group.map(it => (it.sketch.title, it.wins, it.losses)))
 }
 
-fn Logo.comment_count(self) -> Int { @dee.get("/api{@path}/comments").int_at("comments.size") }
+fn Logo.comment_count(self) -> Int { @dee.get("{@round.api}/comments").int_at("comments.size") }
 
 fn titles_on(page: Reply) -> (Text, Text) {
   (buttons(page)[0].trim_prefix("Choose "), buttons(page)[1].trim_prefix("Choose "))
@@ -200,14 +200,15 @@ test "the last pair's form, sent again, leads to the ranking" {
 
 test "a form that's sent again stores nothing, under the same idempotency key or a new one" {
   with_server(() => {
-    (path, ann) = (set_up_logo().path, log_in("ann"))
-    (low, high) = scenes.offered(ann, "/api{path}")
+    (round, ann) = (set_up_logo().round, log_in("ann"))
+    (low, high) = scenes.offered(ann, round)
     form = "left={low}&right={high}&winner={low}"
-    first = ann.with_header("idempotency-key", "attempt-0").post("{path}/choices", form, :form)
+    first =
+      ann.with_header("idempotency-key", "attempt-0").post("{round.page}/choices", form, :form)
     row_count = scenarios.stored_rows().size
     for attempt in 0..5 {
       with_key = ann.with_header("idempotency-key", "attempt-{attempt}")
-      again = with_key.post("{path}/choices", form, :form)
+      again = with_key.post("{round.page}/choices", form, :form)
       expect ann.get(again.header("location")).contains("Your first answer stands.")
     }
 
@@ -220,27 +221,30 @@ test "a made-up address tells someone just their own choice, in that round" {
     logo = set_up_logo()
     (ann, bob) = (log_in("ann"), log_in("bob"))
     round = post_round(logo.dee, 2, title: "<i>Icon")
-    path = round.trim_prefix("/api")
     scenes.answer_pairs(ann, round, 1)
-    expect scenes.offered(bob, round) == (0, 1) and scenes.offered(ann, "/api{logo.path}") == (0, 1)
+    expect scenes.offered(bob, round) == (0, 1) and scenes.offered(ann, logo.round) == (0, 1)
     for query in ["repeated=0&repeated=1", "repeated=1&repeated=0"] {
-      expect lines(ann.get("{path}/ranking?{query}"))[1]
+      expect lines(ann.get("{round.page}/ranking?{query}"))[1]
         == first_answer_stands("<i>Icon 1", "<i>Icon 0")
-      for (reader, page) in [(ann, logo.path), (bob, copy path), (logo.dee, "{path}/ranking")] {
+      for (reader, page) in [
+        (ann, logo.round.page),
+        (bob, round.page),
+        (logo.dee, "{round.page}/ranking"),
+      ] {
         expect reader.get("{page}?{query}").body == reader.get(page).body
       }
     }
 
     for ids in ["1", "1 1", "0 2", "0 1 0", "-1 {Int.max_value()}"] {
       query = ids.words().map(id => "repeated={id}").join("&")
-      expect ann.get("{path}/ranking?{query}").body == ann.get("{path}/ranking").body
+      expect ann.get("{round.page}/ranking?{query}").body == ann.get("{round.page}/ranking").body
     }
   })
 }
 
 test "the API refuses a choice that's sent again" {
   with_server(() => {
-    (round, ann) = ("/api{set_up_logo().path}", log_in("ann"))
+    (round, ann) = (set_up_logo().round, log_in("ann"))
     (low, high) = scenes.offered(ann, round)
     expect scenes.choose(ann, round, low, high).status() == 201
     again = scenes.choose(ann, round, low, high)
@@ -252,7 +256,7 @@ test "the API refuses a choice that's sent again" {
 
 const too_late = "Your last choice came too late, and wasn't saved."
 
-fn Logo.close(self) { expect @dee.post("/api{@path}/close", "").status() == 200 }
+fn Logo.close(self) { expect @dee.post("{@round.api}/close", "").status() == 200 }
 
 fn closed_after(answered: Int) -> Text {
   "This round is closed. You answered {answered} of 3 pairs, and the ranking is only for those who finished."
@@ -267,7 +271,7 @@ test "a closed round tells those who didn't finish how far they got" {
     ranking = logo.answer(edit bob, 3)
     logo.close()
 
-    path = logo.path + suffix
+    path = logo.round.page + suffix
     for (page, answered) in [(ann.get(path), 1), (cat.get(path), 0)] {
       expect page.status() == 403
       expect lines(page) == ["Logo", closed_after(answered), "See all rounds"]
@@ -301,7 +305,7 @@ test "pressing Start after the close says that the round is closed" {
   with_server(() => {
     logo = set_up_logo()
     var cat = browser_of("cat")
-    page = cat.get(logo.path)
+    page = cat.get(logo.round.page)
     logo.close()
     late = press(edit cat, page, "Start")
     expect late.status() == 409 and lines(late) == ["Logo", closed_after(0), "See all rounds"]
@@ -312,7 +316,7 @@ test "an old Start button leads someone who has finished to the ranking, even af
   with_server(() => {
     logo = set_up_logo()
     var bob = browser_of("bob")
-    page = bob.get(logo.path)
+    page = bob.get(logo.round.page)
     ranking = logo.answer(edit bob, 3)
     logo.close()
     expect press(edit bob, page, "Start").body == ranking.body
@@ -323,9 +327,9 @@ test "the designer is never told that she missed a round" {
   with_server(() => {
     logo = set_up_logo()
     logo.close()
-    expect logo.dee.get("{logo.path}/ranking").status() == 200
+    expect logo.dee.get("{logo.round.page}/ranking").status() == 200
     for action in ["pair", "choices"] {
-      reply = logo.dee.post("{logo.path}/{action}", "left=0&right=1&winner=0", :form)
+      reply = logo.dee.post("{logo.round.page}/{action}", "left=0&right=1&winner=0", :form)
       expect reply.status() == 403 and reply.contains("only colleagues choose")
     }
   })
@@ -337,19 +341,19 @@ const not_saved = "A sketch in that pair was withdrawn, so your answer wasn't sa
 
 fn Logo.withdraw(self, title: Str) {
   sketch = scenes.logo_titles.find(title) else panic("there's no such sketch")
-  expect scenes.withdraw(@dee, "/api{@path}", sketch).status() == 200
+  expect scenes.withdraw(@dee, @round, sketch).status() == 200
 }
 
 test "a dropped pair's form stores nothing, and the page that follows says why" {
   comment = "bolder".repeat(each(1, 400))  // The longer is too long for an answer.
   with_server(() => {
     dee = set_up_team()
-    logo = Logo { dee, path: post_logo(dee, 6).trim_prefix("/api") }
+    logo = Logo { dee, round: post_logo(dee, 6) }
     var ann = browser_of("ann")
     page = logo.answer(edit ann, 0)
     (left, right) = titles_on(page)
     logo.withdraw(left)
-    opened = ann.get(logo.path)
+    opened = ann.get(logo.round.page)
     expect buttons(opened) == ["Start"] and notices_on(opened).is_empty()
 
     stored = scenarios.stored_rows()
@@ -379,7 +383,7 @@ test "a first answer stands, and isn't called unsaved, once its sketch is withdr
       first_answer_stands(a, b),
       "You've answered 1 of 2 pairs. You'll be asked about the rest, and then you'll see the ranking. Start",
     ]
-    expect notices_on(ann.get("{logo.path}?dropped=0&dropped=1")).is_empty()
+    expect notices_on(ann.get("{logo.round.page}?dropped=0&dropped=1")).is_empty()
   })
 }
 
@@ -403,15 +407,15 @@ test "a dropped pair's form leads to the ranking if no pair is left, or to the c
 test "a made-up address or form isn't called dropped unless its pair has a withdrawn sketch" {
   with_server(() => {
     logo = set_up_logo()
-    (ann, path) = (log_in("ann"), logo.path)
+    (ann, round) = (log_in("ann"), logo.round)
     logo.withdraw("Fox")
     for (left, right) in [(1, 2), (0, 0), (0, 3), (-1, 0)] {
-      expect ann.get("{path}?dropped={left}&dropped={right}").body == ann.get(path).body
+      expect ann.get("{round.page}?dropped={left}&dropped={right}").body == ann.get(round.page).body
       form = "left={left}&right={right}&winner={left}"
-      expect ann.post("{path}/choices", form, :form).status() == 409
+      expect ann.post("{round.page}/choices", form, :form).status() == 409
     }
 
-    expect logo.dee.post("{path}/choices", "left=0&right=1&winner=0", :form).status() == 403
+    expect logo.dee.post("{round.page}/choices", "left=0&right=1&winner=0", :form).status() == 403
   })
 }
 
@@ -427,12 +431,13 @@ test "the choosing page names the department, and warns whoever is alone in it" 
     expect labels(logo.answer(edit bob, 0)) == [in_sales.replace("sales", "engineering")]
 
     invitation = scenes.invite(logo.dee, "dan", "Sales")
-    expect labels(ann.get(logo.path)) == [in_sales + warning]
+    expect labels(ann.get(logo.round.page)) == [in_sales + warning]
     expect scenes.join("dan", invitation).status() == 204
-    expect labels(ann.get(logo.path)) == [in_sales]
+    expect labels(ann.get(logo.round.page)) == [in_sales]
 
     cat_id = logo.dee.get("/api/colleagues").text_at("colleagues.2.id")
     expect logo.dee.patch("/api/colleagues/{cat_id}", `{"has_left":true}`).status() == 200
-    expect labels(bob.get(logo.path)) == [(in_sales + warning).replace("sales", "engineering")]
+    expect labels(bob.get(logo.round.page))
+      == [(in_sales + warning).replace("sales", "engineering")]
   })
 }

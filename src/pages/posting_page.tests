@@ -1,7 +1,7 @@
 import tasks
 import server/scenarios { Reply, TestClient, day, kill, move_clock, start }
 import ./reader { fill, FilledForm, follow, notices_on, send }
-import /src/scenes { browser_of, log_in, with_server }
+import /src/scenes { browser_of, log_in, PostedRound, with_server }
 
 with scenarios
 
@@ -18,6 +18,10 @@ fn type_round(page: Reply, title: Str, share: Str = "", sketches: Str = logo_lin
 
 fn round_count() -> Int { log_in("dee").get("/api/rounds").int_at("rounds.size") }
 
+fn round_ranked_at(path: Str) -> PostedRound {
+  PostedRound(path.trim_prefix("/rounds/").trim_suffix("/ranking"))
+}
+
 test "the designer posts a round from her list, and lands on its ranked page" {
   with_server(() => {
     var dee = browser_of("dee")
@@ -25,7 +29,7 @@ test "the designer posts a round from her list, and lands on its ranked page" {
     expect send(edit dee, type_round(page, "Logo")).status() == 200
     expect dee.path.ends_with("/ranking")
 
-    round = dee.get("/api{dee.path.trim_suffix("/ranking")}")
+    round = dee.get(round_ranked_at(dee.path).api)
     expect round.text_at("title") == "Logo" and round.int_at("share") == 3
     expect round.json_at("sketches")
       == `[{"id":0,"title":"Red fox","link":"https://example.com/fox"},`
@@ -89,7 +93,7 @@ test "a link keeps its own brackets, and the API still takes one with a space" {
       edit dee,
       type_round(dee.get("/new-round"), "Logo", "", "Fox (red) {fox}\nOwl {owl}  "),
     )
-    round = dee.get("/api{dee.path.trim_suffix("/ranking")}")
+    round = dee.get(round_ranked_at(dee.path).api)
     for at, (title, link) in [("Fox (red)", fox), ("Owl", owl)] {
       expect round.text_at("sketches.{at}.title") == title
       expect round.text_at("sketches.{at}.link") == link
@@ -132,7 +136,7 @@ test "fifty of the longest lines are accepted" {
   with_server(() => {
     var dee = browser_of("dee")
     _ = send(edit dee, type_round(dee.get("/new-round"), "Logo", "7", longest_lines(50)))
-    round = dee.get("/api{dee.path.trim_suffix("/ranking")}")
+    round = dee.get(round_ranked_at(dee.path).api)
     expect round.int_at("sketches.size") == 50 and round.int_at("share") == 7
   })
 }
@@ -173,7 +177,7 @@ test "a form still leads to its round a year after that was closed" {
     dee = log_in("dee")
     form = type_round(dee.get("/new-round"), "Logo")
     ranked = post_form(dee, form).header("location")
-    expect dee.post(ranked.replace("/ranking", "/close"), "", :form).status() == 303
+    expect dee.post("{round_ranked_at(ranked).page}/close", "", :form).status() == 303
     move_clock(day * 365)
     expect post_form(log_in("dee"), form).header("location") == ranked and round_count() == 1
     expect log_in("dee").get(ranked).contains("This round is closed.")

@@ -1,7 +1,9 @@
 // The strengths and chances in these tests were worked out separately, by gradient ascent.
 import server/scenarios { Reply, TestClient }
 import ./reader { attributes, lines, links }
-import /src/scenes { answer_pairs, choose, log_in, new_colleague, offered, post_round, with_server }
+import /src/scenes {
+  answer_pairs, choose, log_in, new_colleague, offered, post_round, PostedRound, with_server,
+}
 import /src/ranking
 import /src/rounds { SketchView }
 import /src/sketches { SketchCount }
@@ -11,7 +13,12 @@ with scenarios
 
 // Makes these choices of (winner, loser), in whatever order the pairs are offered. The comment goes
 // with a choice of sketch 2 over sketch 1.
-fn make_choices(colleague: TestClient, round: Str, choices: [(Int, Int)], comment: Str = "") {
+fn make_choices(
+  colleague: TestClient,
+  round: PostedRound,
+  choices: [(Int, Int)],
+  comment: Str = "",
+) {
   for _ in choices {
     (low, high) = offered(colleague, round)
     (winner, loser) = if choices.has((low, high)) { (low, high) } else { (high, low) }
@@ -20,7 +27,7 @@ fn make_choices(colleague: TestClient, round: Str, choices: [(Int, Int)], commen
   }
 }
 
-fn ranked_page_of(round: Str) -> Text { "{round.trim_prefix("/api")}/ranking" }
+fn ranked_page_of(round: PostedRound) -> Text { "{round.page}/ranking" }
 
 test "the ranked page has each number under its heading, and each winner before its loser" {
   with_server(() => {
@@ -92,7 +99,7 @@ test "a circle or a disagreement comes with a warning about chance" {
     make_choices(new_colleague(dee, "bob", "Legal"), round, [(1, 0), (2, 1), (0, 2)])
     expect warned_headings(dee.get(ranked_page_of(round))) == ["Where departments disagree"]
 
-    report = dee.get("{round}/report")
+    report = dee.get("{round.api}/report")
     expect report.int_at("disagreements.size") == 3 and report.int_at("circles.size") == 0
   })
 }
@@ -120,7 +127,7 @@ test "whatever people choose, just the findings that list something have the war
       expect warned_headings(colleague.get(ranked_page_of(round))) == []
     }
 
-    report = dee.get("{round}/report")
+    report = dee.get("{round.api}/report")
     var expected = List<Text>()
     if report.int_at("circles.size") > 0 { expected.push("Circular preferences") }
     if report.int_at("disagreements.size") > 0 { expected.push("Where departments disagree") }

@@ -3,7 +3,9 @@
 import json
 import server/scenarios { BrowserClient, Reply, TestClient }
 import ./reader { buttons, lines }
-import /src/scenes { browser_of, log_in, new_colleague, post_round, with_server, withdraw }
+import /src/scenes {
+  browser_of, log_in, new_colleague, post_round, PostedRound, with_server, withdraw,
+}
 
 with scenarios
 
@@ -42,7 +44,7 @@ type Visitor {
 
 type Office {
   designer: TestClient,
-  path: Text,
+  round: PostedRound,
   visitors: List<Visitor>,
   addresses: Set<Text>,  // wherever anyone's browser has been sent
   accepted: List<Form> = [],
@@ -101,7 +103,7 @@ fn Visitor.read_next_pair(edit self, page: Reply) {
 
 fn Office.start(edit self, person: Person) {
   edit visitor = @visitors[Int(person)]
-  page = visitor.browser.post("{@path}/pair", "")
+  page = visitor.browser.post("{@round.page}/pair", "")
   expect notices(page).is_empty()
   if visitor.is_cut_off { return visitor.expect_closed_page(page, 409) }
   if visitor.waiting is none { visitor.read_next_pair(page) }
@@ -110,7 +112,7 @@ fn Office.start(edit self, person: Person) {
 
 fn Office.send(edit self, person: Person, form: Form) {
   edit visitor = @visitors[Int(person)]
-  page = visitor.browser.post("{@path}/choices", form.body())
+  page = visitor.browser.post("{@round.page}/choices", form.body())
   if visitor.chosen.first_where(pair => form.is_for(pair)) is some(first) {
     visitor.expect_round_page(page)
     expect notices(page) == [first_answer_stands(first)]
@@ -142,7 +144,7 @@ fn Office.send(edit self, person: Person, form: Form) {
 }
 
 fn Office.withdraw(edit self, sketch: SketchId) {
-  if withdraw(@designer, "/api{@path}", sketch).status() == 409 { return }
+  if withdraw(@designer, @round, sketch).status() == 409 { return }
   @withdrawn = sketch
   for edit visitor in @visitors {
     if visitor.waiting?.0 == sketch or visitor.waiting?.1 == sketch { visitor.waiting = none }
@@ -153,7 +155,7 @@ fn Office.withdraw(edit self, sketch: SketchId) {
 }
 
 fn Office.close(edit self) {
-  expect @designer.post("/api{@path}/close", "").status() == 200
+  expect @designer.post("{@round.api}/close", "").status() == 200
   for edit visitor in @visitors { visitor.is_cut_off = visitor.chosen.size < visitor.own_share }
 }
 
@@ -173,7 +175,7 @@ fn Office.act(edit self, action: Action) {
 }
 
 fn Office.expect_just_first_answers_stored(self) {
-  ranking = json.parse(@designer.get("/api{@path}/ranking").body)
+  ranking = json.parse(@designer.get("{@round.api}/ranking").body)
   var wins = [0; 3]
   for group in ranking.at("groups").items() {
     for it in group.items() { wins[it.at("sketch").at("id").int()] = it.at("wins").int() }
@@ -183,14 +185,14 @@ fn Office.expect_just_first_answers_stored(self) {
     expect count == @accepted.count(form => form.winner == sketch)
   }
 
-  expect @designer.get("/api{@path}/comments").int_at("comments.size")
+  expect @designer.get("{@round.api}/comments").int_at("comments.size")
     == @accepted.count(form => form.remark != :blank)
 }
 
 // An address can be reloaded later, or passed to someone else.
 fn Office.expect_every_address_is_truthful(edit self) {
   for edit visitor in @visitors {
-    ordinary = visitor.browser.get(@path)
+    ordinary = visitor.browser.get(@round.page)
     visitor.expect_round_page(ordinary)
     expect notices(ordinary).is_empty()
     for address in @addresses {
@@ -218,12 +220,12 @@ test "whatever forms they send, each colleague is told what really happened" (
   with_server(() => {
     dee = log_in("dee")
     for person in Person.all { _ = new_colleague(dee, person.name) }
-    path = copy post_round(dee, 3, share).trim_prefix("/api")
+    round = post_round(dee, 3, share)
     var office = Office {
       designer: dee,
-      path,
+      round,
       visitors: Person.all.map(person => Visitor { browser: browser_of(person.name) }),
-      addresses: Set.of(["{path}/ranking"]),
+      addresses: Set.of(["{round.page}/ranking"]),
     }
 
     office.play(while_open)
