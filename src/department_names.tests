@@ -10,7 +10,7 @@ import server/verbs { Verbs }
 import ./accounts
 import ./colleagues
 import ./main
-import ./pages/reader { fill, send }
+import ./pages/reader { press }
 import ./scenes {
   browser_of, choose, colleague_id, invite, log_in, new_colleague, offered, post_round,
   turnout_rows, with_server,
@@ -119,7 +119,7 @@ test "once everyone has moved out of a department, only a stored choice keeps it
 fn expect_sent_back(name: Str, shown: Str) {
   var dee = browser_of("dee")
   saved = stored_rows("colleagues")
-  page = send(edit dee, fill(dee.get("/colleagues"), "Change department", row: name))
+  page = press(edit dee, dee.get("/colleagues"), "Change department", row: name)
   expect page.status() == 200 and dee.path == "/colleagues"
   expect move(log_in("dee"), name, shown).text_at("department") == shown
   expect stored_rows("colleagues") == saved

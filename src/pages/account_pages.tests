@@ -10,8 +10,8 @@ test "someone joins, logs in and logs out by the pages' own forms" {
     code = invite(scenes.log_in("dee"), "Ann Lée").text_at("code")
     var ann = anonymous().with_cookies()
     invitation = ann.get("/join?code={code}")
-    login = press(edit ann, invitation, "Join", ["a long password"])
-    home = press(edit ann, login, "Log in", ["Ann Lée", "a long password"])
+    login = press(edit ann, invitation, "Join", [("password", "a long password")])
+    home = press(edit ann, login, "Log in", [("name", "Ann Lée"), ("password", "a long password")])
     expect home.contains("<h1>Rounds")
 
     var thief = copy ann

@@ -20,7 +20,7 @@ fn send_invitation(edit dee: BrowserClient, name: Str, department: Str) -> Reply
 
 fn join_by_link(name: Str, invitation: Reply) -> Reply {
   var guest = anonymous().with_cookies()
-  press(edit guest, guest.get(links(invitation)[1].1), "Join", ["{name} password"])
+  press(edit guest, guest.get(links(invitation)[1].1), "Join", [("password", "{name} password")])
 }
 
 test "the designer invites someone, who joins by a link that's shown once" {
@@ -111,7 +111,7 @@ test "a refused invitation has the API's status, with the reason and what she ty
 }
 
 fn press_for(edit dee: BrowserClient, name: Str, button: Str) -> Reply {
-  send(edit dee, fill(dee.get("/colleagues"), button, row: name))
+  press(edit dee, dee.get("/colleagues"), button, row: name)
 }
 
 test "someone who is marked as left can't log in until they're marked as back" {
@@ -124,7 +124,7 @@ test "someone who is marked as left can't log in until they're marked as back" {
 
     // A double click mustn't undo it.
     for _ in 0..2 {
-      page = send(edit dee, fill(before, "Mark as left", row: "dan"))
+      page = press(edit dee, before, "Mark as left", row: "dan")
       expect listed(page)[3] == "dan sales left" and listed(page)[..3] == listed(before)[..3]
     }
 
@@ -152,7 +152,7 @@ test "a change of department moves just that colleague, and doesn't bring them b
     _ = set_up_team()
     var dee = browser_of("dee")
     page = press_for(edit dee, "bob", "Mark as left")
-    moved = send(edit dee, fill(page, "Change department", [("department", " OPS ")], "bob"))
+    moved = press(edit dee, page, "Change department", [("department", " OPS ")], "bob")
     expect dee.path == "/colleagues"
     expect listed(moved) == ["ann sales joined", "bob ops left", "cat engineering joined"]
   })

@@ -25,7 +25,7 @@ test "the button that names a sketch chooses it, whichever side it's on" {
       expect buttons(page) == ids.map(id => "Choose Logo {id}")
       sides_of_lower.add(ids[0] < ids[1])
 
-      next = press(edit ann, page, "Choose Logo {ids[side]}", ["100% & bolder"])
+      next = press(edit ann, page, "Choose Logo {ids[side]}", [("comment", "100% & bolder")])
       saved = dee.get("{round.api}/comments")
       expect saved.json_at("comments.0.winner") == ids[side]
       expect saved.json_at("comments.0.loser") == ids[1 - side]
@@ -58,9 +58,9 @@ test "the longest comment that the page lets someone type is accepted, line brea
     expect attributes(page, "textarea", "maxlength") == ["2000"]
 
     longest = "Bold\n".repeat(400)
-    too_long = press(edit ann, page, "Choose Logo 0", [longest + "!"])
+    too_long = press(edit ann, page, "Choose Logo 0", [("comment", longest + "!")])
     expect too_long.status() == 400
-    expect press(edit ann, page, "Choose Logo 0", [longest]).status() == 200
+    expect press(edit ann, page, "Choose Logo 0", [("comment", longest)]).status() == 200
     expect dee.get("{round.api}/comments").text_at("comments.0.text") == longest
     expect too_long.contains("at most 2,000 characters")
   })
@@ -139,8 +139,8 @@ test "a double click leads to the next pair, and counts once" {
     var ann = browser_of("ann")
     page = logo.answer(edit ann, 0)
     (a, b) = titles_on(page)
-    first = press(edit ann, page, "Choose {a}", ["bolder"])
-    second = press(edit ann, page, "Choose {a}", ["bolder"])
+    first = press(edit ann, page, "Choose {a}", [("comment", "bolder")])
+    second = press(edit ann, page, "Choose {a}", [("comment", "bolder")])
     expect first.contains("Pair 2 of 3") and not first.contains("already")
     expect second.status() == 200 and second.contains("Pair 2 of 3")
     expect buttons(second) == buttons(first) and lines(second).has(first_answer_stands(a, b))
@@ -157,7 +157,7 @@ test "of two forms that are sent at the same moment, one counts and the other is
     pressed = [0, second_button]
     replies = simulate(only: [], () => tasks.map_index(2, i => {
       var tab = copy ann
-      press(edit tab, page, buttons(page)[pressed[i]], ["bolder"])
+      press(edit tab, page, buttons(page)[pressed[i]], [("comment", "bolder")])
     }))
 
     expect replies.all(it => it.contains("Pair 2 of 3") and not it.contains("That didn't work"))
@@ -177,7 +177,7 @@ test "second thoughts change nothing, and only the page that follows them says s
     page = logo.answer(edit ann, 0)
     (a, b) = titles_on(page)
     next = press(edit ann, page, "Choose {a}")
-    again = press(edit ann, page, "Choose {b}", [comment])
+    again = press(edit ann, page, "Choose {b}", [("comment", comment)])
     expect again.contains("Pair 2 of 3") and lines(again).has(first_answer_stands(a, b))
     expect logo.scores() == [(a, 1, 0), (b, 0, 1)] and logo.comment_count() == 0
     from_list = links(ann.get("/"))[1].1
@@ -291,7 +291,7 @@ test "a choice after the close is called too late, unless it was saved before" {
     second = press(edit ann, first, "Choose {a}")
     logo.close()
 
-    late = press(edit ann, second, buttons(second)[0], ["bolder"])
+    late = press(edit ann, second, buttons(second)[0], [("comment", "bolder")])
     expect late.status() == 409
     expect lines(late) == ["Logo", too_late, closed_after(1), "See all rounds"]
     again = press(edit ann, first, "Choose {a}")
@@ -357,14 +357,14 @@ test "a dropped pair's form stores nothing, and the page that follows says why" 
     expect buttons(opened) == ["Start"] and notices_on(opened).is_empty()
 
     stored = scenarios.stored_rows()
-    told = press(edit ann, page, "Choose {right}", [comment])
+    told = press(edit ann, page, "Choose {right}", [("comment", comment)])
     expect told.status() == 200 and notices_on(told) == [not_saved]
     expect lines(told).filter(line => line != not_saved) == lines(opened)
     expect scenarios.stored_rows() == stored
 
     next = press(edit ann, told, "Start")
     expect next.contains("Pair 1 of 3") and not next.contains(left) and notices_on(next).is_empty()
-    again = press(edit ann, page, "Choose {left}", [comment])
+    again = press(edit ann, page, "Choose {left}", [("comment", comment)])
     expect notices_on(again) == [not_saved] and buttons(again) == buttons(next)
     expect logo.scores().is_empty() and logo.comment_count() == 0
   })

@@ -49,33 +49,10 @@ pub fn labels(page: Reply) -> List<Text> {
   elements(page).filter(it => it.tag.name == "label").map(it => it.label.words().list().join(" "))
 }
 
-// Fills the empty fields in order from `typed`, and sends the form that has this button, as a
-// browser would.
-pub fn press(edit browser: BrowserClient, page: Reply, button: Str, typed: [Str] = []) -> Reply {
-  var action = "", fields = List<Text>(), to_type = typed.reversed()
-  for Labeled { tag, label } in elements(page) {
-    match tag.name[..] {
-      "form" => {
-        expect tag.get("method") == "post"
-        (action, fields) = (attribute(tag, "action"), [])
-      }
-      "input" if tag.get("value") is some(value) => fields.push(field(tag, value))
-      "input" | "textarea" => fields.push(field(tag, (to_type.pop() else "").replace("\n", "\r\n")))
-      "button" if label == button => {
-        if tag.get("name") is not none { fields.push(field(tag, attribute(tag, "value"))) }
-        return browser.post(action, fields.join("&"))
-      }
-      else => {}
-    }
-  }
-
-  panic("the page has no such button")
-}
-
 pub data FilledForm { action: Text, body: Text }
 
-// The first form that has this button, with `typed` in place of what the fields of those names
-// hold. `row` has it start looking at the table cell with those words.
+// What a browser would send for the first form that has this button, with `typed` in place of what
+// the fields of those names hold. `row` has it start looking at the table cell with those words.
 pub fn fill(page: Reply, button: Str, typed: [(Str, Str)] = [], row: Str? = none) -> FilledForm {
   shown = elements(page)
   first = shown.find_where(it => row is none or (it.tag.name == "td" and it.label == row))
@@ -92,7 +69,11 @@ pub fn fill(page: Reply, button: Str, typed: [(Str, Str)] = [], row: Str? = none
         value = typed.first_where(it => it.0 == tag.get("name"))?.1 else held
         fields.push(field(tag, value.replace("\n", "\r\n")))
       }
-      "button" if label == button => return FilledForm { action, body: fields.join("&") }
+      "button" if label == button => {
+        for (name, _) in typed { expect fields.any(it => it.starts_with("{name}=")) }
+        if tag.get("name") is not none { fields.push(field(tag, attribute(tag, "value"))) }
+        return FilledForm { action, body: fields.join("&") }
+      }
       else => {}
     }
   }
@@ -102,6 +83,17 @@ pub fn fill(page: Reply, button: Str, typed: [(Str, Str)] = [], row: Str? = none
 
 pub fn send(edit browser: BrowserClient, form: FilledForm) -> Reply {
   browser.post(form.action, form.body)
+}
+
+// Fills a form and sends it at once.
+pub fn press(
+  edit browser: BrowserClient,
+  page: Reply,
+  button: Str,
+  typed: [(Str, Str)] = [],
+  row: Str? = none,
+) -> Reply {
+  send(edit browser, fill(page, button, typed, row))
 }
 
 fn attribute(tag: Tag, name: Str) -> Text { tag.get(name) else panic("an attribute is missing") }
