@@ -1,6 +1,8 @@
 import server/scenarios
 import ./samples { unseen_text, UnseenRun }
-import ./scenes { choose, log_in, new_colleague, offered, post_round, with_server }
+import ./scenes {
+  choose, log_in, new_colleague, offered, post_round, update_colleague, with_server,
+}
 
 with scenarios
 
@@ -30,8 +32,7 @@ test "a department is known by how it reads, and has to have something to read" 
     expect scenes.invite(dee, "ann", typed).text_at("department") == expected
     expect scenes.invite(dee, "ann", unseen_text(inside)).status() == 400
 
-    bo = "/api/colleagues/{scenes.invite(dee, "bo").text_at("id")}"
-    moved = dee.patch(bo, json.object().put("department", typed).finish())
-    expect moved.text_at("department") == expected
+    _ = scenes.invite(dee, "bo")
+    expect update_colleague(dee, "bo", typed).text_at("department") == expected
   })
 }

@@ -1,6 +1,5 @@
 // Has the designer type departments in many ways, and compares how they're shown with a plain
 // model.
-import json
 import server/auth
 import server/http { Request, Response, Staff }
 import server/members
@@ -12,8 +11,8 @@ import ./colleagues
 import ./main
 import ./pages/reader { press }
 import ./scenes {
-  browser_of, choose, colleague_id, invite, log_in, new_colleague, offered, post_round,
-  turnout_rows, with_server,
+  browser_of, choose, invite, log_in, new_colleague, offered, post_round, turnout_rows,
+  update_colleague, with_server,
 }
 import ./state { Colleague, database }
 
@@ -45,11 +44,6 @@ fn Model.place(edit self, person: Person, name: Name) {
   @working_in[person] = spelled
 }
 
-fn move(designer: TestClient, name: Str, department: Str) -> scenarios.Reply {
-  body = json.object().put("department", department).finish()
-  designer.patch("/api/colleagues/{colleague_id(designer, name)}", body)
-}
-
 fn shown_departments(designer: TestClient) -> List<Text> {
   listed = designer.get("/api/colleagues")
   List.filled_by(
@@ -72,7 +66,7 @@ fn compare_with_model(invited_to: [Name; 3], steps: [Step]) {
       match step {
         :move(person, name) => {
           model.place(person, name)
-          expect move(dee, person.name, name.typed).text_at("department")
+          expect update_colleague(dee, person.name, name.typed).text_at("department")
             == model.working_in.get(person)?.lower
         }
         :choose(person, prefers_first) => {
@@ -121,7 +115,7 @@ fn expect_sent_back(name: Str, shown: Str) {
   saved = stored_rows("colleagues")
   page = press(edit dee, dee.get("/colleagues"), "Change department", row: name)
   expect page.status() == 200 and dee.path == "/colleagues"
-  expect move(log_in("dee"), name, shown).text_at("department") == shown
+  expect update_colleague(log_in("dee"), name, shown).text_at("department") == shown
   expect stored_rows("colleagues") == saved
 }
 
@@ -201,9 +195,9 @@ test "saved departments keep their spelling, whatever their length" {
 
     // Others can be put there too, but any other text of that length is too long.
     expect invite(dee, "cat", long).text_at("department") == long
-    expect move(dee, "ann", long).text_at("department") == long
+    expect update_colleague(dee, "ann", long).text_at("department") == long
     for edited in ["{long} ", long.replace("q", "Q"), long.replace("q", "k")] {
-      expect move(dee, "cat", edited).body
+      expect update_colleague(dee, "cat", edited, expected_status: 400).body
         == `{"error":"bad_request","message":"department: must have 1 to 60 characters","field":"department"}`
     }
   })

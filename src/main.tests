@@ -6,8 +6,8 @@ import server/scenarios {
 }
 import server/two_worlds
 import ./scenes {
-  answer_pairs, choose, invite, join, log_in, new_colleague, offered, post_round, PostedRound,
-  round_json, with_server, withdraw, withdraw_by_form,
+  answer_pairs, choose, colleague_id, invite, join, log_in, new_colleague, offered, post_round,
+  PostedRound, round_json, update_colleague, with_server, withdraw, withdraw_by_form,
 }
 
 with scenarios
@@ -116,11 +116,10 @@ test "the designer moves a colleague, shuts them out and lets them back" {
   with_server(() => {
     dee = log_in("dee")
     ann = new_colleague(dee, "ann")
-    path = "/api/colleagues/{dee.get("/api/colleagues").text_at("colleagues.0.id")}"
-    expect dee.patch(path, `{"department":" Support "}`).text_at("department") == "support"
-    expect dee.patch(path, `{"has_left":true}`).text_at("department") == "support"
+    expect update_colleague(dee, "ann", department: " Support ").text_at("department") == "support"
+    expect update_colleague(dee, "ann", has_left: true).text_at("department") == "support"
     expect ann.post("/api/logout", "").status() == 401
-    expect dee.patch(path, `{"has_left":false}`).json_at("has_left") == "false"
+    expect update_colleague(dee, "ann", has_left: false).json_at("has_left") == "false"
     expect log_in("ann").post("/api/logout", "").status() == 204
   })
 }
@@ -363,9 +362,7 @@ test "departments disagree by where their people worked when they chose" {
       expect choose(colleague, round, winner, 1 - winner).status() == 201
     }
 
-    cy = dee.get("/api/colleagues").text_at("colleagues.2.id")
-    expect dee.patch("/api/colleagues/{cy}", `{"department":"sales","has_left":true}`).status()
-      == 200
+    _ = update_colleague(dee, "cy", department: "sales", has_left: true)
     report = dee.get("{round.api}/report")
     expect report.int_at("disagreements.size") == 1
     expect report.json_at("disagreements.0.first")
@@ -534,9 +531,7 @@ test "a round's address shows nothing to a stranger, or to someone who has left"
     dee = log_in("dee")
     (ann, unused, round) = (new_colleague(dee, "ann"), invite(dee, "bo"), post_round(dee, 2))
     answer_pairs(ann, round, 1)
-    for id in [dee.get("/api/colleagues").text_at("colleagues.0.id"), unused.text_at("id")] {
-      expect dee.patch("/api/colleagues/{id}", `{"has_left":true}`).status() == 200
-    }
+    for name in ["ann", "bo"] { _ = update_colleague(dee, name, has_left: true) }
 
     expect join("bo", unused).text_at("error") == "bad_code"
     login = `{"name":"ann","password":"ann password"}`
@@ -578,7 +573,7 @@ test "someone who hasn't finished can't tell which sketch is ahead" {
       () => choose(ann, round, 1, 0),
     )
     _ = offered(bo, round)
-    ann_id = dee.get("/api/colleagues").text_at("colleagues.0.id")
+    ann_id = colleague_id(dee, "ann")
     for outsider in [bo, anonymous()] {
       _ = outsider.patch("/api/colleagues/{ann_id}", `{"department":"it"}`)
       for action in ["department", "left", "back"] {

@@ -2,7 +2,8 @@
 // is shown after each. The list is counted here, with none of the server's code.
 import server/scenarios { TestClient, power_loss, start }
 import ./scenes {
-  choose, log_in, new_colleague, offered, post_round, PostedRound, with_server, withdraw,
+  choose, log_in, new_colleague, offered, post_round, PostedRound, update_colleague, with_server,
+  withdraw,
 }
 
 with scenarios
@@ -73,10 +74,7 @@ fn Company.act(edit self, action: Action) {
       @answer(Turn { person, subject: :logo, prefers_lower: tastes[at], has_comment: false })
     }
     :move(person, department) => {
-      id = @designer.get("/api/colleagues").text_at("colleagues.{Int(person)}.id")
-      expect @designer.patch("/api/colleagues/{id}", "\{\"department\":\"{department.name}\"}")
-          .status()
-        == 200
+      _ = update_colleague(@designer, person.name, department: department.name)
       @departments[Int(person)] = department
     }
     :withdraw(subject, sketch) => {

@@ -57,8 +57,20 @@ pub fn colleague_id(designer: TestClient, name: Str) -> Text {
   panic("there's no such colleague")
 }
 
-pub fn update_colleague(designer: TestClient, name: Str, changes: Str) {
-  expect designer.patch("/api/colleagues/{colleague_id(designer, name)}", changes).status() == 200
+// Sends just the fields that are given.
+pub fn update_colleague(
+  designer: TestClient,
+  name: Str,
+  department: Str? = none,
+  has_left: Bool? = none,
+  expected_status: Int = 200,
+) -> Reply {
+  var changes = json.object()
+  if department is some(typed) { changes = changes.put("department", typed) }
+  if has_left is some(value) { changes = changes.put("has_left", value) }
+  reply = designer.patch("/api/colleagues/{colleague_id(designer, name)}", changes.finish())
+  expect reply.status() == expected_status
+  reply
 }
 
 pub fn round_json(sketch_count: Size, share: Int? = none, title: Str = "Logo") -> Text {

@@ -111,7 +111,7 @@ test "whatever becomes of asking or choosing, nothing that's printed says who it
       :withdrawn => expect scenes.withdraw(dee, round, 0).status() == 200
       :closed => expect dee.post("{round.api}/close", "").status() == 200
       :no_such_round => round = no_such_round
-      :has_left => scenes.update_colleague(dee, "bob", `{"has_left":true}`)
+      :has_left => _ = scenes.update_colleague(dee, "bob", has_left: true)
       :full_disk => set_disk_fault(:full, optional: true)
       :broken_disk => set_disk_fault(:error, optional: true)
     }

@@ -1,4 +1,3 @@
-import json
 import server/scenarios { TestClient, anonymous }
 import ./scenes {
   answer_pairs, invite, log_in, offered, post_logo, PostedRound, set_up_team, turnout_rows,
@@ -23,8 +22,8 @@ test "turnout counts answers where they were made, and people where they are now
     expect dee.get("{round.api}/turnout").json_at("departments.1")
       == `{"department":"sales","finished":1,"partway":0,"people":1}`
 
-    update_colleague(dee, "ann", `{"has_left":true}`)
-    update_colleague(dee, "bob", `{"department":"Ops"}`)
+    _ = update_colleague(dee, "ann", has_left: true)
+    _ = update_colleague(dee, "bob", department: "Ops")
     expect turnout_rows(dee, round) == ["engineering 0 1 1", "ops 0 0 1", "sales 1 0 0"]
     expect turnout_rows(dee, post_logo(dee)) == ["engineering 0 0 1", "ops 0 0 1"]
   })
@@ -35,7 +34,7 @@ test "someone who is moved partway through counts once" with scenarios {
     dee = set_up_team()
     (ann, round) = (log_in("ann"), post_logo(dee))
     answer_pairs(ann, round, 1)
-    update_colleague(dee, "ann", `{"department":"Support"}`)
+    _ = update_colleague(dee, "ann", department: "Support")
     answer_pairs(ann, round, 1)
     expect turnout_rows(dee, round) == ["engineering 0 0 2", "sales 0 1 0", "support 0 0 1"]
     answer_pairs(ann, round, 1)
@@ -101,7 +100,7 @@ fn take_step(edit workers: List<Worker>, dee: TestClient, round: PostedRound, st
     }
     :move(person, department) => {
       workers[Int(person)].department = department
-      update_colleague(dee, person.name, json.object().put("department", department.name).finish())
+      _ = update_colleague(dee, person.name, department: department.name)
     }
     :withdraw(sketch) => if withdraw(dee, round, sketch).status() != 409 {
       for edit worker in workers {
@@ -111,7 +110,7 @@ fn take_step(edit workers: List<Worker>, dee: TestClient, round: PostedRound, st
     :leave_or_return(person) => {
       edit worker = workers[Int(person)]
       worker.has_left = not worker.has_left
-      update_colleague(dee, worker.name, json.object().put("has_left", worker.has_left).finish())
+      _ = update_colleague(dee, worker.name, has_left: worker.has_left)
     }
   }
 }
@@ -165,9 +164,10 @@ test "turnout is the same if two people swap their answers, even once one moves 
     }
 
     expect turnout_rows(dee, round) == turnout_rows(dee, swapped)
+    changes: List<(Str?, Bool?)> = [(none, true), ("ops", none), (none, false)]
     for name in ["bob", "cat"] {
-      for change in [`{"has_left":true}`, `{"department":"ops"}`, `{"has_left":false}`] {
-        update_colleague(dee, name, change)
+      for (department, has_left) in changes {
+        _ = update_colleague(dee, name, department, has_left)
         expect turnout_rows(dee, round) == turnout_rows(dee, swapped)
       }
     }

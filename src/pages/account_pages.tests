@@ -79,7 +79,7 @@ test "any code that doesn't work leads to logging in, and sets no password" (
       }
       :replaced => expect invite(dee, "cat").status() == 201
       :expired => move_clock(day * 8)
-      :has_left => scenes.update_colleague(dee, "cat", `{"has_left":true}`)
+      :has_left => _ = scenes.update_colleague(dee, "cat", has_left: true)
       :mistyped(extra) => code.push_char(extra)
     }
 

@@ -1,9 +1,10 @@
 // Has people join, move, leave and come back, and compares what the choosing page promises each of
 // them with a plain list of who works where.
-import json
 import server/scenarios { Reply, TestClient }
 import ./reader { labels }
-import /src/scenes { browser_of, invite, join, log_in, post_round, PostedRound, with_server }
+import /src/scenes {
+  browser_of, invite, join, log_in, post_round, PostedRound, update_colleague, with_server,
+}
 
 with scenarios
 
@@ -28,11 +29,6 @@ type Worker {
 
 fn Worker.is_present(self) -> Bool { @has_joined and not @has_left }
 
-fn Worker.tell(self, designer: TestClient) {
-  body = json.object().put("department", @department.typed).put("has_left", @has_left).finish()
-  expect designer.patch("/api/colleagues/{@invitation.text_at("id")}", body).status() == 200
-}
-
 fn apply(edit workers: List<Worker>, designer: TestClient, change: Change) {
   match change {
     :join(person) => {
@@ -40,13 +36,14 @@ fn apply(edit workers: List<Worker>, designer: TestClient, change: Change) {
       if join(worker.name, worker.invitation).status() == 204 { worker.has_joined = true }
     }
     :move(person, department) => {
-      workers[Int(person)].department = department
-      workers[Int(person)].tell(designer)
+      edit worker = workers[Int(person)]
+      worker.department = department
+      _ = update_colleague(designer, worker.name, worker.department.typed, worker.has_left)
     }
     :leave_or_return(person) => {
       edit worker = workers[Int(person)]
       worker.has_left = not worker.has_left
-      worker.tell(designer)
+      _ = update_colleague(designer, worker.name, worker.department.typed, worker.has_left)
     }
   }
 }

@@ -15,7 +15,7 @@ fn set_up_studio() -> Studio {
   dee = set_up_team()
   (bob, round) = (log_in("bob"), post_logo(dee))
   answer_pairs(bob, round, 3)
-  update_colleague(dee, "cat", `{"has_left":true}`)
+  _ = update_colleague(dee, "cat", has_left: true)
   Studio { dee, bob, round }
 }
 

@@ -435,8 +435,7 @@ test "the choosing page names the department, and warns whoever is alone in it" 
     expect scenes.join("dan", invitation).status() == 204
     expect labels(ann.get(logo.round.page)) == [in_sales]
 
-    cat_id = logo.dee.get("/api/colleagues").text_at("colleagues.2.id")
-    expect logo.dee.patch("/api/colleagues/{cat_id}", `{"has_left":true}`).status() == 200
+    _ = scenes.update_colleague(logo.dee, "cat", has_left: true)
     expect labels(bob.get(logo.round.page))
       == [(in_sales + warning).replace("sales", "engineering")]
   })
