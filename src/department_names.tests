@@ -135,6 +135,15 @@ test "any department can be sent back as it's shown" (beginning: Text, rest: Gro
   })
 }
 
+test "a department is taken up to its limit, and no further" {
+  (excess, status) = each((0, 201), (1, 400))
+  with_server(() => {
+    dee = log_in("dee")
+    expect invite(dee, "ann", "é".repeat(60 + excess)).status() == status
+    expect invite(dee, "bo", " ").status() == 400
+  })
+}
+
 // ## Saved departments
 
 fn either_build() -> u8 {

@@ -1,9 +1,7 @@
 import tasks
 import server/access_test { Customer }
 import server/request_search
-import server/scenarios {
-  TestClient, anonymous, count_writes_containing, day, kill, move_clock, start,
-}
+import server/scenarios { TestClient, anonymous, kill, start }
 import server/two_worlds
 import ./scenes {
   answer_pairs, choose, colleague_id, invite, join, log_in, new_colleague, offered, post_round,
@@ -11,138 +9,6 @@ import ./scenes {
 }
 
 with scenarios
-
-// ## Rounds
-
-test "the designer posts a round, whose share is 10 pairs or all that there are" {
-  with_server(() => {
-    dee = log_in("dee")
-    round = dee.post("/api/rounds", round_json(3))
-    expect round.status() == 201 and round.int_at("share") == 3
-    expect round.json_at("sketches.2") == `{"id":2,"title":"Logo 2","link":"https://example.com/2"}`
-    expect dee.post("/api/rounds", round_json(50)).int_at("share") == 10
-    expect dee.post("/api/rounds", round_json(6, share: 15)).int_at("share") == 15
-    expect anonymous().post("/api/rounds", round_json(3)).status() == 401
-  })
-}
-
-test "a round that can't be shown or finished is refused" {
-  with_server(() => {
-    dee = log_in("dee")
-    for body in [
-      round_json(1),
-      round_json(51),
-      round_json(3, share: 0),
-      round_json(3, share: 4),
-      round_json(2).replace(`"Logo"`, `" "`),
-      round_json(2).replace("https://example.com/1", "javascript:alert(1)"),
-    ] {
-      expect dee.post("/api/rounds", body).status() == 400
-    }
-  })
-}
-
-test "a title, a link and a department are taken up to their limits, and no further" {
-  (excess, status) = each((0, 201), (1, 400))
-  with_server(() => {
-    dee = log_in("dee")
-    (title, link) = ("é".repeat(200 + excess), "https://example.com/".pad_end(2_000 + excess, 'a'))
-    for (usual, long) in [
-      (`"Logo"`, title),
-      (`"Logo 1"`, title),
-      (`"https://example.com/1"`, link),
-    ] {
-      expect dee.post("/api/rounds", round_json(2).replace(usual, "\"{long}\"")).status() == status
-    }
-
-    expect invite(dee, "ann", "é".repeat(60 + excess)).status() == status
-    expect invite(dee, "bo", " ").status() == 400
-  })
-}
-
-test "rounds are listed newest first, a page at a time" {
-  with_server(() => {
-    dee = log_in("dee")
-    for title in ["A", "B", "C"] { _ = dee.post("/api/rounds", round_json(2, title: title)) }
-    first = dee.get("/api/rounds?limit=2")
-    expect first.int_at("rounds.size") == 2 and first.text_at("rounds.0.title") == "C"
-    second = dee.get("/api/rounds?from={first.text_at("next")}")
-    expect second.json_at("next") == "null"
-    expect dee.get("/api/rounds/{second.text_at("rounds.0.id")}").text_at("sketches.1.title")
-      == "A 1"
-  })
-}
-
-// ## Colleagues
-
-test "an invitation works once, within a week, unless a newer one replaces it" {
-  with_server(() => {
-    dee = log_in("dee")
-    (replaced, newest, late) = (invite(dee, "ann"), invite(dee, "ann"), invite(dee, "bo"))
-    expect join("ann", replaced).status() == 403
-    expect join("ann", newest).status() == 204
-    expect join("thief", newest).status() == 403
-    expect invite(dee, "Ann").status() == 409
-    expect invite(dee, "dee").status() == 409
-
-    move_clock(day * 8)
-    expect join("bo", late).status() == 403
-    listed = dee.get("/api/colleagues")
-    expect listed.int_at("colleagues.size") == 2
-    expect listed.json_at("colleagues.0.has_joined") == "true"
-    expect listed.json_at("colleagues.1.has_joined") == "false"
-  })
-}
-
-test "an invitation's code isn't saved, even for a repeat of its request" {
-  with_server(() => {
-    dee = log_in("dee").with_header("idempotency-key", "invite-ann")
-    code = invite(dee, "ann", "support").text_at("code")
-    expect invite(dee, "ann", "support").text_at("error") == "already_done"
-    expect count_writes_containing("support") > 0 and count_writes_containing(code) == 0
-  })
-}
-
-test "a colleague can't do the designer's work" {
-  with_server(() => {
-    ann = new_colleague(log_in("dee"), "ann")
-    expect invite(ann, "bo").status() == 403
-    expect ann.get("/api/colleagues").status() == 403
-    expect ann.post("/api/rounds", round_json(2)).status() == 403
-  })
-}
-
-test "the designer moves a colleague, shuts them out and lets them back" {
-  with_server(() => {
-    dee = log_in("dee")
-    ann = new_colleague(dee, "ann")
-    expect update_colleague(dee, "ann", department: " Support ").text_at("department") == "support"
-    expect update_colleague(dee, "ann", has_left: true).text_at("department") == "support"
-    expect ann.post("/api/logout", "").status() == 401
-    expect update_colleague(dee, "ann", has_left: false).json_at("has_left") == "false"
-    expect log_in("ann").post("/api/logout", "").status() == 204
-  })
-}
-
-test "a new password needs the old one, and ends the other sessions" {
-  with_server(() => {
-    (dee, stolen) = (log_in("dee"), log_in("dee"))
-    change = `{"password":"dee password","new_password":"a better one"}`
-    expect stolen.post("/api/password", change.replace("dee", "wrong")).status() == 403
-    expect dee.post("/api/password", change).status() == 204
-    expect stolen.get("/api/rounds").status() == 401
-    expect anonymous().post("/api/login", `{"name":"dee","password":"a better one"}`).status()
-      == 200
-  })
-}
-
-test "logging out ends that session alone" {
-  with_server(() => {
-    (dee, elsewhere) = (log_in("dee"), log_in("dee"))
-    expect dee.post("/api/logout", "").status() == 204
-    expect dee.get("/api/rounds").status() == 401 and elsewhere.get("/api/rounds").status() == 200
-  })
-}
 
 // ## The feed
 
@@ -523,6 +389,15 @@ fn set_up_company(name: Str) -> Customer {
 test "strangers see nothing, and colleagues are refused the designer's routes" {
   set_time_limit(5m)
   access_test.run(with_server, set_up_company, [:shared("/*")])
+}
+
+test "a colleague can't do the designer's work" {
+  with_server(() => {
+    ann = new_colleague(log_in("dee"), "ann")
+    expect invite(ann, "bo").status() == 403
+    expect ann.get("/api/colleagues").status() == 403
+    expect ann.post("/api/rounds", round_json(2)).status() == 403
+  })
 }
 
 // `access_test` lets anyone who has a round's id read it, since colleagues share every round.

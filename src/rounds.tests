@@ -1,9 +1,70 @@
-import server/scenarios { TestClient }
+// Posting and listing rounds through the API, and what a round may have.
+import server/scenarios { TestClient, anonymous }
 import ./pages/reader { links }
 import ./samples { unseen_text, UnseenRun }
 import ./scenes { log_in, round_json, with_server }
 
 with scenarios
+
+// ## Posting and listing
+
+test "the designer posts a round, whose share is 10 pairs or all that there are" {
+  with_server(() => {
+    dee = log_in("dee")
+    round = dee.post("/api/rounds", round_json(3))
+    expect round.status() == 201 and round.int_at("share") == 3
+    expect round.json_at("sketches.2") == `{"id":2,"title":"Logo 2","link":"https://example.com/2"}`
+    expect dee.post("/api/rounds", round_json(50)).int_at("share") == 10
+    expect dee.post("/api/rounds", round_json(6, share: 15)).int_at("share") == 15
+    expect anonymous().post("/api/rounds", round_json(3)).status() == 401
+  })
+}
+
+test "a round that can't be shown or finished is refused" {
+  with_server(() => {
+    dee = log_in("dee")
+    for body in [
+      round_json(1),
+      round_json(51),
+      round_json(3, share: 0),
+      round_json(3, share: 4),
+      round_json(2).replace(`"Logo"`, `" "`),
+      round_json(2).replace("https://example.com/1", "javascript:alert(1)"),
+    ] {
+      expect dee.post("/api/rounds", body).status() == 400
+    }
+  })
+}
+
+test "a title and a link are taken up to their limits, and no further" {
+  (excess, status) = each((0, 201), (1, 400))
+  with_server(() => {
+    dee = log_in("dee")
+    (title, link) = ("é".repeat(200 + excess), "https://example.com/".pad_end(2_000 + excess, 'a'))
+    for (usual, long) in [
+      (`"Logo"`, title),
+      (`"Logo 1"`, title),
+      (`"https://example.com/1"`, link),
+    ] {
+      expect dee.post("/api/rounds", round_json(2).replace(usual, "\"{long}\"")).status() == status
+    }
+  })
+}
+
+test "rounds are listed newest first, a page at a time" {
+  with_server(() => {
+    dee = log_in("dee")
+    for title in ["A", "B", "C"] { _ = dee.post("/api/rounds", round_json(2, title: title)) }
+    first = dee.get("/api/rounds?limit=2")
+    expect first.int_at("rounds.size") == 2 and first.text_at("rounds.0.title") == "C"
+    second = dee.get("/api/rounds?from={first.text_at("next")}")
+    expect second.json_at("next") == "null"
+    expect dee.get("/api/rounds/{second.text_at("rounds.0.id")}").text_at("sketches.1.title")
+      == "A 1"
+  })
+}
+
+// ## Links
 
 fn post_with_link(designer: TestClient, link: Str) -> scenarios.Reply {
   designer.post("/api/rounds", round_json(2).replace(`"https://example.com/1"`, json.quote(link)))
@@ -59,6 +120,8 @@ test "a link is accepted as a browser or a design tool gives it" {
     }
   })
 }
+
+// ## Titles
 
 test "a round can't be titled with a zero-width space" {
   with_server(() => {
