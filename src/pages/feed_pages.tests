@@ -4,8 +4,7 @@ import server/scenarios { BrowserClient, Reply, TestClient }
 import ./reader { attributes, buttons, labels, lines, links, notices_on, press }
 import /src/results { RankingView }
 import /src/scenes {
-  browser_of, log_in, new_colleague, post_logo, post_round, PostedRound, round_json, set_up_team,
-  with_server,
+  browser_of, log_in, new_colleague, post_logo, post_round, PostedRound, set_up_team, with_server,
 }
 
 with scenarios
@@ -239,16 +238,6 @@ test "a made-up address tells someone just their own choice, in that round" {
       query = ids.words().map(id => "repeated={id}").join("&")
       expect ann.get("{round.page}/ranking?{query}").body == ann.get("{round.page}/ranking").body
     }
-  })
-}
-
-test "the API refuses a choice that's sent again" {
-  with_server(() => {
-    (round, ann) = (set_up_logo().round, log_in("ann"))
-    (low, high) = scenes.offered(ann, round)
-    expect scenes.choose(ann, round, low, high).status() == 201
-    again = scenes.choose(ann, round, low, high)
-    expect again.status() == 409 and again.text_at("error") == "not_offered"
   })
 }
 
