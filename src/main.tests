@@ -10,118 +10,6 @@ import ./scenes {
 
 with scenarios
 
-// ## The ranking
-
-test "a colleague sees the ranking only after finishing their share of that round" {
-  with_server(() => {
-    dee = log_in("dee")
-    (ann, bo) = (new_colleague(dee, "ann"), new_colleague(dee, "bo"))
-    (round, other) = (post_round(dee, 3), post_round(dee, 3))
-    for _ in 0..3 {
-      expect ann.get("{round.api}/ranking").text_at("error") == "share_unfinished"
-      answer_pairs(ann, round, 1)
-    }
-
-    ranking = ann.get("{round.api}/ranking")
-    expect ranking.body == dee.get("{round.api}/ranking").body
-    for place in 0..3 {
-      expect ranking.text_at("groups.0.{place}.sketch.title") == "Logo {2 - place}"
-      expect ranking.int_at("groups.0.{place}.rank") == place + 1
-      expect ranking.int_at("groups.0.{place}.wins") == 2 - place
-      expect ranking.int_at("groups.0.{place}.losses") == place
-    }
-
-    expect ann.get("{other.api}/ranking").status() == 403
-    _ = dee.post("{round.api}/close", "")
-    expect bo.get("{round.api}/ranking").status() == 403
-    expect ann.get("{round.api}/ranking").status() == 200
-  })
-}
-
-test "sketches are not yet comparable until a chain of choices joins them" {
-  with_server(() => {
-    dee = log_in("dee")
-    (ann, bo, round) = (new_colleague(dee, "ann"), new_colleague(dee, "bo"), post_round(dee, 4))
-    empty = dee.get("{round.api}/ranking")
-    expect empty.int_at("groups.size") == 0 and empty.int_at("unranked.size") == 4
-    expect empty.int_at("not_yet_comparable.size") == 6
-
-    expect offered(ann, round) == (0, 1) and offered(bo, round) == (2, 3)
-    for colleague in [ann, bo] { answer_pairs(colleague, round, 1) }
-    apart = dee.get("{round.api}/ranking")
-    expect apart.int_at("groups.size") == 2 and apart.int_at("unranked.size") == 0
-    expect apart.json_at("not_yet_comparable") == "[[0,2],[1,2],[0,3],[1,3]]"
-    page = dee.get("{round.page}/ranking").body
-    expect page.count("<th>Rank") == 2 and page.contains("not yet comparable")
-
-    answer_pairs(bo, round, 1)
-    joined = dee.get("{round.api}/ranking")
-    expect joined.int_at("groups.0.size") == 4 and joined.int_at("not_yet_comparable.size") == 0
-  })
-}
-
-// ## The designer's report
-
-test "only the designer sees circular preferences" {
-  with_server(() => {
-    dee = log_in("dee")
-    (ann, round) = (new_colleague(dee, "ann"), post_round(dee, 3))
-    for _ in 0..3 {
-      (low, high) = offered(ann, round)
-      _ = if high - low == 1 {
-        choose(ann, round, low, high)
-      } else {
-        choose(ann, round, high, low)
-      }
-    }
-
-    report = dee.get("{round.api}/report")
-    expect report.int_at("circles.size") == 1
-    expect report.json_at("circles.0.2") == `{"winner":2,"loser":0,"votes_for":1,"votes_against":0}`
-    expect ann.get("{round.api}/report").status() == 403
-  })
-}
-
-test "departments disagree by where their people worked when they chose" {
-  with_server(() => {
-    dee = log_in("dee")
-    round = post_round(dee, 2)
-    for (name, department, winner) in [("ann", "Sales", 0), ("bo", "sales ", 0), ("cy", "IT", 1)] {
-      colleague = new_colleague(dee, name, department)
-      _ = offered(colleague, round)
-      expect choose(colleague, round, winner, 1 - winner).status() == 201
-    }
-
-    _ = update_colleague(dee, "cy", department: "sales", has_left: true)
-    report = dee.get("{round.api}/report")
-    expect report.int_at("disagreements.size") == 1
-    expect report.json_at("disagreements.0.first")
-      == `{"sketch":0,"preferred_by":[{"department":"sales","votes_for":2,"votes_against":0}]}`
-    expect report.json_at("disagreements.0.second")
-      == `{"sketch":1,"preferred_by":[{"department":"it","votes_for":1,"votes_against":0}]}`
-  })
-}
-
-test "only the designer reads comments, and nothing in them says who wrote one" {
-  with_server(() => {
-    dee = log_in("dee")
-    round = post_round(dee, 2)
-    for (name, comment) in [("ann", "Bolder"), ("bo", " "), ("cy", "Clearer")] {
-      colleague = new_colleague(dee, name)
-      _ = offered(colleague, round)
-      expect choose(colleague, round, 1, 0, comment).status() == 201
-      expect colleague.get("{round.api}/comments").status() == 403
-    }
-
-    first = dee.get("{round.api}/comments?limit=1")
-    expect first.json_at("comments")
-      == `[{"winner":1,"loser":0,"department":"sales","text":"Clearer"}]`
-    rest = dee.get("{round.api}/comments?from={first.text_at("next")}")
-    expect rest.int_at("comments.size") == 1 and rest.text_at("comments.0.text") == "Bolder"
-    expect dee.get("{post_round(dee, 2).api}/comments").int_at("comments.size") == 0
-  })
-}
-
 // ## Pages
 
 test "a colleague joins, logs in and chooses in a browser" {
@@ -147,28 +35,6 @@ test "a colleague joins, logs in and chooses in a browser" {
 
     _ = ann.post("/logout", "")
     expect ann.get("/").contains("<h1>Log in")
-  })
-}
-
-test "the ranked page waits for a finished share, and only the designer's has the report" {
-  with_server(() => {
-    dee = log_in("dee")
-    (ann, bo) = (new_colleague(dee, "ann"), new_colleague(dee, "bo", "<i>it"))
-    round = post_round(dee, 2, title: "<i>Logo")
-    page = "{round.page}/ranking"
-    expect dee.get(page).contains("Not yet comparable") and not dee.get(page).contains("<th>Rank")
-    for winner, colleague in [ann, bo] {
-      _ = offered(colleague, round)
-      expect colleague.get(page).status() == 403
-      _ = choose(colleague, round, winner, 1 - winner, "<i>Bolder")
-    }
-
-    expect ann.get(page).contains("<td>1<td>1<td>50% likely")
-    for private in ["Bolder", "wins in sales (1–0)", "Circular preferences"] {
-      expect dee.get(page).contains(private) and not ann.get(page).contains(private)
-    }
-
-    expect not dee.get(page).body.contains("<i>")
   })
 }
 

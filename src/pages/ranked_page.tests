@@ -29,6 +29,28 @@ fn make_choices(
 
 fn ranked_page_of(round: PostedRound) -> Text { "{round.page}/ranking" }
 
+test "the ranked page waits for a finished share, and only the designer's has the report" {
+  with_server(() => {
+    dee = log_in("dee")
+    (ann, bo) = (new_colleague(dee, "ann"), new_colleague(dee, "bo", "<i>it"))
+    round = post_round(dee, 2, title: "<i>Logo")
+    page = "{round.page}/ranking"
+    expect dee.get(page).contains("Not yet comparable") and not dee.get(page).contains("<th>Rank")
+    for winner, colleague in [ann, bo] {
+      _ = offered(colleague, round)
+      expect colleague.get(page).status() == 403
+      _ = choose(colleague, round, winner, 1 - winner, "<i>Bolder")
+    }
+
+    expect ann.get(page).contains("<td>1<td>1<td>50% likely")
+    for private in ["Bolder", "wins in sales (1–0)", "Circular preferences"] {
+      expect dee.get(page).contains(private) and not ann.get(page).contains(private)
+    }
+
+    expect not dee.get(page).body.contains("<i>")
+  })
+}
+
 test "the ranked page has each number under its heading, and each winner before its loser" {
   with_server(() => {
     dee = log_in("dee")
