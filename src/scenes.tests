@@ -109,6 +109,9 @@ pub fn post_logo(designer: TestClient, sketch_count: Size = 3) -> PostedRound {
   PostedRound(designer.post("/api/rounds", body).text_at("id"))
 }
 
+// What the form on /new-round sends for two sketches.
+pub const two_sketches = "Fox https://example.com/fox\nOwl https://example.com/owl".percent_encode()
+
 pub fn withdraw(designer: TestClient, round: PostedRound, sketch: Int) -> Reply {
   designer.post("{round.api}/sketches/{sketch}/withdraw", "")
 }
