@@ -1,14 +1,8 @@
-import server/scenarios { BrowserClient, Reply, anonymous, count_writes_containing, kill, start }
-import ./reader { fill, FilledForm, follow, lines, links, notices_on, press, send }
+import server/scenarios { BrowserClient, Reply, anonymous, count_writes_containing }
+import ./reader { colleagues_on, fill, FilledForm, follow, lines, links, notices_on, press, send }
 import /src/scenes { browser_of, log_in, set_up_team, with_server }
 
 with scenarios
-
-// Each colleague's name, department and status.
-fn listed(page: Reply) -> List<Text> {
-  rows = lines(page).filter_map(line => copy try line.strip_prefix("| "))
-  rows[1..].map(row => row.split_text(" | ").list()[..3].join(" "))
-}
 
 fn type_invitation(page: Reply, name: Str, department: Str) -> FilledForm {
   fill(page, "Invite", [("name", name), ("department", department)])
@@ -29,16 +23,16 @@ test "the designer invites someone, who joins by a link that's shown once" {
     var dee = browser_of("dee")
     reply = send_invitation(edit dee, "dan", " SALES ")
     page = follow(edit dee, dee.get("/"), "Colleagues")
-    expect listed(page) == [
+    expect colleagues_on(page) == [
       "ann sales joined",
       "bob engineering joined",
       "cat engineering joined",
       "dan sales invited",
     ]
-    expect listed(reply) == listed(page) and not page.contains("/join")
+    expect colleagues_on(reply) == colleagues_on(page) and not page.contains("/join")
 
     expect join_by_link("dan", reply).contains("<h1>Log in")
-    expect listed(dee.get("/colleagues"))[3] == "dan sales joined"
+    expect colleagues_on(dee.get("/colleagues"))[3] == "dan sales joined"
   })
 }
 
@@ -46,7 +40,7 @@ test "colleagues are in order of name, whatever its case" {
   with_server(() => {
     var dee = browser_of("dee")
     for name in ["Zoe", "ann", "<i>"] { _ = send_invitation(edit dee, name, "<i>R&D") }
-    expect listed(dee.get("/colleagues"))
+    expect colleagues_on(dee.get("/colleagues"))
       == ["<i> <i>r&d invited", "ann <i>r&d invited", "Zoe <i>r&d invited"]
   })
 }
@@ -58,7 +52,7 @@ test "inviting someone again before they've joined replaces their link" {
     second = send_invitation(edit dee, "dan", "Ops")
     expect join_by_link("dan", first).status() == 403
       and join_by_link("dan", second).status() == 200
-    expect listed(dee.get("/colleagues")) == ["dan ops joined"]
+    expect colleagues_on(dee.get("/colleagues")) == ["dan ops joined"]
   })
 }
 
@@ -103,10 +97,10 @@ test "a refused invitation has the API's status, with the reason and what she ty
       page = send(edit dee, form)
       expect page.status() == status and scenes.invite(api, name, department).status() == status
       expect notices_on(page)[0].starts_with(reason) and fill(page, "Invite") == form
-      expect listed(page) == listed(before) and not page.contains("/join")
+      expect colleagues_on(page) == colleagues_on(before) and not page.contains("/join")
     }
 
-    expect listed(dee.get("/colleagues"))[0] == "ann sales joined"
+    expect colleagues_on(dee.get("/colleagues"))[0] == "ann sales joined"
   })
 }
 
@@ -125,12 +119,13 @@ test "someone who is marked as left can't log in until they're marked as back" {
     // A double click mustn't undo it.
     for _ in 0..2 {
       page = press(edit dee, before, "Mark as left", row: "dan")
-      expect listed(page)[3] == "dan sales left" and listed(page)[..3] == listed(before)[..3]
+      expect colleagues_on(page)[3] == "dan sales left"
+        and colleagues_on(page)[..3] == colleagues_on(before)[..3]
     }
 
     expect anonymous().post("/api/login", login).status() == 403
     expect dan.get("/api/rounds").status() == 401
-    expect listed(press_for(edit dee, "dan", "Mark as back")) == listed(before)
+    expect colleagues_on(press_for(edit dee, "dan", "Mark as back")) == colleagues_on(before)
     expect anonymous().post("/api/login", login).status() == 200
   })
 }
@@ -139,10 +134,10 @@ test "someone who never joined can be marked as left, and is invited when they'r
   with_server(() => {
     var dee = browser_of("dee")
     invitation = send_invitation(edit dee, "dan", "Ops")
-    expect listed(press_for(edit dee, "dan", "Mark as left")) == ["dan ops left"]
+    expect colleagues_on(press_for(edit dee, "dan", "Mark as left")) == ["dan ops left"]
     expect join_by_link("dan", invitation).status() == 403
     expect send_invitation(edit dee, "dan", "Ops").status() == 409
-    expect listed(press_for(edit dee, "dan", "Mark as back")) == ["dan ops invited"]
+    expect colleagues_on(press_for(edit dee, "dan", "Mark as back")) == ["dan ops invited"]
     expect join_by_link("dan", send_invitation(edit dee, "dan", "Ops")).status() == 200
   })
 }
@@ -154,54 +149,7 @@ test "a change of department moves just that colleague, and doesn't bring them b
     page = press_for(edit dee, "bob", "Mark as left")
     moved = press(edit dee, page, "Change department", [("department", " OPS ")], "bob")
     expect dee.path == "/colleagues"
-    expect listed(moved) == ["ann sales joined", "bob ops left", "cat engineering joined"]
-  })
-}
-
-test "a department is spelled as it was first typed, everywhere and after a restart" {
-  with_server(() => {
-    api = log_in("dee")
-    for (name, typed) in [("ann", "Außendienst"), ("bob", "AUSSENDIENST"), ("cat", "Πωλήσεις")] {
-      _ = scenes.new_colleague(api, name, typed)
-    }
-
-    (round, unanswered) = (scenes.post_round(api, 2), scenes.post_round(api, 2))
-    for winner, name in ["ann", "bob"] {
-      _ = scenes.offered(log_in(name), round)
-      expect scenes.choose(log_in(name), round, winner, 1 - winner).status() == 201
-    }
-
-    for _ in 0..2 {
-      for at, (name, shown) in [
-        ("ann", "außendienst"),
-        ("bob", "außendienst"),
-        ("cat", "πωλήσεις"),
-      ] {
-        expect listed(api.get("/colleagues"))[at] == "{name} {shown} joined"
-        expect api.get("/api/colleagues").text_at("colleagues.{at}.department") == shown
-        var browser = browser_of(name)
-        page = browser.post("{unanswered.page}/pair", "")
-        expect page.contains("your department, {shown},")
-        expect page.contains("You're the only one") == (name == "cat")
-      }
-
-      expect api.get("{round.api}/report").json_at("disagreements") == "[]"
-      expect scenes.turnout_rows(api, round) == ["außendienst 2 0 2", "πωλήσεις 0 0 1"]
-      kill()
-      start([])
-    }
-  })
-}
-
-test "a long name doesn't grow, and its unedited form changes nothing" {
-  with_server(() => {
-    var dee = browser_of("dee")
-    page =
-      send_invitation(edit dee, "ann", "Qualitätssicherung für Großkunden, Außendienst, Straßenbau")
-    expect listed(page)
-      == ["ann qualitätssicherung für großkunden, außendienst, straßenbau invited"]
-    expect listed(press_for(edit dee, "ann", "Change department")) == listed(page)
-    expect dee.path == "/colleagues"
+    expect colleagues_on(moved) == ["ann sales joined", "bob ops left", "cat engineering joined"]
   })
 }
 
@@ -215,7 +163,7 @@ test "a refused department stays in that colleague's field alone" {
     page = send(edit dee, form)
     expect page.status() == 400
       and notices_on(page) == ["A department must have 1 to 60 characters."]
-    expect fill(page, button, row: "bob") == form and listed(page) == listed(before)
+    expect fill(page, button, row: "bob") == form and colleagues_on(page) == colleagues_on(before)
     expect fill(page, button, row: "cat") == fill(before, button, row: "cat")
   })
 }

@@ -128,3 +128,9 @@ pub fn turnout_on(page: Reply) -> List<Text> {
 
   rows
 }
+
+// Each colleague's name, department and status, on /colleagues.
+pub fn colleagues_on(page: Reply) -> List<Text> {
+  rows = lines(page).filter_map(line => copy try line.strip_prefix("| "))
+  rows[1..].map(row => row.split_text(" | ").list()[..3].join(" "))
+}

@@ -1,5 +1,4 @@
-// Has the designer type departments in many ways, and compares how they're shown with a plain
-// model.
+// Which names are one department, how it's spelled and how long it may be, in the API and on pages.
 import server/auth
 import server/http { Request, Response, Staff }
 import server/members
@@ -9,7 +8,8 @@ import server/verbs { Verbs }
 import ./accounts
 import ./colleagues
 import ./main
-import ./pages/reader { press }
+import ./pages/reader { colleagues_on, press }
+import ./samples { unseen_text, UnseenRun }
 import ./scenes {
   browser_of, choose, invite, log_in, new_colleague, offered, post_round, turnout_rows,
   update_colleague, with_server,
@@ -17,6 +17,76 @@ import ./scenes {
 import ./state { Colleague, database }
 
 with scenarios
+
+// ## Names that are one department
+
+test "a department that was typed with a doubled space doesn't disagree with itself" {
+  with_server(() => {
+    dee = log_in("dee")
+    round = post_round(dee, 2)
+    for winner, (name, department) in [("ann", "Customer care"), ("bo", "Customer  care")] {
+      colleague = new_colleague(dee, name, department)
+      _ = offered(colleague, round)
+      expect choose(colleague, round, winner, 1 - winner).status() == 201
+    }
+
+    expect dee.get("{round.api}/report").json_at("disagreements") == "[]"
+  })
+}
+
+test "a department is known by how it reads, and has to have something to read" (
+  before: UnseenRun,
+  inside: UnseenRun,
+  after: UnseenRun,
+) {
+  with_server(() => {
+    dee = log_in("dee")
+    typed = "{unseen_text(before)}Après{unseen_text(inside)}Vente{unseen_text(after)}"
+    expected = if inside.any(it => it.is_gap) { "après vente" } else { "aprèsvente" }
+    expect invite(dee, "ann", typed).text_at("department") == expected
+    expect invite(dee, "ann", unseen_text(inside)).status() == 400
+
+    _ = invite(dee, "bo")
+    expect update_colleague(dee, "bo", typed).text_at("department") == expected
+  })
+}
+
+test "a department is spelled as it was first typed, everywhere and after a restart" {
+  with_server(() => {
+    api = log_in("dee")
+    for (name, typed) in [("ann", "Außendienst"), ("bob", "AUSSENDIENST"), ("cat", "Πωλήσεις")] {
+      _ = new_colleague(api, name, typed)
+    }
+
+    (round, unanswered) = (post_round(api, 2), post_round(api, 2))
+    for winner, name in ["ann", "bob"] {
+      _ = offered(log_in(name), round)
+      expect choose(log_in(name), round, winner, 1 - winner).status() == 201
+    }
+
+    for _ in 0..2 {
+      for at, (name, shown) in [
+        ("ann", "außendienst"),
+        ("bob", "außendienst"),
+        ("cat", "πωλήσεις"),
+      ] {
+        expect colleagues_on(api.get("/colleagues"))[at] == "{name} {shown} joined"
+        expect api.get("/api/colleagues").text_at("colleagues.{at}.department") == shown
+        var browser = browser_of(name)
+        page = browser.post("{unanswered.page}/pair", "")
+        expect page.contains("your department, {shown},")
+        expect page.contains("You're the only one") == (name == "cat")
+      }
+
+      expect api.get("{round.api}/report").json_at("disagreements") == "[]"
+      expect turnout_rows(api, round) == ["außendienst 2 0 2", "πωλήσεις 0 0 1"]
+      kill()
+      start([])
+    }
+  })
+}
+
+// ## Against a plain model
 
 // Names with the same number are one department.
 table Name    | department: Int | typed: Str            | lower: Str {
@@ -109,6 +179,31 @@ test "once everyone has moved out of a department, only a stored choice keeps it
   compare_with_model([:sharp_s, :dotless_i, :final_sigma], first + moves)
 }
 
+// ## Length
+
+test "a department is taken up to its limit, and no further" {
+  (excess, status) = each((0, 201), (1, 400))
+  with_server(() => {
+    dee = log_in("dee")
+    expect invite(dee, "ann", "é".repeat(60 + excess)).status() == status
+    expect invite(dee, "bo", " ").status() == 400
+  })
+}
+
+test "a long name doesn't grow, and its unedited form changes nothing" {
+  with_server(() => {
+    var dee = browser_of("dee")
+    typed = "Qualitätssicherung für Großkunden, Außendienst, Straßenbau"
+    page =
+      press(edit dee, dee.get("/colleagues"), "Invite", [("name", "ann"), ("department", typed)])
+    expect colleagues_on(page)
+      == ["ann qualitätssicherung für großkunden, außendienst, straßenbau invited"]
+    sent_back = press(edit dee, dee.get("/colleagues"), "Change department", row: "ann")
+    expect colleagues_on(sent_back) == colleagues_on(page)
+    expect dee.path == "/colleagues"
+  })
+}
+
 // Sends a colleague's department back, by the form and by the API.
 fn expect_sent_back(name: Str, shown: Str) {
   var dee = browser_of("dee")
@@ -132,15 +227,6 @@ test "any department can be sent back as it's shown" (beginning: Text, rest: Gro
     first = beginning.first_bytes(50)
     typed = "{first}{rest.text.repeat(60 - first.char_count())}"
     expect_sent_back("ann", invite(log_in("dee"), "ann", typed).text_at("department"))
-  })
-}
-
-test "a department is taken up to its limit, and no further" {
-  (excess, status) = each((0, 201), (1, 400))
-  with_server(() => {
-    dee = log_in("dee")
-    expect invite(dee, "ann", "é".repeat(60 + excess)).status() == status
-    expect invite(dee, "bo", " ").status() == 400
   })
 }
 
