@@ -1,12 +1,37 @@
-// Has people join, move, leave and come back, and compares what the choosing page promises each of
-// them with a plain list of who works where.
+// What the choosing page tells a colleague that the designer can see.
 import server/scenarios { Reply, TestClient }
-import ./reader { labels }
+import ./reader { labels, press }
 import /src/scenes {
-  browser_of, invite, join, log_in, post_round, PostedRound, update_colleague, with_server,
+  browser_of, invite, join, log_in, post_logo, post_round, PostedRound, set_up_team,
+  update_colleague, with_server,
 }
 
 with scenarios
+
+test "the choosing page names the department, and warns whoever is alone in it" {
+  with_server(() => {
+    dee = set_up_team()
+    round = post_logo(dee)
+    var ann = browser_of("ann"), bob = browser_of("bob")
+    in_sales = "Why? The designer sees this with your department, sales, but not your name."
+    warning = " You're the only one in sales, so she can tell that it's you."
+    expect labels(press(edit ann, ann.get(round.page), "Start")) == [in_sales + warning]
+    expect labels(press(edit bob, bob.get(round.page), "Start"))
+      == [in_sales.replace("sales", "engineering")]
+
+    invitation = invite(dee, "dan", "Sales")
+    expect labels(ann.get(round.page)) == [in_sales + warning]
+    expect join("dan", invitation).status() == 204
+    expect labels(ann.get(round.page)) == [in_sales]
+
+    _ = update_colleague(dee, "cat", has_left: true)
+    expect labels(bob.get(round.page)) == [(in_sales + warning).replace("sales", "engineering")]
+  })
+}
+
+// ## Against a plain list
+// Has people join, move, leave and come back, and compares what the choosing page promises each of
+// them with a plain list of who works where.
 
 type Person = ann | bo | cy
 

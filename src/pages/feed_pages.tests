@@ -1,7 +1,7 @@
 import json
 import tasks
 import server/scenarios { BrowserClient, Reply, TestClient }
-import ./reader { attributes, buttons, labels, lines, links, notices_on, press }
+import ./reader { attributes, buttons, lines, links, notices_on, press }
 import /src/results { RankingView }
 import /src/scenes {
   browser_of, log_in, new_colleague, post_logo, post_round, PostedRound, set_up_team, with_server,
@@ -405,27 +405,5 @@ test "a made-up address or form isn't called dropped unless its pair has a withd
     }
 
     expect logo.dee.post("{round.page}/choices", "left=0&right=1&winner=0", :form).status() == 403
-  })
-}
-
-// ## What the designer can tell
-
-test "the choosing page names the department, and warns whoever is alone in it" {
-  with_server(() => {
-    logo = set_up_logo()
-    var ann = browser_of("ann"), bob = browser_of("bob")
-    in_sales = "Why? The designer sees this with your department, sales, but not your name."
-    warning = " You're the only one in sales, so she can tell that it's you."
-    expect labels(logo.answer(edit ann, 0)) == [in_sales + warning]
-    expect labels(logo.answer(edit bob, 0)) == [in_sales.replace("sales", "engineering")]
-
-    invitation = scenes.invite(logo.dee, "dan", "Sales")
-    expect labels(ann.get(logo.round.page)) == [in_sales + warning]
-    expect scenes.join("dan", invitation).status() == 204
-    expect labels(ann.get(logo.round.page)) == [in_sales]
-
-    _ = scenes.update_colleague(logo.dee, "cat", has_left: true)
-    expect labels(bob.get(logo.round.page))
-      == [(in_sales + warning).replace("sales", "engineering")]
   })
 }
