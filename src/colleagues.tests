@@ -1,6 +1,6 @@
 // Inviting, moving and shutting out colleagues through the API.
 import server/scenarios { count_writes_containing, day, move_clock }
-import ./scenes { join, log_in, new_colleague, update_colleague, with_server }
+import ./scenes { colleague_id, join, log_in, new_colleague, update_colleague, with_server }
 
 with scenarios
 
@@ -33,6 +33,16 @@ test "an invitation's code isn't saved, even for a repeat of its request" {
   })
 }
 
+test "a colleague's name is taken in any case, but a doubled space makes another" {
+  with_server(() => {
+    dee = log_in("dee")
+    _ = new_colleague(dee, "Ann Lee")
+    expect scenes.invite(dee, "ann lee").status() == 409
+    expect scenes.invite(dee, "Ann  Lee").status() == 201
+    expect colleague_id(dee, "Ann  Lee") != colleague_id(dee, "Ann Lee")
+  })
+}
+
 test "the designer moves a colleague, shuts them out and lets them back" {
   with_server(() => {
     dee = log_in("dee")
@@ -42,5 +52,28 @@ test "the designer moves a colleague, shuts them out and lets them back" {
     expect ann.post("/api/logout", "").status() == 401
     expect update_colleague(dee, "ann", has_left: false).json_at("has_left") == "false"
     expect log_in("ann").post("/api/logout", "").status() == 204
+  })
+}
+
+test "a change with a bad department is refused whole, and an empty one changes nothing" {
+  with_server(() => {
+    dee = log_in("dee")
+    bob = new_colleague(dee, "bob", "Ops")
+    before = dee.get("/api/colleagues").body
+    refusal = update_colleague(dee, "bob", department: " ", has_left: true, expected_status: 400)
+    expect refusal.text_at("field") == "department"
+    expect dee.get("/api/colleagues").body == before and bob.get("/api/feed").status() == 200
+
+    unchanged = update_colleague(dee, "bob")
+    expect unchanged.text_at("department") == "ops" and unchanged.json_at("has_left") == "false"
+    expect dee.get("/api/colleagues").body == before and bob.get("/api/feed").status() == 200
+  })
+}
+
+test "a bad department is reported before an unknown colleague" {
+  with_server(() => {
+    dee = log_in("dee")
+    expect dee.patch("/api/colleagues/nobody", `{"department":" "}`).status() == 400
+    expect dee.patch("/api/colleagues/nobody", `{"department":"Ops"}`).status() == 404
   })
 }

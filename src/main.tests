@@ -1,6 +1,6 @@
 // The server as a whole. Each subject has its own tests, beside the file that it's about.
-import server/scenarios { anonymous }
-import ./scenes { invite, log_in, post_round, with_server }
+import server/scenarios { anonymous, kill, run_command, start }
+import ./scenes { invite, log_in, post_round, send_login, with_server }
 
 with scenarios
 
@@ -27,5 +27,34 @@ test "a colleague joins, logs in and chooses in a browser" {
 
     _ = ann.post("/logout", "")
     expect ann.get("/").contains("<h1>Log in")
+  })
+}
+
+// ## Settings
+
+test "a new DESIGNER_PASSWORD changes nothing, and a new DESIGNER_NAME adds a designer" {
+  with_server(() => {
+    start(["DESIGNER_PASSWORD=eve password"])
+    expect send_login("dee", "dee password").status() == 200
+    expect send_login("dee", "eve password").status() == 401
+
+    start(["DESIGNER_NAME=eve"])
+    for name in ["dee", "eve"] {
+      expect log_in(name).get("/api/colleagues").json_at("colleagues") == "[]"
+    }
+  })
+}
+
+test "another host name is served once it's in HOSTS, which needs STET_BEHIND_PROXY" {
+  with_server(() => {
+    visitor = anonymous().with_host("sketches.office.example")
+    expect visitor.get("/login").status() == 421
+
+    kill()
+    refusal = run_command("HOSTS=sketches.office.example")
+    expect refusal.exit_code == 2 and refusal.stderr.contains("STET_BEHIND_PROXY")
+
+    start(["HOSTS=sketches.office.example", "STET_BEHIND_PROXY=none"])
+    expect visitor.get("/login").status() == 200
   })
 }

@@ -2,7 +2,7 @@
 import server/scenarios { TestClient, anonymous }
 import ./pages/reader { links }
 import ./samples { unseen_text, UnseenRun }
-import ./scenes { log_in, round_json, with_server }
+import ./scenes { log_in, post_round, round_json, with_server }
 
 with scenarios
 
@@ -61,6 +61,33 @@ test "rounds are listed newest first, a page at a time" {
     expect second.json_at("next") == "null"
     expect dee.get("/api/rounds/{second.text_at("rounds.0.id")}").text_at("sketches.1.title")
       == "A 1"
+  })
+}
+
+test "a list has 50 items to a page, unless it's asked for 1 to 200" {
+  with_server(() => {
+    dee = log_in("dee")
+    posted = List.filled_by(51, _ => post_round(dee, 2))
+    first = dee.get("/api/rounds")
+    expect first.int_at("rounds.size") == 50 and first.json_at("next") != "null"
+    expect links(dee.get("/")).last()?.0 == "Older rounds"
+    whole = dee.get("/api/rounds?limit=200")
+    expect whole.int_at("rounds.size") == 51 and whole.json_at("next") == "null"
+    for path in ["/api/rounds", "/api/feed", "{posted[0].api}/comments", "/"] {
+      for limit in [0, 201] { expect dee.get("{path}?limit={limit}").status() == 400 }
+    }
+  })
+}
+
+test "the API takes two sketches with the same title and the same link" {
+  with_server(() => {
+    body = round_json(2).replace("Logo 1", "Logo 0").replace("example.com/1", "example.com/0")
+    round = log_in("dee").post("/api/rounds", body)
+    expect round.status() == 201
+    for at in 0..2 {
+      expect round.text_at("sketches.{at}.title") == "Logo 0"
+      expect round.text_at("sketches.{at}.link") == "https://example.com/0"
+    }
   })
 }
 

@@ -10,9 +10,12 @@ pub const designer_settings: List<Text> = ["DESIGNER_NAME=dee", "DESIGNER_PASSWO
 
 pub fn with_server(scene: fn()) { scenarios.run(main.main, settings: designer_settings, scene) }
 
+pub fn send_login(name: Str, password: Str) -> Reply {
+  anonymous().post("/api/login", json.object().put("name", name).put("password", password).finish())
+}
+
 pub fn log_in(name: Str) -> TestClient {
-  login = json.object().put("name", name).put("password", "{name} password").finish()
-  as_user(name).with_login(anonymous().post("/api/login", login))
+  as_user(name).with_login(send_login(name, "{name} password"))
 }
 
 pub fn browser_of(name: Str) -> BrowserClient {
@@ -102,9 +105,9 @@ pub fn post_round(
 
 pub const logo_titles: List<Text> = ["Fox", "Owl", "Wave", "Hare", "Moon", "Leaf"]
 
-// Posts the first of `logo_titles`, with a share of 3.
-pub fn post_logo(designer: TestClient, sketch_count: Size = 3) -> PostedRound {
-  var body = round_json(sketch_count, 3)
+// Posts the first of `logo_titles`.
+pub fn post_logo(designer: TestClient, sketch_count: Size = 3, share: Int = 3) -> PostedRound {
+  var body = round_json(sketch_count, share)
   for id, title in logo_titles { body = body.replace("Logo {id}", title) }
   PostedRound(designer.post("/api/rounds", body).text_at("id"))
 }

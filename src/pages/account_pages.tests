@@ -1,7 +1,7 @@
 import tasks
 import server/scenarios { Reply, anonymous, day, kill, move_clock, start }
-import ./reader { lines, links, press }
-import /src/scenes { invite, with_server }
+import ./reader { buttons, lines, links, press }
+import /src/scenes { browser_of, invite, post_logo, set_up_team, with_server }
 
 with scenarios
 
@@ -17,6 +17,24 @@ test "someone joins, logs in and logs out by the pages' own forms" {
     var thief = copy ann
     expect press(edit ann, home, "Log out").contains("<h1>Log in")
     expect ann.get("/").contains("<h1>Log in") and thief.get("/").contains("<h1>Log in")
+  })
+}
+
+test "a form that's sent after logging out is refused, and its pair is still waiting" {
+  with_server(() => {
+    round = post_logo(set_up_team())
+    var ann = browser_of("ann")
+    pair = press(edit ann, ann.get(round.page), "Start")
+    _ = press(edit ann, ann.get("/"), "Log out")
+    refusal = press(edit ann, pair, buttons(pair)[0])
+    expect refusal.status() == 401 and lines(refusal).has("sign in to do this")
+
+    login = ann.get(round.page)
+    expect ann.path == "/login"
+    home = press(edit ann, login, "Log in", [("name", "ann"), ("password", "ann password")])
+    expect ann.path == "/" and lines(home)[0] == "Rounds"
+    reopened = ann.get(round.page)
+    expect reopened.contains("Pair 1 of 3") and reopened.body == pair.body
   })
 }
 

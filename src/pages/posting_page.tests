@@ -105,6 +105,18 @@ test "a link keeps its own brackets, and the API still takes one with a space" {
   })
 }
 
+test "titles that only look alike aren't repeats, and are posted as typed" {
+  titles = ["Red fox", "Red  fox", "Café", "Cafe\u{301}"]
+  typed = List.filled_by(titles.size, at => "{titles[at]} https://example.com/{at}").join("\n")
+  with_server(() => {
+    var dee = browser_of("dee")
+    expect send(edit dee, type_round(dee.get("/new-round"), "Logo", "", typed)).status() == 200
+    round = dee.get(round_ranked_at(dee.path).api)
+    expect round.int_at("sketches.size") == 4
+    for at, title in titles { expect round.text_at("sketches.{at}.title") == title }
+  })
+}
+
 fn longest_lines(count: Size) -> Text {
   typed = List.filled_by(count, id => {
     "{"狐".repeat(id)}{"波".repeat(200 - id)} {"https://example.com/{id}".pad_end(2_000, '/')}"

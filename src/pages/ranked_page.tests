@@ -2,7 +2,8 @@
 import server/scenarios { Reply, TestClient }
 import ./reader { attributes, lines, links }
 import /src/scenes {
-  answer_pairs, choose, log_in, new_colleague, offered, post_round, PostedRound, with_server,
+  answer_pairs, choose, log_in, new_colleague, offered, post_logo, post_round, PostedRound,
+  set_up_team, with_server,
 }
 import /src/ranking
 import /src/rounds { SketchView }
@@ -97,6 +98,47 @@ test "the ranked page has each number under its heading, and each winner before 
   })
 }
 
+test "before anyone is invited, each part of the designer's page says that it's empty" {
+  with_server(() => {
+    dee = log_in("dee")
+    round = post_logo(dee)
+    expect lines(dee.get(ranked_page_of(round))) == [
+      "Logo",
+      "This round is open. Close round",
+      "Not yet comparable with any other",
+      "Fox Withdraw",
+      "Owl Withdraw",
+      "Wave Withdraw",
+      "Turnout",
+      "There's nobody to count yet.",
+      "Circular preferences",
+      "None so far.",
+      "Where departments disagree",
+      "None so far.",
+      "Comments",
+      "None so far.",
+    ]
+    expect dee.get("{round.api}/turnout").json_at("departments") == "[]"
+  })
+}
+
+test "someone who has finished sees a later choice by reloading, but not its comment or maker" {
+  with_server(() => {
+    dee = set_up_team()
+    (ann, bob, round) = (log_in("ann"), log_in("bob"), post_logo(dee, 2, share: 1))
+    for colleague in [ann, bob] { _ = offered(colleague, round) }
+    expect choose(ann, round, 0, 1).status() == 201
+    expect lines(ann.get(ranked_page_of(round)))[2..4]
+      == ["| 1 | Fox | 2.10 | 1 | 0 | 78% likely", "| 2 | Owl | 0.48 | 0 | 1 |"]
+
+    expect choose(bob, round, 1, 0, "calmer").status() == 201
+    reloaded = ann.get(ranked_page_of(round))
+    expect lines(reloaded)[2..4]
+      == ["| 1 | Fox | 1.00 | 1 | 1 | 50% likely", "| 1 | Owl | 1.00 | 1 | 1 |"]
+    expect not reloaded.contains("calmer") and not reloaded.contains("bob")
+  })
+}
+
 const by_chance =
   "With few votes, these often arise by chance, even when everyone has the same taste."
 
@@ -114,7 +156,7 @@ fn warned_headings(page: Reply) -> List<Text> {
 test "a circle or a disagreement comes with a warning about chance" {
   with_server(() => {
     dee = log_in("dee")
-    round = scenes.post_logo(dee)
+    round = post_logo(dee)
     expect warned_headings(dee.get(ranked_page_of(round))) == []
     make_choices(new_colleague(dee, "ann", "Sales"), round, [(0, 1), (1, 2), (2, 0)])
     expect warned_headings(dee.get(ranked_page_of(round))) == ["Circular preferences"]
