@@ -41,12 +41,66 @@ fn broken_rule_from(before: State, user_id: Str, make_edit: fn(edit State)) -> T
   tx.broken_rule.map(rule => "{rule}")
 }
 
-test "only the designer manages rounds and colleagues" {
-  rule = "only the designer manages rounds and colleagues"
+fn State.put_offer(edit self, user_id: Str, low: Int, high: Int, round_id: Str = "r") {
+  @offers.put((round_id, user_id), Offer { pair: Pair { low, high }, is_swapped: false })
+}
+
+fn sales_choice(winner: Int, loser: Int) -> Choice {
+  Choice { round: "r", winner, loser, department: "sales" }
+}
+
+fn State.put_choice(edit self, user_id: Str, winner: Int, loser: Int) {
+  choice = sales_choice(winner, loser)
+  @comments.put(("r", "{winner} over {loser}"), Comment { choice, text: "Bolder" })
+  @choices.put(("r", user_id, min(winner, loser), max(winner, loser)), choice)
+  @wins.put(("r", winner, loser), 1)
+}
+
+fn State.answer_as_ann(edit self) {
+  @put_choice("ann", 2, 0)
+  @offers.remove(("r", "ann"))
+}
+
+fn state_without(sketch: Int) -> State {
+  var state = sample_state()
+  state.rounds.put("r", Round { ..sample_round(), withdrawn: [sketch] })
+  state
+}
+
+// ## Colleagues
+
+test "only the designer manages colleagues" {
+  expect broken_rule("bo", state => state.colleagues.put("bo", Colleague { department: "it" }))
+    == "only the designer manages colleagues"
+}
+
+test "a department keeps the spelling that's in use" {
+  // Only choices are left in sales.
+  var before = sample_state()
+  for name in ["ann", "bo"] {
+    before.colleagues.put(name, Colleague { department: "straße" })
+  }
+
+  id: Text = each("ann", "cy")
+  for department in ["strasse", "Sales"] {
+    expect broken_rule_from(before, "dee", state => state.colleagues.put(id, Colleague {
+      department,
+    })) == "a department keeps the spelling that's in use"
+  }
+
+  for department in ["straße", "sales", "it"] {
+    expect broken_rule_from(before, "dee", state => state.colleagues.put(id, Colleague {
+      department,
+    })) is none
+  }
+}
+
+// ## Rounds
+
+test "only the designer manages rounds" {
+  rule = "only the designer manages rounds"
   expect broken_rule("dee", state => state.rounds.put("s", sample_round())) is none
   expect broken_rule("ann", state => state.rounds.put("s", sample_round())) == rule
-  expect broken_rule("bo", state => state.colleagues.put("bo", Colleague { department: "it" }))
-    == rule
 }
 
 test "a posted round can only have sketches withdrawn, and be closed" {
@@ -69,23 +123,19 @@ test "a posted round can only have sketches withdrawn, and be closed" {
   })) is none
 }
 
-test "a form always leads to the round that it posted" {
-  rule = "a form always leads to the round that it posted"
-  for form in [new_form, sent_form] {
-    expect broken_rule("dee", state => {
-      state.rounds.put("s", sample_round())
-      state.posted_forms.put(form, "s")
-    }) == if form == sent_form { some(rule) } else { none }
-  }
+test "only the designer withdraws a sketch, from an open round, and for good" {
+  rule = "a posted round can only have sketches withdrawn, and be closed"
+  smaller = Round { ..sample_round(), withdrawn: [1] }
+  expect broken_rule("dee", state => state.rounds.put("r", smaller)) is none
+  expect broken_rule("ann", state => state.rounds.put("r", smaller))
+    == "only the designer manages rounds"
+  expect broken_rule_from(state_without(0), "dee", state => state.rounds.put("r", smaller)) == rule
 
-  expect broken_rule("dee", state => state.posted_forms.remove(sent_form)) == rule
-  expect broken_rule("dee", state => state.posted_forms.put(new_form, "r")) == rule
-  expect broken_rule("dee", state => state.posted_forms.put(new_form, "nothing")) == rule
+  closed = Round { ..smaller, is_open: false }
+  expect broken_rule("dee", state => state.rounds.put("closed", closed)) == rule
 }
 
-fn State.put_offer(edit self, user_id: Str, low: Int, high: Int, round_id: Str = "r") {
-  @offers.put((round_id, user_id), Offer { pair: Pair { low, high }, is_swapped: false })
-}
+// ## Offers
 
 test "colleagues take part for themselves, in open rounds" {
   rule = "colleagues take part for themselves, in open rounds"
@@ -93,22 +143,6 @@ test "colleagues take part for themselves, in open rounds" {
   expect broken_rule("ann", state => state.put_offer("bo", 0, 1)) == rule
   expect broken_rule("dee", state => state.put_offer("dee", 0, 1)) == rule
   expect broken_rule("bo", state => state.put_offer("bo", 0, 1, "closed")) == rule
-}
-
-fn sales_choice(winner: Int, loser: Int) -> Choice {
-  Choice { round: "r", winner, loser, department: "sales" }
-}
-
-fn State.put_choice(edit self, user_id: Str, winner: Int, loser: Int) {
-  choice = sales_choice(winner, loser)
-  @comments.put(("r", "{winner} over {loser}"), Comment { choice, text: "Bolder" })
-  @choices.put(("r", user_id, min(winner, loser), max(winner, loser)), choice)
-  @wins.put(("r", winner, loser), 1)
-}
-
-fn State.answer_as_ann(edit self) {
-  @put_choice("ann", 2, 0)
-  @offers.remove(("r", "ann"))
 }
 
 test "nobody is asked about the same pair twice" {
@@ -128,6 +162,12 @@ test "nobody is asked about the same pair twice" {
   expect broken_rule("ann", state => state.offers.remove(("r", "ann"))) == rule
 }
 
+test "an unanswered offer can be replaced just if it has a withdrawn sketch" {
+  expect broken_rule_from(state_without(0), "ann", state => state.put_offer("ann", 1, 2)) is none
+  expect broken_rule_from(state_without(1), "ann", state => state.offers.remove(("r", "ann")))
+    == "nobody is asked about the same pair twice"
+}
+
 test "an offer is of the round's sketches, and within the share" {
   rule = "an offer is of the round's sketches, and within the share"
   expect broken_rule("bo", state => state.put_offer("bo", 1, 2)) is none
@@ -135,11 +175,18 @@ test "an offer is of the round's sketches, and within the share" {
   expect broken_rule("ann", state => state.put_offer("ann", 0, 2, "finished")) == rule
 }
 
-test "a choice or a comment is never changed or removed" {
-  rule = "a choice or a comment is never changed or removed"
+test "no new offer has a withdrawn sketch" {
+  before = state_without(each(0, 2))
+  expect broken_rule_from(before, "bo", state => state.put_offer("bo", 0, 2))
+    == "no new offer has a withdrawn sketch"
+}
+
+// ## Choices
+
+test "a choice is never changed or removed" {
+  rule = "a choice is never changed or removed"
   expect broken_rule("ann", state => state.put_choice("ann", 0, 1)) == rule
   expect broken_rule("dee", state => state.choices.remove(("r", "ann", 0, 1))) == rule
-  expect broken_rule("dee", state => state.comments.remove(("r", "1 over 0"))) == rule
 }
 
 test "a choice answers and ends its maker's own offer" {
@@ -153,20 +200,25 @@ test "a choice answers and ends its maker's own offer" {
   }) == rule
 }
 
-test "the counts match the recorded choices" {
-  rule = "the counts match the recorded choices"
-  expect broken_rule("dee", state => state.wins.put(("r", 1, 0), 2)) == rule
-  expect broken_rule("ann", state => {
-    state.answer_as_ann()
-    state.wins.remove(("r", 2, 0))
-  }) == rule
-}
-
 test "a choice counts for its maker's department" {
   expect broken_rule("ann", state => {
     state.answer_as_ann()
     _ = state.choices.update(("r", "ann", 0, 2), choice => { choice.department = "it" })
   }) == "a choice counts for its maker's department"
+}
+
+test "no new choice has a withdrawn sketch" {
+  before = state_without(each(0, 2))
+  expect broken_rule_from(before, "ann", state => state.answer_as_ann())
+    == "no new choice has a withdrawn sketch"
+  expect broken_rule_from(state_without(1), "ann", state => state.answer_as_ann()) is none
+}
+
+// ## Comments
+
+test "a comment is never changed or removed" {
+  expect broken_rule("dee", state => state.comments.remove(("r", "1 over 0")))
+    == "a comment is never changed or removed"
 }
 
 test "a comment is saved with its writer's new choice" {
@@ -188,58 +240,29 @@ test "a comment is saved with its writer's new choice" {
   expect broken_rule("dee", state => state.comments.put(("r", "c"), forged)) == rule
 }
 
-// ## Once a sketch is withdrawn
+// ## Posted forms
 
-fn state_without(sketch: Int) -> State {
-  var state = sample_state()
-  state.rounds.put("r", Round { ..sample_round(), withdrawn: [sketch] })
-  state
-}
-
-test "only the designer withdraws a sketch, from an open round, and for good" {
-  rule = "a posted round can only have sketches withdrawn, and be closed"
-  smaller = Round { ..sample_round(), withdrawn: [1] }
-  expect broken_rule("dee", state => state.rounds.put("r", smaller)) is none
-  expect broken_rule("ann", state => state.rounds.put("r", smaller))
-    == "only the designer manages rounds and colleagues"
-  expect broken_rule_from(state_without(0), "dee", state => state.rounds.put("r", smaller)) == rule
-
-  closed = Round { ..smaller, is_open: false }
-  expect broken_rule("dee", state => state.rounds.put("closed", closed)) == rule
-}
-
-test "an unanswered offer can be replaced just if it has a withdrawn sketch" {
-  expect broken_rule_from(state_without(0), "ann", state => state.put_offer("ann", 1, 2)) is none
-  expect broken_rule_from(state_without(1), "ann", state => state.offers.remove(("r", "ann")))
-    == "nobody is asked about the same pair twice"
-}
-
-test "no new offer or choice has a withdrawn sketch" {
-  before = state_without(each(0, 2))
-  expect broken_rule_from(before, "bo", state => state.put_offer("bo", 0, 2))
-    == "no new offer has a withdrawn sketch"
-  expect broken_rule_from(before, "ann", state => state.answer_as_ann())
-    == "no new choice has a withdrawn sketch"
-  expect broken_rule_from(state_without(1), "ann", state => state.answer_as_ann()) is none
-}
-
-test "a department keeps the spelling that's in use" {
-  // Only choices are left in sales.
-  var before = sample_state()
-  for name in ["ann", "bo"] {
-    before.colleagues.put(name, Colleague { department: "straße" })
+test "a form always leads to the round that it posted" {
+  rule = "a form always leads to the round that it posted"
+  for form in [new_form, sent_form] {
+    expect broken_rule("dee", state => {
+      state.rounds.put("s", sample_round())
+      state.posted_forms.put(form, "s")
+    }) == if form == sent_form { some(rule) } else { none }
   }
 
-  id: Text = each("ann", "cy")
-  for department in ["strasse", "Sales"] {
-    expect broken_rule_from(before, "dee", state => state.colleagues.put(id, Colleague {
-      department,
-    })) == "a department keeps the spelling that's in use"
-  }
+  expect broken_rule("dee", state => state.posted_forms.remove(sent_form)) == rule
+  expect broken_rule("dee", state => state.posted_forms.put(new_form, "r")) == rule
+  expect broken_rule("dee", state => state.posted_forms.put(new_form, "nothing")) == rule
+}
 
-  for department in ["straße", "sales", "it"] {
-    expect broken_rule_from(before, "dee", state => state.colleagues.put(id, Colleague {
-      department,
-    })) is none
-  }
+// ## Choices and wins
+
+test "the counts match the recorded choices" {
+  rule = "the counts match the recorded choices"
+  expect broken_rule("dee", state => state.wins.put(("r", 1, 0), 2)) == rule
+  expect broken_rule("ann", state => {
+    state.answer_as_ann()
+    state.wins.remove(("r", 2, 0))
+  }) == rule
 }
