@@ -107,7 +107,7 @@ pub fn State.department_tallies(
   claim if succeeds { result.all_distinct(it => it.department) }
   claim if succeeds {
     every key: ChoiceKey {
-      if key.0 == round_id and @choices.row(key) is some(choice) {
+      if round_of(key) == round_id and @choices.row(key) is some(choice) {
         any it in result { it.department == choice.department }
       }
     }

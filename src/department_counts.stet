@@ -1,8 +1,6 @@
 // Counts a round's choices by department, for the designer's report.
 part of state
 
-type ChoiceKey = (Text, Text, Int, Int)
-
 // What a choice counts toward.
 data Vote { department: Text, winner: Int, loser: Int }
 
@@ -15,7 +13,7 @@ spec fn choices_for(
   round_id: Str,
   vote: Vote,
 ) -> SpecMap<ChoiceKey, Choice> {
-  choices.filter((key, choice) => key.0 == round_id and choice.is_for(vote))
+  choices.filter((key, choice) => round_of(key) == round_id and choice.is_for(vote))
 }
 
 spec fn count_in(tally: Tally?, vote: Vote) -> Int {
@@ -30,7 +28,9 @@ fn State.count_by_department(self, round_id: Str, size: SketchCount) -> Map<Text
   }
 
   claim every key: ChoiceKey {
-    if key.0 == round_id and @choices.row(key) is some(choice) { result.has(choice.department) }
+    if round_of(key) == round_id and @choices.row(key) is some(choice) {
+      result.has(choice.department)
+    }
   }
 
   var tallies = Map<Text, Tally>()
@@ -38,7 +38,11 @@ fn State.count_by_department(self, round_id: Str, size: SketchCount) -> Map<Text
   for row in @choices.all().under(round_id) {
     invariant every key: ChoiceKey {
       seen.get(key)
-        == if key.0 != round_id or _rest.rows_left().has(key) { none } else { @choices.row(key) }
+        == if round_of(key) != round_id or _rest.rows_left().has(key) {
+          none
+        } else {
+          @choices.row(key)
+        }
     }
 
     invariant every key: ChoiceKey {
@@ -97,11 +101,11 @@ proof fn one_more_choice(
 ) {
   require not choices.has(key)
 
-  claim choices_for(choices.with_entry(key, choice), key.0, vote).size()
-    == choices_for(choices, key.0, vote).size() + Int(choice.is_for(vote))
+  claim choices_for(choices.with_entry(key, choice), round_of(key), vote).size()
+    == choices_for(choices, round_of(key), vote).size() + Int(choice.is_for(vote))
 
-  before = choices_for(choices, key.0, vote)
-  after = choices_for(choices.with_entry(key, choice), key.0, vote)
+  before = choices_for(choices, round_of(key), vote)
+  after = choices_for(choices.with_entry(key, choice), round_of(key), vote)
   same_size(after, if choice.is_for(vote) { before.with_entry(key, choice) } else { before })
 }
 

@@ -63,7 +63,8 @@ pub fn hides_what_others_chose(
         or state.choices.has((round_id, caller.id, it.low, it.high))
     }))
 
-  if caller.role > 0 or has_finished or key.1 == caller.id { return proof_only(true) }
+  (chosen_in, chooser, _, _) = key
+  if caller.role > 0 or has_finished or chooser == caller.id { return proof_only(true) }
 
   before = visible_to(state, caller, round_id, round, pair)
   spec first = state
@@ -72,7 +73,7 @@ pub fn hides_what_others_chose(
   state.wins = copy other.wins
   state.comments = copy other.comments
   state.choices.put(key, choice)
-  state.offers.put((key.0, key.1), offer)
+  state.offers.put((chosen_in, chooser), offer)
   after = visible_to(state, caller, round_id, round, pair)
 
   // The same pairs are left for the caller in both worlds.

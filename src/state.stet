@@ -34,6 +34,12 @@ pub type CommentText = Text where it.char_count() <= 2_000, "must have at most 2
 // `department` is where the colleague worked when they chose.
 pub data Choice { round: Text, winner: Int, loser: Int, department: Text }
 
+// The round's id, the chooser's member id, and the pair's lower and higher sketch.
+type ChoiceKey = (Text, Text, Int, Int)
+
+spec fn round_of(key: ChoiceKey) -> Text { key.0 }
+spec fn chooser_of(key: ChoiceKey) -> Text { key.1 }
+
 pub data Comment { choice: Choice, text: CommentText }
 
 // Stands for all that was sent in one form for posting a round.
@@ -45,10 +51,7 @@ pub type State {
 
   pub rounds: store.Table<Text, Round> = store.Table(),
   offers: store.Table<(Text, Text), Offer> = store.Table(),  // by round and colleague
-
-  // By round, colleague, and the pair's lower and higher sketch.
-  choices: store.Table<(Text, Text, Int, Int), Choice, store.InMemory, ChoiceIndexes> =
-    store.Table(),
+  choices: store.Table<ChoiceKey, Choice, store.InMemory, ChoiceIndexes> = store.Table(),
 
   // By round, winner and loser. With these counts, picking a pair needn't read every choice.
   wins: store.Table<(Text, Int, Int), Size> = store.Table(),
