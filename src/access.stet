@@ -144,9 +144,9 @@ pub fn State.turnout_of(
   turnout.by_department(participants, present)
 }
 
-// How this department is spelled, if any colleague or stored choice is in it.
-pub fn State.spelling_of(self, _designer: Staff<Text>, name: Str) -> Text? {
-  @spelling_under(unicode.name_key(name))
+// How the department with this name is spelled, if any colleague or stored choice is in it.
+pub fn State.spelling_in_use(self, _designer: Staff<Text>, name: Str) -> Text? {
+  @spelling_by_name_key(unicode.name_key(name))
 }
 
 // A page of a round's comments, newest first.

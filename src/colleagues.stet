@@ -1,7 +1,6 @@
 // The designer's routes for inviting colleagues, and for shutting out those who have left.
 import error
 import json { Json }
-import unicode
 import client/new_token { NewToken }
 import server/auth
 import server/http { Created, Reply, Request, Response, Staff }
@@ -9,26 +8,13 @@ import server/members { Member, Members }
 import server/password_reset
 import server/saved_state { Tx }
 import server/verbs { Verbs }
-import ./legible { as_read }
+import ./departments
 import ./state { Colleague, database, State }
 
 pub fn add_routes(edit router: http.Router<Text>) {
   router.read("GET /api/colleagues", list)
   router.write("POST /api/colleagues", invite)
   router.write("PATCH /api/colleagues/:id", update)
-}
-
-// "Sales" and "sales " have to be one department, or it could disagree with itself.
-fn colleague_in(state: State, designer: Staff<Text>, typed: Str) -> Colleague {
-  lower = unicode.lower(as_read(typed))
-  in_use = state.spelling_of(designer, lower)
-
-  // A department can be shown longer than it was typed, and she has to be able to send it back.
-  is_valid = in_use == typed or (not lower.is_empty() and typed.char_count() <= 60)
-  department = if is_valid { in_use else lower } else { none }
-  Colleague {
-    department: error.check_field("department", department, "must have 1 to 60 characters"),
-  }
 }
 
 // Whether no other colleague who has joined, and hasn't left, is in this department.
@@ -43,12 +29,12 @@ pub fn is_alone_in(state: State, accounts: Members, id: Str, department: Str) ->
 
 // The department of each colleague who has joined and hasn't left.
 pub fn present_departments(state: State, accounts: Members) -> List<Text> {
-  var departments = List<Text>()
+  var found = List<Text>()
   for row in state.colleagues.all() {
-    if is_present(accounts, row.key()) { departments.push(row.value().department) }
+    if is_present(accounts, row.key()) { found.push(row.value().department) }
   }
 
-  departments
+  found
 }
 
 // Someone who was invited since `accounts` was read isn't in it.
@@ -104,7 +90,8 @@ pub fn add_invited(
   invitation: Invitation,
   code: NewToken,
 ) -> ColleagueView {
-  colleague = colleague_in(state, designer, invitation.department)
+  department = departments.name_to_store(state, designer, invitation.department)
+  colleague = Colleague { department }
   permission = members.as_staff(designer)
   member = password_reset.invite_by_hand(edit tx, invitation.name, code, permission, database)
   state.colleagues.put(member.id, colleague)
@@ -127,9 +114,9 @@ pub fn apply_changes(
   id: Str,
   changes: Changes,
 ) -> ColleagueView {
-  moved = changes.department.map(typed => colleague_in(state, designer, typed))
+  moved_to = changes.department.map(typed => departments.name_to_store(state, designer, typed))
   current = error.found(state.colleagues.get(id))
-  colleague = moved else current
+  colleague = Colleague { department: moved_to else current.department }
   state.colleagues.put(id, colleague)
   match changes.has_left {
     some(true) => members.disable(edit tx, id, members.as_staff(designer), database)

@@ -1,5 +1,6 @@
 // Finds how a department is already spelled. Names are one department if they have the same
 // `name_key`. Each is stored in just one spelling, so the rest of the code compares them with `==`.
+// departments.stet decides what to store. This is apart from it because it reads private tables.
 part of state
 
 import unicode
@@ -20,7 +21,8 @@ ChoiceIndexes is store.Indexes<ChoiceKey, Choice> {
   }
 }
 
-fn State.spelling_under(self, key: Str) -> Text? {
+// `key` is a name's `name_key`, and not the name itself.
+fn State.spelling_by_name_key(self, key: Str) -> Text? {
   claim if result is some(found) { @has_department(found) and unicode.name_key(found) == key }
   claim every stored: Text {
     if @has_department(stored) and unicode.name_key(stored) == key { result is not none }

@@ -45,7 +45,7 @@ fn rules_for_colleagues(before: State, after: State, edit tx: Tx) {
     before.colleagues,
     it => it.department,
     department => {
-      (before.spelling_under(unicode.name_key(department)) else department) == department
+      (before.spelling_by_name_key(unicode.name_key(department)) else department) == department
     },
   )
 

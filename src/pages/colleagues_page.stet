@@ -9,6 +9,7 @@ import server/members { Members }
 import server/verbs { Verbs }
 import ./layout
 import /src/colleagues { Changes, ColleagueView, Invitation }
+import /src/departments
 import /src/state { database, State }
 
 pub fn add_routes(edit router: http.Router<Text>) {
@@ -94,7 +95,8 @@ type Typed = nothing | invitation(InviteForm) | department(id: Text, text: Text)
 // A failure that isn't about the form, such as a full disk, gets the usual page.
 fn refuse(request: Request, failure: error.Error, typed: Typed) -> Response {
   reason = match failure.status {
-    400 if error.field_of(failure) == "department" => "A department must have 1 to 60 characters."
+    400 if error.field_of(failure) == "department" =>
+      "A department must have 1 to {departments.max_typed_characters} characters."
     400 | 409 => layout.explain(failure)
     404 if typed is :department(_, text) => "There's no such colleague to move to {text}."
     404 => "There's no such colleague."
