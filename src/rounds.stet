@@ -3,11 +3,9 @@ import error
 import json { Json }
 import server/http { Created, Reply, Request, Response, SignedIn, Staff }
 import server/verbs { Verbs }
-import ./legible { as_read }
-import ./sketches { Link, max_sketches, pair_count, Round, Sketch, SketchCount, Title }
+import ./sketches { new_round, NewSketches, NewTitle, pair_count, Round, Sketch }
 import ./state { database, State }
 
-const usual_share = 10
 pub const max_posted_bytes = 1 << 20
 
 pub fn add_routes(edit router: http.Router<Text>) {
@@ -55,26 +53,15 @@ fn round_view(id: Str, round: Round) -> RoundView {
   }
 }
 
-// What may be posted. The stored types allow more, since older rounds have to stay readable.
-pub type NewTitle = Title where not as_read(it).is_empty(), "can't be blank"
-pub type NewLink = Link where safe_href(it) is not none, "can't have a user name or a backslash"
-data NewSketch { title: NewTitle, link: NewLink }
-type NewSketches = List<NewSketch> where 2 <= it.size <= max_sketches, "must have 2 to 50 sketches"
 data NewRound is Json { title: NewTitle, sketches: NewSketches, share: Int? = none }
 
-pub fn default_share(sketch_count: SketchCount) -> Int {
-  min(usual_share, pair_count(sketch_count))
-}
-
 fn post(designer: Staff<Text>, request: Request, new: NewRound) -> Response {
-  pairs = pair_count(new.sketches.size)
-  share = new.share else default_share(new.sketches.size)
-  if share < 1 or share > pairs {
+  posted = new.sketches.map(it => Sketch { title: it.title, link: it.link })
+  round = new_round(new.title, posted, new.share) else {
+    pairs = pair_count(new.sketches.size)
     fail error.bad_request("share must be 1 to {pairs}, the number of pairs", code: "bad_share")
   }
 
-  posted = new.sketches.map(it => Sketch { title: it.title, link: it.link })
-  round = Round { title: new.title, sketches: posted, share }
   database.write(request, designer, (state, tx) => {
     id = tx.new_id()
     state.rounds.insert(id, round)

@@ -51,6 +51,20 @@ test "a title and a link are taken up to their limits, and no further" {
   })
 }
 
+test "a refusal gives the limit that's enforced" {
+  (title, link) = (sketches.max_title_characters, sketches.max_link_bytes.with_commas())
+  with_server(() => {
+    dee = log_in("dee")
+    for (body, limit) in [
+      (round_json(1), "{sketches.min_sketches} to {sketches.max_sketches} sketches"),
+      (round_json(2).replace(`"Logo"`, `""`), "1 to {title} characters"),
+      (round_json(2).replace("https://example.com/1", ""), "up to {link} bytes"),
+    ] {
+      expect dee.post("/api/rounds", body).text_at("message").ends_with(limit)
+    }
+  })
+}
+
 test "rounds are listed newest first, a page at a time" {
   with_server(() => {
     dee = log_in("dee")

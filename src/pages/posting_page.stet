@@ -7,6 +7,7 @@ import server/verbs { Verbs }
 import ./layout
 import ./round_form
 import /src/rounds
+import /src/sketches { usual_share }
 import /src/state { database, FormHash }
 
 pub fn add_routes(edit router: http.Router<Text>) {
@@ -58,7 +59,7 @@ fn form_page(form: RoundForm, reasons: [Text], status: u16) -> Response {
       <form method="post" action="/new-round">
         <input type="hidden" name="visit" value="{form.visit}">
         <label>Title <input name="title" value="{form.title}" required></label>
-        <label>Share: how many pairs each colleague is asked about. If it's blank, that's 10, or every pair if there are fewer.
+        <label>Share: how many pairs each colleague is asked about. If it's blank, that's {usual_share}, or every pair if there are fewer.
           <input name="share" value="{form.share}" inputmode="numeric">
         </label>
         <label>Sketches: one on each line, with its title and then its link

@@ -1,8 +1,10 @@
 // Reads a round from what the designer typed, or gives every reason that it can't be posted.
 import unicode
 import /src/legible { as_read }
-import /src/rounds { NewLink, NewTitle }
-import /src/sketches { max_sketches, pair_count, Round, Sketch }
+import /src/sketches {
+  is_allowed_count, is_allowed_share, max_link_bytes, max_sketches, max_title_characters,
+  min_sketches, new_round, NewLink, NewTitle, pair_count, Round, Sketch,
+}
 
 pub data Refusal { reasons: List<Text> }
 
@@ -10,11 +12,13 @@ pub fn read_round(title: Str, share: Str, sketch_lines: Str) -> Round {
   lines = split_lines(sketch_lines)
   var reasons = List<Text>()
   if NewTitle.of(title) is none {
-    reasons.push("The round's title must have 1 to 200 characters.")
+    reasons.push("The round's title must have 1 to {max_title_characters} characters.")
   }
 
-  if not (2 <= lines.size <= max_sketches) {
-    reasons.push("A round must have 2 to 50 sketches, and this has {lines.size.with_commas()}.")
+  if not is_allowed_count(lines.size) {
+    reasons.push(
+      "A round must have {min_sketches} to {max_sketches} sketches, and this has {lines.size.with_commas()}."
+    )
   }
 
   typed_share = unicode.trim(share)
@@ -22,20 +26,17 @@ pub fn read_round(title: Str, share: Str, sketch_lines: Str) -> Round {
   reasons.append(line_faults(lines))
   if not reasons.is_empty() { fail Refusal { reasons } }
 
-  Round {
-    title,
-    sketches: lines.map(line => Sketch { title: line.title, link: line.link }),
-    share: typed_share.to_int() else rounds.default_share(lines.size),
-  }
+  posted = lines.map(line => Sketch { title: line.title, link: line.link })
+  new_round(title, posted, typed_share.to_int()) else panic("a bad share has been refused")
 }
 
 fn share_fault(typed: Str, sketch_count: Size) -> Text? {
   if typed.is_empty() { return none }
 
   // If the number of sketches has to change, any share that some round allows may yet be right.
-  pairs = pair_count(if 2 <= sketch_count <= max_sketches { sketch_count } else { max_sketches })
-  if typed.to_int() is some(share) and 1 <= share <= pairs { return none }
-  "The share must be blank, or a number of pairs from 1 to {pairs}."
+  count = if is_allowed_count(sketch_count) { sketch_count } else { max_sketches }
+  if typed.to_int() is some(share) and is_allowed_share(share, count) { return none }
+  "The share must be blank, or a number of pairs from 1 to {pair_count(count)}."
 }
 
 // A line that isn't blank. A part that it lacks is empty.
@@ -79,7 +80,7 @@ fn line_faults(lines: [Line]) -> List<Text> {
     if as_read(title).is_empty() {
       faults.push("It has no title before its link.")
     } else if NewTitle.of(title) is none {
-      faults.push("Its title has more than 200 characters.")
+      faults.push("Its title has more than {max_title_characters} characters.")
     } else if first_with_title < number {
       faults.push("It has the same title as line {first_with_title}.")
     }
@@ -88,8 +89,8 @@ fn line_faults(lines: [Line]) -> List<Text> {
       faults.push("It has no link that starts with http:// or https://.")
     } else if has_stray_text(link) {
       faults.push("Put its link last, with no spaces in it or brackets around it.")
-    } else if link.size > 2_000 {
-      faults.push("Its link has more than 2,000 bytes.")
+    } else if link.size > max_link_bytes {
+      faults.push("Its link has more than {max_link_bytes.with_commas()} bytes.")
     } else if NewLink.of(link) is none {
       faults.push(
         "Its link must be a web address with an ASCII host, and no user name or backslash."
