@@ -63,44 +63,63 @@ fn link_start(line: Str) -> Int {
   min(lower.find_bytes("http://") else line.size, lower.find_bytes("https://") else line.size)
 }
 
-// A link runs to the end of its line, so it takes in any words or closing bracket after it.
-fn has_stray_text(link: Str) -> Bool {
-  link.chars.any(it => it.is_space() or it is '<' | '>')
-    or link.count(")") > link.count("(")
-    or link.count("]") > link.count("[")
-}
-
 // A bad line's title and link count as taken, so that mending it doesn't bring up a new fault.
 fn line_faults(lines: [Line]) -> List<Text> {
   var reasons = List<Text>(), titles = Map<Text, Int>(), links = Map<Text, Int>()
   for Line { number, title, link } in lines {
-    first_with_title = copy titles.get_or_insert(title, number)
-    first_with_link = copy links.get_or_insert(link, number)
     var faults = List<Text>()
-    if as_read(title).is_empty() {
-      faults.push("It has no title before its link.")
-    } else if NewTitle.of(title) is none {
-      faults.push("Its title has more than {max_title_characters} characters.")
-    } else if first_with_title < number {
-      faults.push("It has the same title as line {first_with_title}.")
+    if title_fault(title, earlier_line(edit titles, title, number)) is some(fault) {
+      faults.push(fault)
     }
 
-    if link.is_empty() {
-      faults.push("It has no link that starts with http:// or https://.")
-    } else if has_stray_text(link) {
-      faults.push("Put its link last, with no spaces in it or brackets around it.")
-    } else if link.size > max_link_bytes {
-      faults.push("Its link has more than {max_link_bytes.with_commas()} bytes.")
-    } else if NewLink.of(link) is none {
-      faults.push(
-        "Its link must be a web address with an ASCII host, and no user name or backslash."
-      )
-    } else if first_with_link < number {
-      faults.push("It has the same link as line {first_with_link}.")
+    if link_fault(link, earlier_line(edit links, link, number)) is some(fault) {
+      faults.push(fault)
     }
 
     if not faults.is_empty() { reasons.push("Line {number}: {faults.join(" ")}") }
   }
 
   reasons
+}
+
+// Records that this line has this text, and returns the first line that had it before.
+fn earlier_line(edit first_lines: Map<Text, Int>, text: Str, number: Int) -> Int? {
+  first = copy first_lines.get_or_insert(text, number)
+  if first < number { first } else { none }
+}
+
+fn title_fault(title: Str, same_as: Int?) -> Text? {
+  if as_read(title).is_empty() { return "It has no title before its link." }
+  if NewTitle.of(title) is none {
+    return "Its title has more than {max_title_characters} characters."
+  }
+
+  same_as.map(line => "It has the same title as line {line}.")
+}
+
+fn link_fault(link: Str, same_as: Int?) -> Text? {
+  if link.is_empty() {
+    return "It has no link that starts with http:// or https://."
+  }
+
+  if has_stray_text(link) {
+    return "Put its link last, with no spaces in it or brackets around it."
+  }
+
+  if link.size > max_link_bytes {
+    return "Its link has more than {max_link_bytes.with_commas()} bytes."
+  }
+
+  if NewLink.of(link) is none {
+    return "Its link must be a web address with an ASCII host, and no user name or backslash."
+  }
+
+  same_as.map(line => "It has the same link as line {line}.")
+}
+
+// A link runs to the end of its line, so it takes in any words or closing bracket after it.
+fn has_stray_text(link: Str) -> Bool {
+  link.chars.any(it => it.is_space() or it is '<' | '>')
+    or link.count(")") > link.count("(")
+    or link.count("]") > link.count("[")
 }
