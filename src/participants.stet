@@ -50,8 +50,8 @@ fn State.participant(self, round_id: Str, round: Round, user_id: Str) -> Partici
     }
   }
 
-  turnout.participant(
-    made.map(choice => choice.department),
-    @is_share_done(round_id, round, user_id),
-  )
+  Participant {
+    department: turnout.commonest_department(made.map(choice => choice.department)),
+    has_finished: @is_share_done(round_id, round, user_id),
+  }
 }

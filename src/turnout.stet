@@ -5,20 +5,18 @@ pub data Participant { department: Text, has_finished: Bool }
 
 pub data DepartmentTurnout { department: Text, finished: Int, partway: Int, people: Int }
 
-// `chosen_in` has the department in which they made each of their choices.
-pub fn participant(chosen_in: [Text], has_finished: Bool) -> Participant {
-  claim result.has_finished == has_finished
-  claim chosen_in.has(result.department)
+// Where someone is counted, given the department in which they made each of their choices.
+pub fn commonest_department(chosen_in: [Text]) -> Text {
+  claim chosen_in.has(result)
   claim every other in chosen_in {
-    here = chosen_in.count(it => it == result.department)
+    here = chosen_in.count(it => it == result)
     there = chosen_in.count(it => it == other)
-    here > there or (here == there and result.department <= other)
+    here > there or (here == there and result <= other)
   }
 
   names = Set.of(chosen_in).keys()
-  department = names.min_by(name => (-chosen_in.count(it => it == name), name[..]))
+  names.min_by(name => (-chosen_in.count(it => it == name), name[..]))
     else panic("a participant has made a choice")
-  Participant { department, has_finished }
 }
 
 // `present` has the department of each colleague who has joined and hasn't left.
@@ -82,8 +80,9 @@ spec fn has_counted(
   }
 }
 
-// A department's counts of answers don't say who gave which, wherever anyone is now.
-pub proof fn hides_who_answered(
+// A department's `finished` and `partway` stay the same if two participants change places in the
+// list, and whoever is in it now.
+pub proof fn counts_ignore_order_and_who_is_present(
   participants: [Participant],
   one: Int,
   other: Int,

@@ -5,9 +5,9 @@ import ./scenes {
 }
 
 test "someone counts where they chose most, or in the first by name on a tie" {
-  expect participant(["support", "sales", "support"], true).department == "support"
-  expect participant(["support", "sales"], false).department == "sales"
-  expect participant(["sales", "ops", "it", "ops", "sales"], false).department == "ops"
+  expect commonest_department(["support", "sales", "support"]) == "support"
+  expect commonest_department(["support", "sales"]) == "sales"
+  expect commonest_department(["sales", "ops", "it", "ops", "sales"]) == "ops"
 }
 
 test "turnout counts answers where they were made, and people where they are now" with scenarios {
