@@ -23,7 +23,7 @@ fn show(designer: Staff<Text>, request: Request, id: Str) -> Response {
       "Close {round.title}?",
       """
         {turnout_table.section(results.turnout_view(state, accounts, designer, id))}
-        <p class="notice">Closing can't be undone. Those who haven't finished will never see the ranking.</p>
+        {layout.notice("Closing can't be undone. Those who haven't finished will never see the ranking.")}
         <form method="post" action="/rounds/{id}/close"><button>Confirm and close</button></form>
         <p><a href="/rounds/{id}/ranking">Keep it open</a></p>
         """,

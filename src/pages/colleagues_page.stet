@@ -50,11 +50,10 @@ fn site_address(request: Request) -> Text {
 }
 
 fn join_link(name: Str, site: Str, code: Str) -> Html {
-  """
-    <p class="notice">Pass this link on to {name}. It works once, for a week, and won't be shown again.
+  layout.notice("""
+    Pass this link on to {name}. It works once, for a week, and won't be shown again.
       <a href="/join?code={code}">{site}/join?code={code}</a>
-    </p>
-    """
+    """)
 }
 
 data DepartmentForm is http.Form { department: Text = "" }
@@ -103,7 +102,7 @@ fn refuse(request: Request, failure: error.Error, typed: Typed) -> Response {
     else => fail failure
   }
 
-  (accounts, notice) = (database.members(), layout.notice(reason))
+  (accounts, notice) = (database.members(), layout.notice("{reason}"))
   database.read(request, state => list_page(state, accounts, notice, typed, failure.status))
 }
 

@@ -46,7 +46,7 @@ pub fn explain(failure: error.Error) -> Text {
   }
 }
 
-pub fn notice(words: Str) -> Html { "<p class='notice'>{words}</p>" }
+pub fn notice(content: Html) -> Html { "<p class='notice'>{content}</p>" }
 
 pub fn sketch_link(sketch: SketchView) -> Html {
   "<a href='{sketch.link}' target='_blank' rel='noreferrer'>{sketch.title}</a>"

@@ -21,16 +21,16 @@ pub fn why_unsaved(
   unsaved: Unsaved,
 ) -> Html {
   if unsaved.dropped is [left, right] and feed.is_dropped(state, caller, id, left, right) {
-    return "<p class='notice'>A sketch in that pair was withdrawn, so your answer wasn't saved.</p>"
+    return layout.notice("A sketch in that pair was withdrawn, so your answer wasn't saved.")
   }
 
   [one, other] = unsaved.repeated else return ""
   choice = state.own_choice(caller, id, one, other) else return ""
   (winner, loser) = (round.sketches[choice.winner].title, round.sketches[choice.loser].title)
-  "<p class='notice'>You had already chosen {winner} over {loser}. Your first answer stands.</p>"
+  layout.notice("You had already chosen {winner} over {loser}. Your first answer stands.")
 }
 
-pub const too_late: Html = "<p class='notice'>Your last choice came too late, and wasn't saved.</p>"
+pub const too_late: Html = layout.notice("Your last choice came too late, and wasn't saved.")
 
 // The page for someone who hadn't finished when the round closed.
 pub fn closed_page(progress: Progress, status: u16, notice: Html = "") -> Response {

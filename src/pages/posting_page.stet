@@ -55,7 +55,7 @@ fn form_page(form: RoundForm, reasons: [Text], status: u16) -> Response {
   layout.respond(
     "New round",
     """
-      {reasons.map(layout.notice)}
+      {reasons.map(reason => layout.notice("{reason}"))}
       <form method="post" action="/new-round">
         <input type="hidden" name="visit" value="{form.visit}">
         <label>Title <input name="title" value="{form.title}" required></label>

@@ -52,7 +52,7 @@ fn show(
 }
 
 fn open_or_closed(id: Str, round: Round) -> Html {
-  if not round.is_open { return "<p class='notice'>This round is closed.</p>" }
+  if not round.is_open { return layout.notice("This round is closed.") }
   "<p>This round is open. <a href='/rounds/{id}/close'>Close round</a></p>"
 }
 

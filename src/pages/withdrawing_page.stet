@@ -21,7 +21,7 @@ fn show(_: Staff<Text>, id: Str, sketch: Int) -> Response {
     "Withdraw {named.title} from {round.title}?",
     """
       <p>Nobody will be asked about {layout.sketch_link(named)} again. The choices already made still count.</p>
-      <p class="notice">Withdrawing can't be undone.</p>
+      {layout.notice("Withdrawing can't be undone.")}
       <form method="post" action="/rounds/{id}/sketches/{sketch}/withdraw"><button>Confirm and withdraw</button></form>
       <p><a href="/rounds/{id}/ranking">Keep it in</a></p>
       """,
