@@ -35,6 +35,8 @@ fn join_form(_: Anyone, invitation: Invitation) -> Response {
 }
 
 fn join(_: Anyone<NoLimit>, request: Request) -> Response {
+  // `text_in` refuses a code that's missing or has a NUL. To the person, that's just another code
+  // that doesn't work, so it gets the same page.
   code = account.text_in(request, "code") catch error.Error { status: 400, .. } {
     return bad_code_page()
   }

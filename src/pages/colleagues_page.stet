@@ -64,28 +64,25 @@ fn change_department(
   id: Str,
   form: DepartmentForm,
 ) -> Response {
-  update(designer, request, id, Changes { department: form.department }) catch failure {
-    refuse(request, failure, :department(id, form.department))
-  }
+  update(designer, request, id, Changes { department: form.department })
 }
 
 fn mark_as_left(designer: Staff<Text>, request: Request, id: Str) -> Response {
-  update(designer, request, id, Changes { has_left: true }) catch failure {
-    refuse(request, failure, :nothing)
-  }
+  update(designer, request, id, Changes { has_left: true })
 }
 
 fn mark_as_back(designer: Staff<Text>, request: Request, id: Str) -> Response {
-  update(designer, request, id, Changes { has_left: false }) catch failure {
-    refuse(request, failure, :nothing)
-  }
+  update(designer, request, id, Changes { has_left: false })
 }
 
 fn update(designer: Staff<Text>, request: Request, id: Str, changes: Changes) -> Response {
   database.write(request, designer, (state, tx) => {
     _ = colleagues.apply_changes(edit state, edit tx, designer, id, changes)
     http.redirect("/colleagues")
-  })
+  }) catch failure {
+    typed: Typed = if changes.department is some(text) { :department(id, text) } else { :nothing }
+    refuse(request, failure, typed)
+  }
 }
 
 // What she typed in a form that was refused.
