@@ -89,8 +89,8 @@ fn earlier_line(edit first_lines: Map<Text, Int>, text: Str, number: Int) -> Int
 }
 
 fn title_fault(title: Str, same_as: Int?) -> Text? {
-  if as_read(title).is_empty() { return "It has no title before its link." }
   if NewTitle.of(title) is none {
+    if as_read(title).is_empty() { return "It has no title before its link." }
     return "Its title has more than {max_title_characters} characters."
   }
 
